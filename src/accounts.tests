@@ -1,0 +1,59 @@
+import server/scenarios { anonymous }
+import ./scene { add_member, hire, with_server }
+
+with scenarios
+
+fn login_status(name: Str, password: Str) -> Int {
+  anonymous()
+    .post("/login", json.object().put("name", name).put("password", password).finish())
+    .status()
+}
+
+test "only an admin adds accounts" {
+  with_server(() => {
+    body = `{"name":"bo","password":"a long password","role":"engineer"}`
+    expect anonymous().post("/members", body).status() == 401
+    expect hire("eve", :engineer).post("/members", body).status() == 403
+
+    root = scene.log_in("root")
+    expect root.post("/members", body).text_at("role") == "engineer"
+    expect root.post("/members", body).status() == 409
+    expect root.get("/members").int_at("items.size") == 3
+  })
+}
+
+test "a change of access applies to a session that's already open" {
+  with_server(() => {
+    access = "/members/{add_member("tom", :technician)}/access"
+    (root, tom) = (scene.log_in("root"), scene.log_in("tom"))
+    expect tom.put("/intersections/oak", `{"name":"Oak"}`).status() == 403
+
+    expect root.put(access, `{"role":"engineer","disabled":false}`).status() == 200
+    expect tom.put("/intersections/oak", `{"name":"Oak"}`).status() == 201
+
+    expect root.put(access, `{"role":"engineer","disabled":true}`).status() == 200
+    expect tom.get("/intersections").status() == 401
+    expect login_status("tom", "tom password") == 403
+
+    expect root.put(access, `{"role":"technician","disabled":false}`).status() == 200
+    expect login_status("tom", "tom password") == 200
+    expect root.put("/members/nobody/access", `{"role":"admin","disabled":false}`).status() == 404
+  })
+}
+
+test "a password is changed by its owner, or reset by an admin" {
+  with_server(() => {
+    id = add_member("tom", :technician)
+    tom = scene.log_in("tom")
+    expect tom.post("/password", `{"old_password":"a guess","password":"amber arrow"}`).status()
+      == 403
+    expect tom.post("/password", `{"old_password":"tom password","password":"amber arrow"}`)
+        .status()
+      == 200
+    expect login_status("tom", "tom password") == 401 and login_status("tom", "amber arrow") == 200
+
+    reset = scene.log_in("root").put("/members/{id}/password", `{"password":"green arrow"}`)
+    expect reset.status() == 204
+    expect login_status("tom", "amber arrow") == 401 and login_status("tom", "green arrow") == 200
+  })
+}

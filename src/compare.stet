@@ -1,0 +1,84 @@
+// Compares two settings files byte by byte, leaving out the regions that engineers ignore.
+import json { Json }
+
+// The bytes from `start` up to `end`, not including `end`. The first byte of a file is 0.
+pub data Range is Json { start: Size, end: Size } where start < end
+
+pub type Label = Text where it.size <= 200
+
+// A range to ignore, such as a clock. Regions may overlap, and may reach past the end of a file.
+pub data Region is Json { start: Size, end: Size, label: Label = "" }
+  where start < end, "its start must be before its end"
+
+pub spec fn is_ignored(regions: [Region], at: Int) -> Bool {
+  any region in regions { region.start <= at < region.end }
+}
+
+pub spec fn is_reported(ranges: [Range], at: Int) -> Bool {
+  any range in ranges { range.start <= at < range.end }
+}
+
+// A byte that only one of the files has is a difference too.
+pub spec fn differs_at(left: [u8], found: [u8], regions: [Region], at: Int) -> Bool {
+  not is_ignored(regions, at) and left.get(at) != found.get(at)
+}
+
+// Says for each of the first `size` bytes whether it's ignored.
+fn ignored_mask(regions: [Region], size: Size) -> List<Bool> {
+  claim result.size == size
+  claim every at in 0..size { result[at] == is_ignored(regions, at) }
+
+  // Going in order marks each byte once, however many regions overlap there.
+  in_order = regions.sorted_by(region => region.start)
+  var mask = List.filled(size, false), marked_to = 0
+  for done, region in in_order {
+    invariant mask.size == size and 0 <= marked_to <= size
+    invariant every at in 0..size { mask[at] == is_ignored(in_order[..done], at) }
+    invariant if done < in_order.size {
+      every at in in_order[done].start..marked_to { mask[at] }
+    }
+
+    (start, end) = (max(region.start, marked_to), min(region.end, size))
+    if start < end {
+      mask[start..end].fill(true)
+      marked_to = end
+    }
+  }
+
+  mask
+}
+
+pub fn differences(left: [u8], found: [u8], regions: [Region]) -> List<Range> {
+  // Exactly the bytes that differ outside the regions are reported.
+  claim every at: Int {
+    is_reported(result, at) == differs_at(left, found, regions, at)
+  }
+
+  // The ranges are in order, and no two could be joined.
+  claim every i in 1..result.size { result[i - 1].end < result[i].start }
+
+  // There's nothing to report if, and only if, the files differ only in the regions.
+  claim result.is_empty() == every at: Int { not differs_at(left, found, regions, at) }
+
+  size = max(left.size, found.size)
+  mask = ignored_mask(regions, size)
+  var ranges = List<Range>(), start = 0
+  for at in 0..size {
+    invariant 0 <= start <= at
+    invariant every i in start..at { differs_at(left, found, regions, i) }
+    invariant every i: Int {
+      is_reported(ranges, i) == (i < start and differs_at(left, found, regions, i))
+    }
+
+    invariant every range in ranges { range.end < start }
+    invariant every i in 1..ranges.size { ranges[i - 1].end < ranges[i].start }
+
+    if mask[at] or left.get(at) == found.get(at) {
+      if start < at { ranges.push(Range { start, end: at }) }
+      start = at + 1
+    }
+  }
+
+  if start < size { ranges.push(Range { start, end: size }) }
+  ranges
+}

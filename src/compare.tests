@@ -1,0 +1,19 @@
+fn changes(left: Str, found: Str, ignored: [(Size, Size)]) -> Text {
+  regions = ignored.map(((start, end)) => Region { start, end })
+  differences(left, found, regions).map(range => "{range.start}..{range.end}").join(" ")
+}
+
+test changes {
+  "", "", []                                   => ""
+  "abcdef", "abcdef", []                       => ""
+  "abcdef", "XbcXXf", []                       => "0..1 3..5"
+  "abcdef", "aXXdef", [(1, 3)]                 => ""
+  "abcdef", "XXXXef", [(1, 3)]                 => "0..1 3..4"
+  "abcdef", "XXXXXX", [(4, 5), (0, 3), (1, 2)] => "3..4 5..6"
+  "abc", "abcdef", []                          => "3..6"
+  "abcdef", "", [(2, 4)]                       => "0..2 4..6"
+  "abc", "abcdef", [(3, 1_000_000)]            => ""
+  "abc", "abX", [(50, 60)]                     => "2..3"
+}
+
+expect differences([7], [7, 0], []) == [Range { start: 1, end: 2 }]

@@ -11,12 +11,14 @@ import server/members
 import server/saved_state
 import ./accounts
 import ./intersections
+import ./models
 import ./roles { Role }
 import ./state { database }
 
 fn add_routes(edit router: http.Router<Text>) {
   accounts.add_routes(edit router)
   intersections.add_routes(edit router)
+  models.add_routes(edit router)
   router.health("/healthz", () => true)
 }
 
@@ -31,7 +33,7 @@ fn main() {
   http_config = http.Config {
     max_body: 65_536,
     staff_role: Int(Role.admin),
-    logged_params: ["intersection", "member"],
+    logged_params: ["intersection", "member", "model"],
   }
 
   // Check the settings first, since opening the data may upgrade it, and that can't be undone.

@@ -2,6 +2,7 @@
 import error
 import server/saved_state { Tx }
 import server/store
+import ./compare { Region }
 import ./roles { Role }
 
 const code_characters = ascii_set("abcdefghijklmnopqrstuvwxyz0123456789-_")
@@ -18,7 +19,13 @@ pub type Name = Text where 1 <= it.size <= 200
 
 pub data Intersection { name: Name }
 
-pub type State { pub intersections: store.Table<Text, Intersection> = store.Table() }
+pub data Model { ignored: List<Region> }
+
+pub type State {
+  pub intersections: store.Table<Text, Intersection> = store.Table(),
+  pub models: store.Table<Text, Model> = store.Table(),
+}
+
 pub State is store.Tables
 
 pub const database = saved_state.Database<State>.new()
@@ -28,15 +35,19 @@ pub State is saved_state.Stored {
 
   fn rules(before: State, after: State, edit tx: Tx) {
     // A new table won't compile until it's listed here.
-    State { intersections } = after
+    State { intersections, models } = after
     is_engineer = tx.role >= Int(Role.engineer)
 
+    intersections_ok = intersections.all_changes(
+      before.intersections,
+      (_, _, new) => is_engineer and new is not none,
+    )
     tx.guard_rule(
       "only an engineer saves an intersection, and nobody removes one",
-      intersections.all_changes(
-        before.intersections,
-        (_, _, new) => is_engineer and new is not none,
-      ),
+      intersections_ok,
     )
+
+    models_ok = models.all_changes(before.models, (_, _, new) => is_engineer and new is not none)
+    tx.guard_rule("only an engineer says what's ignored, and nobody removes a model", models_ok)
   }
 }

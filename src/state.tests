@@ -4,6 +4,7 @@
 fn sample_state() -> State {
   var state = State {}
   state.intersections.put("oak", Intersection { name: "Oak" })
+  state.models.put("asc3", Model { ignored: [] })
   state
 }
 
@@ -20,4 +21,11 @@ test "only an engineer saves an intersection, and nobody removes one" {
   expect is_allowed(:engineer, state => state.intersections.put("elm", elm))
   expect not is_allowed(:technician, state => state.intersections.put("elm", elm))
   expect not is_allowed(:admin, state => state.intersections.remove("oak"))
+}
+
+test "only an engineer says what's ignored, and nobody removes a model" {
+  model = Model { ignored: [Region { start: 0, end: 4 }] }
+  expect is_allowed(:engineer, state => state.models.put("asc3", model))
+  expect not is_allowed(:technician, state => state.models.put("asc3", model))
+  expect not is_allowed(:admin, state => state.models.remove("asc3"))
 }

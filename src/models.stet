@@ -1,0 +1,34 @@
+// Controller models, and the regions of each one's files that are ignored.
+import json { Json }
+import server/http { Request, Response }
+import server/verbs { Verbs }
+import ./compare { Region }
+import ./paging { Page, Wanted }
+import ./roles { Engineer, Technician }
+import ./state { database, Model, parse_code }
+
+pub fn add_routes(edit router: http.Router<Text>) {
+  router.read("GET /models", list)
+  router.write("PUT /models/:model", save)
+}
+
+data ModelView is Json { code: Text, ignored: List<Region> }
+
+fn list(_: Technician, request: Request, wanted: Wanted) -> Page<ModelView> {
+  database.read(request, state => {
+    Page.of(state.models.all().page(wanted.from, wanted.limit, (code, model) => {
+      ModelView { code, ignored: model.ignored }
+    }))
+  })
+}
+
+data NewModel is Json { ignored: List<Region> }
+
+fn save(engineer: Engineer, request: Request, model: Str, new: NewModel) -> Response {
+  code = parse_code("model", model)
+  database.write(request, engineer.caller, (state, _) => {
+    status: u16 = if state.models.has(code) { 200 } else { 201 }
+    state.models.put(code, Model { ignored: new.ignored })
+    http.json_of(status, ModelView { code, ignored: new.ignored })
+  })
+}

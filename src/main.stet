@@ -9,16 +9,19 @@ import server/config
 import server/http
 import server/members
 import server/saved_state
+import server/saved_state_disk
 import ./accounts
 import ./intersections
 import ./models
 import ./roles { Role }
 import ./state { database }
+import ./visits
 
 fn add_routes(edit router: http.Router<Text>) {
   accounts.add_routes(edit router)
   intersections.add_routes(edit router)
   models.add_routes(edit router)
+  visits.add_routes(edit router)
   router.health("/healthz", () => true)
 }
 
@@ -33,12 +36,12 @@ fn main() {
   http_config = http.Config {
     max_body: 65_536,
     staff_role: Int(Role.admin),
-    logged_params: ["intersection", "member", "model"],
+    logged_params: ["intersection", "member", "model", "visit"],
   }
 
   // Check the settings first, since opening the data may upgrade it, and that can't be undone.
   http_config.validate(host)
-  with saved_state.Store = database.open() {
+  with saved_state.Store = saved_state_disk.open(database) {
     members.add_admin_from_env("ADMIN_NAME", "ADMIN_PASSWORD", database, role: Int(Role.admin))
     cores.each(config.core_count(port), _ => {
       http.serve(

@@ -1,6 +1,7 @@
 // Steps that the scenes share. A scene runs the real server on a simulated network, disk and clock.
 import json
-import server/scenarios { TestClient, anonymous, as_user }
+import multipart
+import server/scenarios { Reply, TestClient, anonymous, as_user }
 import ./main
 import ./roles { Role }
 
@@ -22,4 +23,49 @@ pub fn add_member(name: Str, role: Role) -> Text {
 pub fn hire(name: Str, role: Role) -> TestClient {
   _ = add_member(name, role)
   log_in(name)
+}
+
+// Gives the scene an engineer and a technician. The intersections are oak, elm and ash. A file of
+// the model asc3 begins with a clock of two bytes, and the model m60 ignores nothing.
+pub fn with_city(scene: fn(TestClient, TestClient)) {
+  with_server(() => {
+    eve = hire("eve", :engineer)
+    for code in ["oak", "elm", "ash"] {
+      expect eve.put("/intersections/{code}", `{"name":"A street"}`).status() == 201
+    }
+
+    expect eve.put("/models/asc3", `{"ignored":[{"start":0,"end":2}]}`).status() == 201
+    expect eve.put("/models/m60", `{"ignored":[]}`).status() == 201
+    scene(eve, hire("tom", :technician))
+  })
+}
+
+pub data Upload {
+  intersection: Str = "oak",
+  happened_at: Str = "2027-02-01T12:00:00Z",
+  model: Str = "asc3",
+  before: [u8] = "00abcd",
+  after: [u8] = "00abcd",
+  extra: List<(Str, Str)> = [],
+}
+
+pub fn Upload.send(self, client: TestClient) -> Reply {
+  var parts: List<multipart.Part> = [
+    :field("happened_at", @happened_at),
+    :field("model", @model),
+    :file("before", "before.bin", "", @before),
+    :file("after", "after.bin", "", @after),
+  ]
+  for (name, value) in @extra { parts.push(:field(name, value)) }
+
+  form = multipart.encode(parts)
+  client.with_header("content-type", form.content_type)
+    .call_with_bytes("POST", "/intersections/{@intersection}/visits", form.body)
+}
+
+// Returns the new visit's id.
+pub fn Upload.record(self, client: TestClient) -> Text {
+  reply = @send(client)
+  expect reply.status() == 201
+  reply.text_at("id")
 }

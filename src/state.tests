@@ -1,10 +1,23 @@
 // These tests break each rule in `State.rules` on purpose. The routes never do, so nothing else
 // would notice if a rule were weakened or removed.
 
+fn tom() -> Author { Author { id: "t", name: "tom", at: Moment.epoch() } }
+
 fn sample_state() -> State {
   var state = State {}
   state.intersections.put("oak", Intersection { name: "Oak" })
   state.models.put("asc3", Model { ignored: [] })
+  file = SettingsFile { model: "asc3", size: 1, sha256: "a" }
+  state.visits.put("v1", Visit {
+    intersection: "oak",
+    happened_at: Moment.epoch(),
+    uploaded: tom(),
+    note: "",
+    before: file,
+    after: file,
+  })
+
+  state.contents.put(("v1", "after"), [1])
   state
 }
 
@@ -28,4 +41,24 @@ test "only an engineer says what's ignored, and nobody removes a model" {
   expect is_allowed(:engineer, state => state.models.put("asc3", model))
   expect not is_allowed(:technician, state => state.models.put("asc3", model))
   expect not is_allowed(:admin, state => state.models.remove("asc3"))
+}
+
+fn may_edit_visit(role: Role, make_edit: fn(edit Visit)) -> Bool {
+  is_allowed(role, state => { _ = state.visits.update("v1", make_edit) })
+}
+
+test "a visit is never rewritten or removed" {
+  expect not is_allowed(:admin, state => state.visits.remove("v1"))
+  expect not may_edit_visit(:admin, visit => { visit.intersection = "elm" })
+  expect not may_edit_visit(:admin, visit => { visit.happened_at += 1s })
+  expect not may_edit_visit(:admin, visit => { visit.note = "oops" })
+  expect not may_edit_visit(:admin, visit => { visit.uploaded.name = "bo" })
+  expect not may_edit_visit(:admin, visit => { visit.before.sha256 = "b" })
+  expect not may_edit_visit(:admin, visit => { visit.after.model = "m60" })
+}
+
+test "a file is never rewritten or removed" {
+  expect is_allowed(:technician, state => state.contents.put(("v2", "after"), [2]))
+  expect not is_allowed(:admin, state => state.contents.put(("v1", "after"), [2]))
+  expect not is_allowed(:admin, state => state.contents.remove(("v1", "after")))
 }

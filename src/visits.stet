@@ -1,0 +1,122 @@
+// The routes that upload repair visits and show them.
+import error
+import json { Json }
+import multipart
+import time
+import server/http { Request, Response }
+import server/verbs { Verbs }
+import ./history { NewFile, NewVisit }
+import ./paging { Page, Wanted }
+import ./roles { Engineer, Technician }
+import ./state { Author, Code, database, Note, parse_code, SettingsFile, Side, Visit }
+
+const max_file_bytes = 4 << 20
+
+pub fn add_routes(edit router: http.Router<Text>) {
+  router.read("GET /intersections/:intersection/visits", list)
+  router.read("GET /visits/:visit", show)
+  router.read("GET /visits/:visit/files/:side", download)
+  router.with(http.Options { max_body: 2 * max_file_bytes + 65_536, cpu: 1s }, group => {
+    group.write("POST /intersections/:intersection/visits", upload)
+  })
+}
+
+data FileView is Json { model: Text, size: Size, sha256: Text }
+
+fn FileView.of(file: SettingsFile) -> FileView {
+  FileView { model: file.model, size: file.size, sha256: file.sha256 }
+}
+
+data VisitView is Json {
+  id: Text,
+  intersection: Text,
+  happened_at: Moment,
+  uploaded: Author,
+  note: Text,
+  before: FileView,
+  after: FileView,
+}
+
+fn VisitView.of(id: Str, visit: Visit) -> VisitView {
+  VisitView {
+    id,
+    intersection: visit.intersection,
+    happened_at: visit.happened_at,
+    uploaded: visit.uploaded,
+    note: visit.note,
+    before: FileView.of(visit.before),
+    after: FileView.of(visit.after),
+  }
+}
+
+fn read_file(form: multipart.Form, side: Side, model: Code) -> NewFile {
+  file = error.check_field(side.name, form.file(side.name), "is needed, as a file")
+  if file.content.is_empty() {
+    fail error.with_field(error.bad_request("is empty"), side.name)
+  }
+
+  if file.content.size > max_file_bytes {
+    fail error.new(413, "a file may have at most {max_file_bytes} bytes", code: "too_large")
+  }
+
+  NewFile { model, content: file.content }
+}
+
+fn read_visit(form: multipart.Form) -> NewVisit {
+  // A misspelled after_model would otherwise file the settings under the wrong model.
+  known_fields = ["happened_at", "model", "after_model", "note", "before", "after"]
+  for (name, _) in form.fields.all {
+    if not known_fields.has(name) {
+      fail error.with_field(error.bad_request("isn't known"), name)
+    }
+  }
+
+  when = error.check_field("happened_at", form.fields.get("happened_at"), "is needed")
+  model = parse_code("model", error.check_field("model", form.fields.get("model"), "is needed"))
+  after_model = parse_code("after_model", form.fields.get("after_model") else model)
+  note = form.fields.get("note") else ""
+  NewVisit {
+    happened_at: error.check_field("happened_at", time.parse(when), "must be an RFC 3339 time"),
+    note: error.check_field("note", Note.of(note), "must have at most 4,000 bytes"),
+    before: read_file(form, :before, model),
+    after: read_file(form, :after, after_model),
+  }
+}
+
+fn upload(
+  caller: Technician,
+  request: Request,
+  intersection: Str,
+  form: multipart.Form,
+) -> Response {
+  new = read_visit(form)
+  database.write(request, caller, (state, tx) => {
+    new_id = tx.new_id()
+    id = history.record(edit state, new_id, intersection, new, Author.of(tx))
+    status: u16 = if id == new_id { 201 } else { 200 }
+    http.json_of(status, VisitView.of(id, history.visit(state, id)))
+  })
+}
+
+// The visit that happened last comes first.
+fn list(_: Technician, request: Request, intersection: Str, wanted: Wanted) -> Page<VisitView> {
+  database.read(request, state => {
+    history.check_intersection(state, intersection)
+    visits = state.visits.all_by(it => it.chain).under(intersection).reversed()
+    Page.of(visits.page(wanted.from, wanted.limit, (id, visit) => VisitView.of(id, visit)))
+  })
+}
+
+fn show(_: Technician, request: Request, visit: Str) -> VisitView {
+  database.read(request, state => VisitView.of(visit, history.visit(state, visit)))
+}
+
+// Only engineers may read any file, so that a technician can't load one that isn't approved.
+fn download(_: Engineer, request: Request, visit: Str, side: Side) -> Response {
+  content = database.read(request, state => {
+    _ = history.visit(state, visit)
+    history.content(state, visit, side)
+  })
+
+  http.user_file_download("application/octet-stream", "{visit}-{side.name}.bin", content)
+}

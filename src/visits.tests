@@ -1,0 +1,82 @@
+import server/scenarios { power_loss, start }
+import ./scene { Upload, with_city }
+
+with scenarios
+
+test "both files come back byte for byte after a power failure, and only to an engineer" {
+  with_city((eve, tom) => {
+    every_byte = List.filled_by(256, i => u8(i))
+    reversed = every_byte.reversed()
+    id = Upload { before: every_byte, after: reversed }.record(tom)
+
+    power_loss()
+    start([])
+    expect eve.get("/visits/{id}/files/before").bytes() == every_byte
+    expect eve.get("/visits/{id}/files/after").bytes() == reversed
+    expect tom.get("/visits/{id}/files/after").status() == 403
+    expect eve.get("/visits/{id}/files/during").status() == 404
+    expect eve.get("/visits/nothing/files/after").status() == 404
+  })
+}
+
+test "a visit shows who uploaded it, and each file's model and hash" {
+  with_city((_, tom) => {
+    id = Upload { after: "abc", extra: [("after_model", "m60"), ("note", "new unit")] }.record(tom)
+    visit = tom.get("/visits/{id}")
+    expect visit.text_at("uploaded.name") == "tom" and visit.text_at("note") == "new unit"
+    expect visit.text_at("before.model") == "asc3" and visit.text_at("after.model") == "m60"
+    expect visit.int_at("after.size") == 3
+    expect visit.text_at("after.sha256")
+      == "ba7816bf8f01cfea414140de5dae2223b00361a396177a9cb410ff61f20015ad"
+  })
+}
+
+test "visits are listed by when they happened, whatever their time zones" {
+  with_city((_, tom) => {
+    second = Upload { happened_at: "2027-02-01T08:00:00.000001-05:00" }.record(tom)
+    third = Upload { happened_at: "2027-02-01T13:00:00.000002Z" }.record(tom)
+    first = Upload { happened_at: "1969-12-31T12:00:00Z" }.record(tom)
+    _ = Upload { intersection: "elm" }.record(tom)
+
+    listed = tom.get("/intersections/oak/visits")
+    expect listed.int_at("items.size") == 3
+    for i, id in [third, second, first] { expect listed.text_at("items.{i}.id") == id }
+  })
+}
+
+test "an upload that's sent again is the same visit, and another at that time is refused" {
+  with_city((_, tom) => {
+    id = Upload {}.record(tom)
+    again = Upload {}.send(tom)
+    expect again.status() == 200 and again.text_at("id") == id
+
+    for other in [Upload { before: "x" }, Upload { after: "x" }, Upload { model: "m60" }] {
+      expect other.send(tom).status() == 409
+    }
+
+    expect tom.get("/intersections/oak/visits").int_at("items.size") == 1
+  })
+}
+
+test "a bad upload is refused, and saves nothing" {
+  with_city((_, tom) => {
+    long_note = "a".repeat(4001)
+    for bad in [
+      Upload { happened_at: "2027-03-01T09:10:00Z" },
+      Upload { happened_at: "2027-02-01T08:00:00" },
+      Upload { model: "unheard-of" },
+      Upload { extra: [("after_model", "unheard-of")] },
+      Upload { extra: [("aftermodel", "m60")] },
+      Upload { extra: [("note", long_note)] },
+      Upload { before: "" },
+      Upload { after: "" },
+    ] {
+      expect bad.send(tom).status() == 400
+    }
+
+    expect Upload { intersection: "nowhere" }.send(tom).status() == 404
+    expect tom.get("/intersections/nowhere/visits").status() == 404
+    expect tom.get("/intersections/oak/visits").int_at("items.size") == 0
+    expect Upload { happened_at: "2027-03-01T09:04:00Z" }.send(tom).status() == 201
+  })
+}

@@ -1,8 +1,8 @@
-// Records visits and their files.
+// Records visits and their files, and chains each intersection's visits in time.
 import codec
 import error
 import sha256
-import ./state { Author, Code, Note, SettingsFile, Side, State, Visit }
+import ./state { Author, Code, Model, Note, SettingsFile, Side, State, Visit }
 
 // How far a technician's laptop may be ahead of the server's clock.
 const clock_slack = 5m
@@ -69,4 +69,61 @@ pub fn visit(state: State, id: Str) -> Visit {
 
 pub fn content(state: State, id: Str, side: Side) -> List<u8> {
   state.contents.get((id, side.name)) else panic("a visit is saved with both of its files")
+}
+
+pub fn model_of(state: State, file: SettingsFile) -> Model {
+  state.models.get(file.model) else panic("a file's model is defined, and is never removed")
+}
+
+spec fn leads_to(earlier: Visit, later: Visit) -> Bool {
+  earlier.intersection == later.intersection and earlier.happened_at < later.happened_at
+}
+
+// Returns the visit that this one is compared with.
+pub fn previous(state: State, later: Visit) -> (Text, Visit)? {
+  // It was at the same intersection, and happened earlier.
+  claim if result is some((id, earlier)) {
+    state.visits.row(id) == some(earlier) and leads_to(earlier, later)
+  }
+
+  // No visit there happened in between, and only the first has none before it.
+  claim every other_id: Text {
+    if state.visits.row(other_id) is some(other) and leads_to(other, later) {
+      result is some((_, earlier)) and other.happened_at <= earlier.happened_at
+    }
+  }
+
+  id = try last_before(state, later.intersection, later.happened_at).first()
+  earlier = state.visits.get(id) else panic("an index has only saved rows")
+  if earlier.intersection == later.intersection { (id, earlier) } else { none }
+}
+
+spec fn is_before(visit: Visit, intersection: Text, at: Moment) -> Bool {
+  (visit.intersection, visit.happened_at) < (intersection, at)
+}
+
+// Returns the id, if any, that comes just before this place in the index.
+fn last_before(state: State, intersection: Text, at: Moment) -> List<Text> {
+  claim result.size <= 1
+  claim every id in result {
+    state.visits.row(id) is some(last) and is_before(last, intersection, at)
+  }
+
+  claim every id: Text {
+    if state.visits.row(id) is some(other) and is_before(other, intersection, at) {
+      result.has(id)
+        or (result.size == 1
+          and state.visits.row(result[0]) is some(last)
+          and (other.intersection, other.happened_at) <= (last.intersection, last.happened_at))
+    }
+  }
+
+  ids = state.visits.all_by(it => it.chain).before((intersection, at)).reversed().limit(1).keys()
+  prove every id: Text {
+    if state.visits.row(id) is some(other) and is_before(other, intersection, at) {
+      ids.has(id) or ids.size == 1
+    }
+  }
+
+  ids
 }

@@ -11,6 +11,7 @@ import server/members
 import server/saved_state
 import server/saved_state_disk
 import ./accounts
+import ./findings
 import ./intersections
 import ./models
 import ./roles { Role }
@@ -22,6 +23,7 @@ fn add_routes(edit router: http.Router<Text>) {
   intersections.add_routes(edit router)
   models.add_routes(edit router)
   visits.add_routes(edit router)
+  findings.add_routes(edit router)
   router.health("/healthz", () => true)
 }
 

@@ -69,3 +69,9 @@ pub fn Upload.record(self, client: TestClient) -> Text {
   expect reply.status() == 201
   reply.text_at("id")
 }
+
+// Records a visit on this day of February 2027, and returns its id.
+pub fn visit_on(client: TestClient, day: Int, intersection: Str, before: Str, after: Str) -> Text {
+  happened_at = "2027-02-{day.zero_pad(2)}T12:00:00Z"
+  Upload { intersection, happened_at, before, after }.record(client)
+}

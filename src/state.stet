@@ -48,6 +48,13 @@ pub data Visit {
   after: SettingsFile,
 }
 
+pub fn Visit.file(self, side: Side) -> edit SettingsFile {
+  match side {
+    :before => @before
+    :after => @after
+  }
+}
+
 // Compares all that the technician reported.
 pub fn Visit.has_same_facts(self, other: Visit) -> Bool {
   @intersection == other.intersection
@@ -61,12 +68,14 @@ fn SettingsFile.is_same_file(self, other: SettingsFile) -> Bool {
   @model == other.model and @size == other.size and @sha256 == other.sha256
 }
 
-// `chain` has each intersection's visits in the order that they happened.
-pub data VisitIndexes { chain: store.Index<(Text, Moment)> }
+// `chain` has each intersection's visits in the order that they happened, and `timeline` has the
+// whole city's.
+pub data VisitIndexes { chain: store.Index<(Text, Moment)>, timeline: store.Index<(Moment, Text)> }
 
 pub VisitIndexes is store.Indexes<Text, Visit> {
   fn add_keys(edit self, _id: Text, visit: Visit) {
     @chain.add_unique((visit.intersection, visit.happened_at))
+    @timeline.add((visit.happened_at, visit.intersection))
   }
 }
 

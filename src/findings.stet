@@ -1,0 +1,113 @@
+// Findings are worked out from the visits whenever they're asked for, and are never stored. So a
+// late upload or a change to the ignored regions can't leave a stale one behind.
+import error
+import json { Json }
+import server/http { Request }
+import server/verbs { Verbs }
+import ./compare { Range }
+import ./history
+import ./paging { Page, Wanted }
+import ./roles { Technician }
+import ./state { database, Side, State, Visit }
+
+pub fn add_routes(edit router: http.Router<Text>) {
+  router.with(http.Options { cpu: 2s }, group => {
+    group.read("GET /findings", list_all)
+    group.read("GET /intersections/:intersection/findings", list_at)
+  })
+}
+
+// Says where and when a file was seen.
+data Sighting is Json {
+  visit: Text,
+  side: Side,
+  intersection: Text,
+  happened_at: Moment,
+  model: Text,
+  size: Size,
+}
+
+fn Sighting.of(id: Str, visit: Visit, side: Side) -> Sighting {
+  file = visit.file(side)
+  Sighting {
+    visit: id,
+    side,
+    intersection: visit.intersection,
+    happened_at: visit.happened_at,
+    model: file.model,
+    size: file.size,
+  }
+}
+
+data Finding is Json { left: Sighting, found: Sighting, ranges: List<Range> }
+
+// The work that one page may take, so that a long history or huge files can't stall a request. A
+// unit is about what it takes to compare one byte.
+const work_per_page = 32 << 20
+const work_per_visit = 1_000
+const work_per_range = 250
+
+// Compares what this visit found with what the one before it left.
+fn finding_at(state: State, id: Str, visit: Visit, edit work: Int) -> Finding? {
+  (earlier_id, earlier) = try history.previous(state, visit)
+  left = history.content(state, earlier_id, :after)
+  found = history.content(state, id, :before)
+  ranges = compare.differences(left, found, history.model_of(state, visit.before).ignored)
+  work += left.size + found.size + ranges.size * work_per_range
+  if ranges.is_empty() { return none }
+
+  Finding {
+    left: Sighting.of(earlier_id, earlier, :after),
+    found: Sighting.of(id, visit, :before),
+    ranges,
+  }
+}
+
+// Returns the visit that's listed after `last`, going back in time, at one intersection or at all.
+fn next_visit(state: State, intersection: Str?, last: Visit?) -> (Text, Visit)? {
+  if intersection is some(code) {
+    walk = state.visits.all_by(it => it.chain).under(code)
+    walk.before(last.map(visit => (Text(code), visit.happened_at)))
+      .reversed()
+      .limit(1)
+      .to_list()
+      .pop()
+  } else {
+    walk = state.visits.all_by(it => it.timeline)
+    walk.before(last.map(visit => (visit.happened_at, visit.intersection)))
+      .reversed()
+      .limit(1)
+      .to_list()
+      .pop()
+  }
+}
+
+// A cursor is the id of the last visit that the page before looked at.
+fn page(state: State, intersection: Str?, wanted: Wanted, max_work: Int) -> Page<Finding> {
+  var last: (Text, Visit)? = none
+  if not wanted.from.is_empty() {
+    last = (wanted.from, error.check_field("from", state.visits.get(wanted.from), "isn't a cursor"))
+  }
+
+  var items = List<Finding>(), work = 0
+  while next_visit(state, intersection, last?.1) is some((id, visit)) {
+    if items.size == wanted.limit or work >= max_work { return Page { items, next: last?.0 } }
+
+    work += work_per_visit
+    if finding_at(state, id, visit, edit work) is some(finding) { items.push(finding) }
+    last = (id, visit)
+  }
+
+  Page { items, next: none }
+}
+
+fn list_all(_: Technician, request: Request, wanted: Wanted) -> Page<Finding> {
+  database.read(request, state => page(state, none, wanted, work_per_page))
+}
+
+fn list_at(_: Technician, request: Request, intersection: Str, wanted: Wanted) -> Page<Finding> {
+  database.read(request, state => {
+    history.check_intersection(state, intersection)
+    page(state, intersection, wanted, work_per_page)
+  })
+}

@@ -1,0 +1,66 @@
+import server/scenarios
+import ./scene { visit_on, with_city }
+
+test "a change between two visits is a finding, unless it's only in the clock" with scenarios {
+  with_city((_, tom) => {
+    _ = visit_on(tom, 1, "oak", "10aaaa", "11bbbb")
+    second = visit_on(tom, 2, "oak", "27bbbb", "28cccc")
+    expect tom.get("/findings").int_at("items.size") == 0
+
+    third = visit_on(tom, 3, "oak", "35XcXXX", "36cccc")
+    findings = tom.get("/findings")
+    expect findings.int_at("items.size") == 1
+    expect findings.text_at("items.0.left.visit") == second
+    expect findings.text_at("items.0.found.visit") == third
+    expect findings.json_at("items.0.ranges") == `[{"start":2,"end":3},{"start":4,"end":7}]`
+  })
+}
+
+test "a late upload takes its place in the chain, and explains the change" with scenarios {
+  with_city((_, tom) => {
+    _ = visit_on(tom, 10, "oak", "00aaaa", "00bbbb")
+    _ = visit_on(tom, 20, "oak", "00cccc", "00cccc")
+    expect tom.get("/findings").int_at("items.size") == 1
+
+    _ = visit_on(tom, 15, "oak", "00bbbb", "00cccc")
+    expect tom.get("/findings").int_at("items.size") == 0
+
+    // One that comes before them all can raise a finding at what had been the first.
+    _ = visit_on(tom, 5, "oak", "00zzzz", "00zzzz")
+    expect tom.get("/findings").text_at("items.0.found.happened_at") == "2027-02-10T12:00:00.000Z"
+  })
+}
+
+test "a change to the ignored regions applies to past visits at once" with scenarios {
+  with_city((eve, tom) => {
+    _ = visit_on(tom, 1, "oak", "10aaaa", "10aaaa")
+    _ = visit_on(tom, 2, "oak", "20aaaa", "20aaaa")
+    _ = eve.put("/models/asc3", `{"ignored":[]}`)
+    expect tom.get("/findings").json_at("items.0.ranges") == `[{"start":0,"end":1}]`
+
+    _ = eve.put("/models/asc3", `{"ignored":[{"start":0,"end":1}]}`)
+    expect tom.get("/findings").int_at("items.size") == 0
+  })
+}
+
+test "findings come in pages, latest first, for the city or one intersection" with scenarios {
+  with_city((_, tom) => {
+    for day in 1..=3 {
+      for code in ["oak", "elm"] { _ = visit_on(tom, day, code, "00aaaa", "00bbbb") }
+    }
+
+    first = tom.get("/findings?limit=3")
+    second = tom.get("/findings?limit=3&from={first.text_at("next")}")
+    expect first.int_at("items.size") == 3 and second.int_at("items.size") == 1
+    expect first.text_at("items.0.found.happened_at") == "2027-02-03T12:00:00.000Z"
+    expect first.text_at("items.2.found.intersection") == "oak"
+    expect second.text_at("items.0.found.intersection") == "elm"
+    expect second.json_at("next") == "null"
+
+    at_oak = tom.get("/intersections/oak/findings?limit=1")
+    rest = tom.get("/intersections/oak/findings?from={at_oak.text_at("next")}")
+    expect rest.int_at("items.size") == 1 and not rest.contains("elm")
+    expect tom.get("/intersections/nowhere/findings").status() == 404
+    expect tom.get("/findings?from=nothing").status() == 400
+  })
+}

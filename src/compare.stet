@@ -1,5 +1,6 @@
 // Compares two settings files byte by byte, leaving out the regions that engineers ignore.
 import json { Json }
+import sha256
 
 // The bytes from `start` up to `end`, not including `end`. The first byte of a file is 0.
 pub data Range is Json { start: Size, end: Size } where start < end
@@ -82,3 +83,29 @@ pub fn differences(left: [u8], found: [u8], regions: [Region]) -> List<Range> {
   if start < size { ranges.push(Range { start, end: size }) }
   ranges
 }
+
+// Returns the file with its ignored bytes set to 0, and without those that it ends with.
+fn blanked(file: [u8], regions: [Region]) -> List<u8> {
+  claim every at: Int {
+    if not is_ignored(regions, at) { result.get(at) == file.get(at) }
+  }
+
+  claim every at in 0..result.size {
+    if is_ignored(regions, at) { result[at] == 0 }
+  }
+
+  claim result.is_empty() or not is_ignored(regions, result.size - 1)
+
+  mask = ignored_mask(regions, file.size)
+  last_kept = mask.find_last_where(ignored => not ignored) else return []
+  List.filled_by(last_kept + 1, at => if mask[at] { u8(0) } else { file[at] })
+}
+
+// So a hash of the blanked file can stand in for a comparison.
+pub proof fn blanked_files_match_if_nothing_differs(left: [u8], found: [u8], regions: [Region]) {
+  claim (blanked(left, regions) == blanked(found, regions))
+    == differences(left, found, regions).is_empty()
+}
+
+// Two files have the same digest if they differ only in the regions.
+pub fn digest(file: [u8], regions: [Region]) -> [u8; 32] { sha256.sha256(blanked(file, regions)) }

@@ -17,3 +17,13 @@ test changes {
 }
 
 expect differences([7], [7, 0], []) == [Range { start: 1, end: 2 }]
+
+test "a digest leaves out the regions, and nothing else" {
+  regions = [Region { start: 1, end: 3 }, Region { start: 5, end: 9 }]
+  for same in ["aXXde", "abcdeXXXX"] { expect digest(same, regions) == digest("abcdef", regions) }
+  for other in ["Xbcdef", "abcd", "abcdefghij"] {
+    expect digest(other, regions) != digest("abcdef", regions)
+  }
+
+  expect digest([7], []) != digest([7, 0], [])
+}

@@ -8,7 +8,7 @@ import ./compare { Range }
 import ./history
 import ./paging { Page, Wanted }
 import ./roles { Technician }
-import ./state { database, Side, State, Visit }
+import ./state { database, Model, SettingsFile, Side, State, Visit }
 
 pub fn add_routes(edit router: http.Router<Text>) {
   router.with(http.Options { cpu: 2s }, group => {
@@ -47,12 +47,22 @@ const work_per_page = 32 << 20
 const work_per_visit = 1_000
 const work_per_range = 250
 
+// Most visits find what was left, and this tells so without reading either file.
+fn is_known_to_match(left: SettingsFile, found: SettingsFile, model: Model) -> Bool {
+  left.model == found.model
+    and left.fingerprint == found.fingerprint
+    and found.fingerprint.version == model.version
+}
+
 // Compares what this visit found with what the one before it left.
 fn finding_at(state: State, id: Str, visit: Visit, edit work: Int) -> Finding? {
   (earlier_id, earlier) = try history.previous(state, visit)
+  model = history.model_of(state, visit.before)
+  if is_known_to_match(earlier.after, visit.before, model) { return none }
+
   left = history.content(state, earlier_id, :after)
   found = history.content(state, id, :before)
-  ranges = compare.differences(left, found, history.model_of(state, visit.before).ignored)
+  ranges = compare.differences(left, found, model.ignored)
   work += left.size + found.size + ranges.size * work_per_range
   if ranges.is_empty() { return none }
 

@@ -46,14 +46,14 @@ pub fn record(
 }
 
 fn describe(state: State, file: NewFile) -> SettingsFile {
-  if not state.models.has(file.model) {
-    fail error.bad_request("no engineer has defined that model", code: "unknown_model")
-  }
+  model = state.models.get(file.model)
+    else fail error.bad_request("no engineer has defined that model", code: "unknown_model")
 
   SettingsFile {
     model: file.model,
     size: file.content.size,
     sha256: codec.hex(sha256.sha256(file.content)),
+    fingerprint: model.fingerprint(file.content),
   }
 }
 

@@ -14,6 +14,7 @@ import ./accounts
 import ./findings
 import ./intersections
 import ./models
+import ./refresh
 import ./roles { Role }
 import ./state { database }
 import ./visits
@@ -24,6 +25,7 @@ fn add_routes(edit router: http.Router<Text>) {
   models.add_routes(edit router)
   visits.add_routes(edit router)
   findings.add_routes(edit router)
+  refresh.add_job(edit router)
   router.health("/healthz", () => true)
 }
 

@@ -26,9 +26,10 @@ data NewModel is Json { ignored: List<Region> }
 
 fn save(engineer: Engineer, request: Request, model: Str, new: NewModel) -> Response {
   code = parse_code("model", model)
-  database.write(request, engineer.caller, (state, _) => {
-    status: u16 = if state.models.has(code) { 200 } else { 201 }
-    state.models.put(code, Model { ignored: new.ignored })
+  database.write(request, engineer.caller, (state, tx) => {
+    existed = state.models.update(code, row => row.set_ignored(new.ignored, tx.now))
+    if not existed { state.models.insert(code, Model { ignored: new.ignored }) }
+    status: u16 = if existed { 200 } else { 201 }
     http.json_of(status, ModelView { code, ignored: new.ignored })
   })
 }

@@ -20,7 +20,30 @@ pub type Name = Text where 1 <= it.size <= 200
 
 pub data Intersection { name: Name }
 
-pub data Model { ignored: List<Region> }
+// Stands for all of a file but its ignored regions, as they were at this version of its model. It
+// finds files with the same settings, without reading any.
+pub data Fingerprint { version: Int, digest: [u8; 32] }
+
+// `refresh_at` is set for as long as any file may have an older version's fingerprint.
+pub data Model { ignored: List<Region>, version: Int = 0, refresh_at: Moment? = none }
+
+pub fn Model.set_ignored(edit self, regions: [Region], now: Moment) {
+  if @ignored == regions { return }
+
+  @ignored = regions
+  @version += 1
+  @refresh_at = now
+}
+
+pub fn Model.fingerprint(self, content: [u8]) -> Fingerprint {
+  Fingerprint { version: @version, digest: compare.digest(content, @ignored) }
+}
+
+pub data ModelIndexes { refresh: store.Due }
+
+pub ModelIndexes is store.Indexes<Text, Model> {
+  fn add_keys(edit self, _code: Text, model: Model) { @refresh.add(model.refresh_at) }
+}
 
 // Who did something, and when by the server's clock.
 pub data Author is Json { id: Text, name: Text, at: Moment }
@@ -35,7 +58,7 @@ pub type Side = before | after
 pub Side is Json
 
 // A visit's two files have different models if the controller was replaced with another kind.
-pub data SettingsFile { model: Text, size: Size, sha256: Text }
+pub data SettingsFile { model: Text, size: Size, sha256: Text, fingerprint: Fingerprint }
 
 pub type Note = Text where it.size <= 4_000
 
@@ -68,20 +91,24 @@ fn SettingsFile.is_same_file(self, other: SettingsFile) -> Bool {
   @model == other.model and @size == other.size and @sha256 == other.sha256
 }
 
-// `chain` has each intersection's visits in the order that they happened, and `timeline` has the
-// whole city's.
-pub data VisitIndexes { chain: store.Index<(Text, Moment)>, timeline: store.Index<(Moment, Text)> }
+pub data VisitIndexes {
+  chain: store.Index<(Text, Moment)>,     // each intersection's visits, in the order they happened
+  timeline: store.Index<(Moment, Text)>,  // the whole city's
+  version: store.Index<(Text, Int)>,      // by each file's model, and its fingerprint's version
+}
 
 pub VisitIndexes is store.Indexes<Text, Visit> {
   fn add_keys(edit self, _id: Text, visit: Visit) {
     @chain.add_unique((visit.intersection, visit.happened_at))
     @timeline.add((visit.happened_at, visit.intersection))
+    @version.add((visit.before.model, visit.before.fingerprint.version))
+    @version.add((visit.after.model, visit.after.fingerprint.version))
   }
 }
 
 pub type State {
   pub intersections: store.Table<Text, Intersection> = store.Table(),
-  pub models: store.Table<Text, Model> = store.Table(),
+  pub models: store.Table<Text, Model, store.InMemory, ModelIndexes> = store.Table(),
   pub visits: store.Table<Text, Visit, store.InMemory, VisitIndexes> = store.Table(),
 
   // The files' bytes, by visit and side. They're saved in the same change as their visit.
@@ -109,8 +136,19 @@ pub State is saved_state.Stored {
       intersections_ok,
     )
 
-    models_ok = models.all_changes(before.models, (_, _, new) => is_engineer and new is not none)
+    models_ok = models.all_changes(before.models, (_, was, now) => {
+      now is some(model) and (is_engineer or was?.ignored == some(model.ignored))
+    })
+
     tx.guard_rule("only an engineer says what's ignored, and nobody removes a model", models_ok)
+
+    fingerprints_expire = models.all_changes(before.models, (_, was, now) => {
+      (some(earlier), some(model)) = (was, now) else return true
+      model.ignored == earlier.ignored
+        or (model.version > earlier.version and model.refresh_at is not none)
+    })
+
+    tx.guard_rule("new regions call for new fingerprints", fingerprints_expire)
 
     visits_kept = visits.all_changes(before.visits, (_, was, now) => {
       earlier = was else return true

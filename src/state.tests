@@ -7,7 +7,8 @@ fn sample_state() -> State {
   var state = State {}
   state.intersections.put("oak", Intersection { name: "Oak" })
   state.models.put("asc3", Model { ignored: [] })
-  file = SettingsFile { model: "asc3", size: 1, sha256: "a" }
+  fingerprint = Fingerprint { version: 0, digest: [0; 32] }
+  file = SettingsFile { model: "asc3", size: 1, sha256: "a", fingerprint }
   state.visits.put("v1", Visit {
     intersection: "oak",
     happened_at: Moment.epoch(),
@@ -37,10 +38,18 @@ test "only an engineer saves an intersection, and nobody removes one" {
 }
 
 test "only an engineer says what's ignored, and nobody removes a model" {
-  model = Model { ignored: [Region { start: 0, end: 4 }] }
+  var model = Model { ignored: [] }
+  model.set_ignored([Region { start: 0, end: 4 }], Moment.epoch())
   expect is_allowed(:engineer, state => state.models.put("asc3", model))
   expect not is_allowed(:technician, state => state.models.put("asc3", model))
   expect not is_allowed(:admin, state => state.models.remove("asc3"))
+}
+
+test "new regions call for new fingerprints" {
+  model = Model { ignored: [Region { start: 0, end: 4 }] }
+  for forgetful in [Model { ..model, version: 1 }, Model { ..model, refresh_at: Moment.epoch() }] {
+    expect not is_allowed(:engineer, state => state.models.put("asc3", forgetful))
+  }
 }
 
 fn may_edit_visit(role: Role, make_edit: fn(edit Visit)) -> Bool {

@@ -1,0 +1,44 @@
+// Takes a model's fingerprints again after its ignored regions have changed. That reads every file
+// of the model, so it's done in the background, in small steps that survive a restart.
+import server/http
+import server/jobs
+import server/saved_state { Tx }
+import ./history
+import ./state { database, Side, State }
+
+// Uploads wait for a step, so each one is short.
+const visits_per_step = 100
+const bytes_per_step = 4 << 20
+
+pub fn add_job(edit router: http.Router<Text>) {
+  router.background(() => jobs.when_due(database, s => s.models.times(it => it.refresh), step))
+}
+
+fn stale_visits(state: State, code: Text, version: Int) -> List<Text> {
+  walk = state.visits.all_by(it => it.version).under(code).before((code, version))
+  walk.limit(visits_per_step).keys()
+}
+
+fn step(edit state: State, edit _tx: Tx, code: Str) {
+  var model = state.models.get(code) else panic("a row that's due is there")
+  due = model.refresh_at else panic("a row that's due has a time")
+  var bytes_read = 0
+  for id in stale_visits(state, code, model.version) {
+    if bytes_read >= bytes_per_step { break }
+
+    var visit = history.visit(state, id)
+    for side in Side.all {
+      edit file = visit.file(side)
+      if file.model == code and file.fingerprint.version != model.version {
+        file.fingerprint = model.fingerprint(history.content(state, id, side))
+        bytes_read += file.size
+      }
+    }
+
+    state.visits.put(id, visit)
+  }
+
+  is_done = stale_visits(state, code, model.version).is_empty()
+  model.refresh_at = if is_done { none } else { due + 1ms }
+  state.models.put(code, model)
+}

@@ -4,11 +4,12 @@ import error
 import json { Json }
 import server/http { Request }
 import server/verbs { Verbs }
+import ./causes { Cause, Explanation, Sighting }
 import ./compare { Range }
 import ./history
 import ./paging { Page, Wanted }
 import ./roles { Technician }
-import ./state { database, Model, SettingsFile, Side, State, Visit }
+import ./state { database, Model, SettingsFile, State, Visit }
 
 pub fn add_routes(edit router: http.Router<Text>) {
   router.with(http.Options { cpu: 2s }, group => {
@@ -17,29 +18,15 @@ pub fn add_routes(edit router: http.Router<Text>) {
   })
 }
 
-// Says where and when a file was seen.
-data Sighting is Json {
-  visit: Text,
-  side: Side,
-  intersection: Text,
-  happened_at: Moment,
-  model: Text,
-  size: Size,
+data Finding {
+  cause: Cause,
+  left: Sighting,
+  found: Sighting,
+  matches: Sighting?,
+  ranges: List<Range>,
 }
 
-fn Sighting.of(id: Str, visit: Visit, side: Side) -> Sighting {
-  file = visit.file(side)
-  Sighting {
-    visit: id,
-    side,
-    intersection: visit.intersection,
-    happened_at: visit.happened_at,
-    model: file.model,
-    size: file.size,
-  }
-}
-
-data Finding is Json { left: Sighting, found: Sighting, ranges: List<Range> }
+Finding is Json { writes_null = true }
 
 // The work that one page may take, so that a long history or huge files can't stall a request. A
 // unit is about what it takes to compare one byte.
@@ -66,11 +53,15 @@ fn finding_at(state: State, id: Str, visit: Visit, edit work: Int) -> Finding? {
   work += left.size + found.size + ranges.size * work_per_range
   if ranges.is_empty() { return none }
 
-  Finding {
-    left: Sighting.of(earlier_id, earlier, :after),
-    found: Sighting.of(id, visit, :before),
-    ranges,
+  seen = Sighting.of(id, visit, :before)
+  Explanation { cause, matches } = if causes.same_settings(state, visit) is some(same) {
+    work += same.size * work_per_visit
+    causes.classify(seen, same)
+  } else {
+    Explanation { cause: :pending }
   }
+
+  Finding { cause, left: Sighting.of(earlier_id, earlier, :after), found: seen, matches, ranges }
 }
 
 // Returns the visit that's listed after `last`, going back in time, at one intersection or at all.

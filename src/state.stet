@@ -60,6 +60,9 @@ pub Side is Json
 // A visit's two files have different models if the controller was replaced with another kind.
 pub data SettingsFile { model: Text, size: Size, sha256: Text, fingerprint: Fingerprint }
 
+// Files with the same settings have the same key, once their fingerprints are up to date.
+pub fn SettingsFile.settings(self) -> (Text, [u8; 32]) { (@model, @fingerprint.digest) }
+
 pub type Note = Text where it.size <= 4_000
 
 pub data Visit {
@@ -92,9 +95,10 @@ fn SettingsFile.is_same_file(self, other: SettingsFile) -> Bool {
 }
 
 pub data VisitIndexes {
-  chain: store.Index<(Text, Moment)>,     // each intersection's visits, in the order they happened
+  chain: store.Index<(Text, Moment)>,  // each intersection's visits, in the order they happened
   timeline: store.Index<(Moment, Text)>,  // the whole city's
-  version: store.Index<(Text, Int)>,      // by each file's model, and its fingerprint's version
+  version: store.Index<(Text, Int)>,  // by each file's model, and its fingerprint's version
+  settings: store.Index<(Text, [u8; 32])>,  // by each file's `settings`
 }
 
 pub VisitIndexes is store.Indexes<Text, Visit> {
@@ -103,6 +107,8 @@ pub VisitIndexes is store.Indexes<Text, Visit> {
     @timeline.add((visit.happened_at, visit.intersection))
     @version.add((visit.before.model, visit.before.fingerprint.version))
     @version.add((visit.after.model, visit.after.fingerprint.version))
+    @settings.add(visit.before.settings())
+    @settings.add(visit.after.settings())
   }
 }
 

@@ -15,6 +15,7 @@ import ./findings
 import ./intersections
 import ./models
 import ./refresh
+import ./replacements
 import ./roles { Role }
 import ./state { database }
 import ./visits
@@ -25,6 +26,7 @@ fn add_routes(edit router: http.Router<Text>) {
   models.add_routes(edit router)
   visits.add_routes(edit router)
   findings.add_routes(edit router)
+  replacements.add_routes(edit router)
   refresh.add_job(edit router)
   router.health("/healthz", () => true)
 }
@@ -40,7 +42,7 @@ fn main() {
   http_config = http.Config {
     max_body: 65_536,
     staff_role: Int(Role.admin),
-    logged_params: ["intersection", "member", "model", "visit"],
+    logged_params: ["intersection", "member", "model", "visit", "side"],
   }
 
   // Check the settings first, since opening the data may upgrade it, and that can't be undone.

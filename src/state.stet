@@ -58,7 +58,13 @@ pub type Side = before | after
 pub Side is Json
 
 // A visit's two files have different models if the controller was replaced with another kind.
-pub data SettingsFile { model: Text, size: Size, sha256: Text, fingerprint: Fingerprint }
+pub data SettingsFile {
+  model: Text,
+  size: Size,
+  sha256: Text,
+  fingerprint: Fingerprint,
+  approval: Author? = none,
+}
 
 // Files with the same settings have the same key, once their fingerprints are up to date.
 pub fn SettingsFile.settings(self) -> (Text, [u8; 32]) { (@model, @fingerprint.digest) }
@@ -99,6 +105,7 @@ pub data VisitIndexes {
   timeline: store.Index<(Moment, Text)>,  // the whole city's
   version: store.Index<(Text, Int)>,  // by each file's model, and its fingerprint's version
   settings: store.Index<(Text, [u8; 32])>,  // by each file's `settings`
+  approved: store.Index<(Text, Text)>,  // by intersection, and each approved file's model
 }
 
 pub VisitIndexes is store.Indexes<Text, Visit> {
@@ -109,6 +116,8 @@ pub VisitIndexes is store.Indexes<Text, Visit> {
     @version.add((visit.after.model, visit.after.fingerprint.version))
     @settings.add(visit.before.settings())
     @settings.add(visit.after.settings())
+    if visit.before.approval is not none { @approved.add((visit.intersection, visit.before.model)) }
+    if visit.after.approval is not none { @approved.add((visit.intersection, visit.after.model)) }
   }
 }
 
@@ -162,6 +171,14 @@ pub State is saved_state.Stored {
     })
 
     tx.guard_rule("a visit is never rewritten or removed", visits_kept)
+
+    approvals_ok = visits.all_changes(before.visits, (_, was, now) => {
+      is_engineer
+        or (was?.before.approval == now?.before.approval
+          and was?.after.approval == now?.after.approval)
+    })
+
+    tx.guard_rule("only an engineer gives or revokes an approval", approvals_ok)
 
     contents_kept = contents.all_old_rows(before.contents, _ => false)
     tx.guard_rule("a file is never rewritten or removed", contents_kept)

@@ -71,3 +71,16 @@ test "a file is never rewritten or removed" {
   expect not is_allowed(:admin, state => state.contents.put(("v1", "after"), [2]))
   expect not is_allowed(:admin, state => state.contents.remove(("v1", "after")))
 }
+
+test "only an engineer gives or revokes an approval" {
+  side = each(Side.all)
+  expect may_edit_visit(:engineer, visit => { visit.file(side).approval = tom() })
+  expect not may_edit_visit(:technician, visit => { visit.file(side).approval = tom() })
+
+  // Nor can a visit arrive with one.
+  var visit = sample_state().visits.get("v1") else panic("it's in the sample")
+  visit.happened_at += 1h
+  expect is_allowed(:technician, state => state.visits.put("v2", visit))
+  visit.file(side).approval = tom()
+  expect not is_allowed(:technician, state => state.visits.put("v2", visit))
+}

@@ -21,13 +21,13 @@ pub fn add_routes(edit router: http.Router<Text>) {
   })
 }
 
-data FileView is Json { model: Text, size: Size, sha256: Text }
+pub data FileView is Json { model: Text, size: Size, sha256: Text, approval: Author? }
 
 fn FileView.of(file: SettingsFile) -> FileView {
-  FileView { model: file.model, size: file.size, sha256: file.sha256 }
+  FileView { model: file.model, size: file.size, sha256: file.sha256, approval: file.approval }
 }
 
-data VisitView is Json {
+pub data VisitView is Json {
   id: Text,
   intersection: Text,
   happened_at: Moment,
@@ -37,7 +37,7 @@ data VisitView is Json {
   after: FileView,
 }
 
-fn VisitView.of(id: Str, visit: Visit) -> VisitView {
+pub fn VisitView.of(id: Str, visit: Visit) -> VisitView {
   VisitView {
     id,
     intersection: visit.intersection,

@@ -1,0 +1,64 @@
+import server/scenarios { Reply, TestClient }
+import ./scene { Upload, visit_on, with_city }
+
+with scenarios
+
+fn approval(id: Str, side: Side) -> Text { "/visits/{id}/files/{side.name}/approval" }
+
+fn at_oak(client: TestClient, model: Str = "asc3") -> Reply {
+  client.get("/intersections/oak/replacement?model={model}")
+}
+
+test "nothing is offered until an engineer approves it" {
+  with_city((eve, tom) => {
+    id = visit_on(tom, 1, "oak", "10aaaa", "11bbbb")
+    expect tom.put(approval(id, :after), "").status() == 403
+    expect at_oak(tom).status() == 404 and at_oak(tom).contains("none_approved")
+
+    approved = eve.put(approval(id, :after), "")
+    expect approved.text_at("after.approval.name") == "eve"
+    file = at_oak(tom)
+    expect file.body == "11bbbb"
+      and file.header("x-visit") == id
+      and file.header("x-side") == "after"
+    expect file.header("x-sha256") == approved.text_at("after.sha256")
+    expect file.header("cache-control").contains("no-store")
+    expect tom.delete(approval(id, :after)).status() == 403
+    expect eve.put(approval("nothing", :after), "").status() == 404
+  })
+}
+
+test "a file is offered only for its own intersection and model" {
+  with_city((eve, tom) => {
+    _ = eve.put(approval(visit_on(tom, 5, "elm", "10eeee", "11eeee"), :after), "")
+    swap =
+      Upload { before: "old unit", after: "new unit", extra: [("after_model", "m60")] }.record(tom)
+    _ = eve.put(approval(swap, :after), "")
+    expect at_oak(tom, "asc3").status() == 404 and at_oak(tom, "m60").body == "new unit"
+
+    _ = eve.put(approval(swap, :before), "")
+    expect at_oak(tom, "asc3").body == "old unit" and at_oak(tom, "m60").body == "new unit"
+    expect tom.get("/intersections/oak/replacement").status() == 400
+  })
+}
+
+test "the latest file goes by when its visit happened, and revoking goes back one" {
+  with_city((eve, tom) => {
+    newer = visit_on(tom, 20, "oak", "20cccc", "21dddd")
+    older = visit_on(tom, 10, "oak", "10aaaa", "11bbbb")
+    _ = visit_on(tom, 25, "oak", "30dddd", "31eeee")
+    files = [
+      (newer, Side.after, "21dddd"),
+      (newer, Side.before, "20cccc"),
+      (older, Side.after, "11bbbb"),
+    ]
+    for (id, side, _) in files { _ = eve.put(approval(id, side), "") }
+
+    for (id, side, content) in files {
+      expect at_oak(tom).body == content
+      expect eve.delete(approval(id, side)).status() == 200
+    }
+
+    expect at_oak(tom).status() == 404
+  })
+}

@@ -76,7 +76,9 @@ pub fn model_of(state: State, file: SettingsFile) -> Model {
 }
 
 spec fn leads_to(earlier: Visit, later: Visit) -> Bool {
-  earlier.intersection == later.intersection and earlier.happened_at < later.happened_at
+  earlier.withdrawn is none
+    and earlier.intersection == later.intersection
+    and earlier.happened_at < later.happened_at
 }
 
 // Returns the visit that this one is compared with.
@@ -99,7 +101,7 @@ pub fn previous(state: State, later: Visit) -> (Text, Visit)? {
 }
 
 spec fn is_before(visit: Visit, intersection: Text, at: Moment) -> Bool {
-  (visit.intersection, visit.happened_at) < (intersection, at)
+  visit.withdrawn is none and (visit.intersection, visit.happened_at) < (intersection, at)
 }
 
 // Returns the id, if any, that comes just before this place in the index.

@@ -17,6 +17,10 @@ pub fn add_routes(edit router: http.Router<Text>) {
 fn approve(engineer: Engineer, request: Request, visit: Str, side: Side) -> Response {
   database.write(request, engineer.caller, (state, tx) => {
     var row = history.visit(state, visit)
+    if row.withdrawn is not none {
+      fail error.conflict("the visit was withdrawn", code: "withdrawn")
+    }
+
     if row.file(side).approval is none { row.file(side).approval = Author.of(tx) }
     state.visits.put(visit, row)
     http.json_of(200, VisitView.of(visit, row))
@@ -34,7 +38,10 @@ fn revoke(engineer: Engineer, request: Request, visit: Str, side: Side) -> Respo
 
 spec fn may_offer(visit: Visit, side: Side, intersection: Text, model: Text) -> Bool {
   file = if side is :before { visit.before } else { visit.after }
-  visit.intersection == intersection and file.model == model and file.approval is not none
+  visit.withdrawn is none
+    and visit.intersection == intersection
+    and file.model == model
+    and file.approval is not none
 }
 
 data Offer { visit: Text, side: Side, sha256: Text, content: List<u8> }

@@ -78,6 +78,9 @@ pub data Visit {
   note: Note,
   before: SettingsFile,
   after: SettingsFile,
+
+  // Set if an engineer found that it was uploaded by mistake. It's kept, but counts for nothing.
+  withdrawn: Author? = none,
 }
 
 pub fn Visit.file(self, side: Side) -> edit SettingsFile {
@@ -100,7 +103,9 @@ fn SettingsFile.is_same_file(self, other: SettingsFile) -> Bool {
   @model == other.model and @size == other.size and @sha256 == other.sha256
 }
 
+// Only `listed` has the withdrawn visits.
 pub data VisitIndexes {
+  listed: store.Index<(Text, Moment)>,
   chain: store.Index<(Text, Moment)>,  // each intersection's visits, in the order they happened
   timeline: store.Index<(Moment, Text)>,  // the whole city's
   version: store.Index<(Text, Int)>,  // by each file's model, and its fingerprint's version
@@ -110,6 +115,9 @@ pub data VisitIndexes {
 
 pub VisitIndexes is store.Indexes<Text, Visit> {
   fn add_keys(edit self, _id: Text, visit: Visit) {
+    @listed.add((visit.intersection, visit.happened_at))
+    if visit.withdrawn is not none { return }
+
     @chain.add_unique((visit.intersection, visit.happened_at))
     @timeline.add((visit.happened_at, visit.intersection))
     @version.add((visit.before.model, visit.before.fingerprint.version))
@@ -179,6 +187,12 @@ pub State is saved_state.Stored {
     })
 
     tx.guard_rule("only an engineer gives or revokes an approval", approvals_ok)
+
+    withdrawals_ok = visits.all_changes(before.visits, (_, was, now) => {
+      was?.withdrawn == now?.withdrawn or (is_engineer and was?.withdrawn is none)
+    })
+
+    tx.guard_rule("only an engineer withdraws a visit, and that's final", withdrawals_ok)
 
     contents_kept = contents.all_old_rows(before.contents, _ => false)
     tx.guard_rule("a file is never rewritten or removed", contents_kept)

@@ -84,3 +84,15 @@ test "only an engineer gives or revokes an approval" {
   visit.file(side).approval = tom()
   expect not is_allowed(:technician, state => state.visits.put("v2", visit))
 }
+
+test "only an engineer withdraws a visit, and that's final" {
+  expect may_edit_visit(:engineer, visit => { visit.withdrawn = tom() })
+  expect not may_edit_visit(:technician, visit => { visit.withdrawn = tom() })
+
+  var before = sample_state(), tx = saved_state.fake_tx("ann", Moment.epoch(), Int(Role.admin))
+  _ = before.visits.update("v1", visit => { visit.withdrawn = tom() })
+  var after = copy before
+  _ = after.visits.update("v1", visit => { visit.withdrawn = none })
+  saved_state.run_rules(before, after, edit tx)
+  expect tx.broken_rule is not none
+}

@@ -16,6 +16,7 @@ pub fn add_routes(edit router: http.Router<Text>) {
   router.read("GET /intersections/:intersection/visits", list)
   router.read("GET /visits/:visit", show)
   router.read("GET /visits/:visit/files/:side", download)
+  router.write("POST /visits/:visit/withdrawal", withdraw)
   router.with(http.Options { max_body: 2 * max_file_bytes + 65_536, cpu: 1s }, group => {
     group.write("POST /intersections/:intersection/visits", upload)
   })
@@ -35,6 +36,7 @@ pub data VisitView is Json {
   note: Text,
   before: FileView,
   after: FileView,
+  withdrawn: Author?,
 }
 
 pub fn VisitView.of(id: Str, visit: Visit) -> VisitView {
@@ -46,6 +48,7 @@ pub fn VisitView.of(id: Str, visit: Visit) -> VisitView {
     note: visit.note,
     before: FileView.of(visit.before),
     after: FileView.of(visit.after),
+    withdrawn: visit.withdrawn,
   }
 }
 
@@ -98,11 +101,21 @@ fn upload(
   })
 }
 
+// Without this, one upload to the wrong intersection or date would raise findings for good.
+fn withdraw(engineer: Engineer, request: Request, visit: Str) -> Response {
+  database.write(request, engineer.caller, (state, tx) => {
+    var row = history.visit(state, visit)
+    if row.withdrawn is none { row.withdrawn = Author.of(tx) }
+    state.visits.put(visit, row)
+    http.json_of(200, VisitView.of(visit, row))
+  })
+}
+
 // The visit that happened last comes first.
 fn list(_: Technician, request: Request, intersection: Str, wanted: Wanted) -> Page<VisitView> {
   database.read(request, state => {
     history.check_intersection(state, intersection)
-    visits = state.visits.all_by(it => it.chain).under(intersection).reversed()
+    visits = state.visits.all_by(it => it.listed).under(intersection).reversed()
     Page.of(visits.page(wanted.from, wanted.limit, (id, visit) => VisitView.of(id, visit)))
   })
 }

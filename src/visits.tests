@@ -1,5 +1,5 @@
 import server/scenarios { power_loss, start }
-import ./scene { Upload, with_city }
+import ./scene { Upload, visit_on, with_city }
 
 with scenarios
 
@@ -78,5 +78,28 @@ test "a bad upload is refused, and saves nothing" {
     expect tom.get("/intersections/nowhere/visits").status() == 404
     expect tom.get("/intersections/oak/visits").int_at("items.size") == 0
     expect Upload { happened_at: "2027-03-01T09:04:00Z" }.send(tom).status() == 201
+  })
+}
+
+test "a withdrawn visit is still listed, but isn't compared, blamed or offered" {
+  with_city((eve, tom) => {
+    _ = visit_on(tom, 1, "oak", "10aaaa", "11aaaa")
+    mistake = visit_on(tom, 2, "oak", "20eeee", "21eeee")
+    _ = visit_on(tom, 3, "oak", "30aaaa", "31aaaa")
+    _ = visit_on(tom, 4, "oak", "40eeee", "41aaaa")
+    _ = eve.put("/visits/{mistake}/files/after/approval", "")
+    expect tom.get("/findings").int_at("items.size") == 3
+
+    expect tom.post("/visits/{mistake}/withdrawal", "").status() == 403
+    expect eve.post("/visits/{mistake}/withdrawal", "").status() == 200
+    findings = tom.get("/findings")
+    expect findings.int_at("items.size") == 1
+      and findings.text_at("items.0.cause") == "unknown_change"
+    expect tom.get("/intersections/oak/replacement?model=asc3").status() == 404
+    expect eve.put("/visits/{mistake}/files/before/approval", "").status() == 409
+    expect tom.get("/intersections/oak/visits").text_at("items.2.withdrawn.name") == "eve"
+
+    // Its time is free for the right upload.
+    expect visit_on(tom, 2, "oak", "20aaaa", "21aaaa") != mistake
   })
 }

@@ -1,4 +1,7 @@
 import server/scenarios
+import ./compare { Region }
+import ./history { NewFile, NewVisit }
+import ./state { Author, Intersection }
 import ./scene { visit_on, with_city }
 
 test "a change between two visits is a finding, unless it's only in the clock" with scenarios {
@@ -63,4 +66,45 @@ test "findings come in pages, latest first, for the city or one intersection" wi
     expect tom.get("/intersections/nowhere/findings").status() == 404
     expect tom.get("/findings?from=nothing").status() == 400
   })
+}
+
+// Has no background job, so fingerprints stay as they were taken.
+fn state_with_visits(found_and_left: [(Str, Str)]) -> State {
+  var state = State {}
+  state.intersections.put("oak", Intersection { name: "Oak" })
+  state.models.put("asc3", Model { ignored: [Region { start: 0, end: 1 }] })
+  for i, (found, left) in found_and_left {
+    at = Moment.epoch() + 1h * i
+    before = NewFile { model: "asc3", content: copy found.bytes }
+    after = NewFile { model: "asc3", content: copy left.bytes }
+    new = NewVisit { happened_at: at, note: "", before, after }
+    _ = history.record(edit state, "v{i}", "oak", new, Author { id: "t", name: "tom", at })
+  }
+
+  state
+}
+
+test "until fingerprints are refreshed, a finding's ranges are exact and its cause is pending" {
+  // The first link matches only under the old region, and the second only under the new one.
+  var state = state_with_visits([("0a", "1a"), ("2a", "3a"), ("3b", "4b")])
+  _ = state.models.update(
+    "asc3",
+    model => model.set_ignored([Region { start: 1, end: 2 }], Moment.epoch()),
+  )
+
+  items = page(state, none, Wanted {}, work_per_page).items
+  expect items.map(item => (item.found.visit, item.cause)) == [("v1", :pending)]
+  expect items[0].ranges == [Range { start: 0, end: 1 }]
+}
+
+test "a page that runs out of work ends early, and the next goes on from there" {
+  state = state_with_visits([("0a", "0a"), ("0b", "0b"), ("0b", "0b"), ("0c", "0c")])
+  var pages = List<List<Text>>(), from = ""
+  loop {
+    current = page(state, none, Wanted { from }, 1)
+    pages.push(current.items.map(item => item.found.visit))
+    from = current.next else break
+  }
+
+  expect pages == [["v3"], [], ["v1"], []]
 }

@@ -58,7 +58,7 @@ pub fn Upload.send(self, client: TestClient) -> Reply {
   ]
   for (name, value) in @extra { parts.push(:field(name, value)) }
 
-  form = multipart.encode(parts)
+  form = multipart.encode(parts) catch e { panic("the form is well formed: {e}") }
   client.with_header("content-type", form.content_type)
     .call_with_bytes("POST", "/intersections/{@intersection}/visits", form.body)
 }

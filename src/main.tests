@@ -1,0 +1,128 @@
+// Scenes about the whole server: faults, races, and every route tried by every kind of caller.
+import json
+import tasks
+import server/access_test { Customer }
+import server/request_search
+import server/scenarios { Reply, TestClient, anonymous, becomes_true }
+import ./scene { Upload, add_member, hire, log_in, visit_on, with_city, with_server }
+
+with scenarios
+
+// Each day's visit finds what the day before left.
+fn upload_day(client: TestClient, day: Int) -> Reply {
+  (happened_at, before, after) = ("2027-02-1{day}T12:00:00Z", "00day{day}", "00day{day + 1}")
+  Upload { happened_at, before, after }.send(client)
+}
+
+test "whatever fails, an acknowledged visit keeps its files, and a retry doesn't save it twice" {
+  set_time_limit(5m)
+  with_city((eve, tom) => {
+    replies = simulate(() => tasks.map_index(3, day => upload_day(tom, day)))
+    for day, reply in replies {
+      if reply.end is :status(201) {
+        expect eve.get("/visits/{reply.text_at("id")}/files/before").body == "00day{day}"
+      }
+    }
+
+    for day in 0..3 {
+      id = upload_day(tom, day).text_at("id")
+      expect eve.get("/visits/{id}/files/after").body == "00day{day + 1}"
+    }
+
+    expect tom.get("/intersections/oak/visits").int_at("items.size") == 3
+    expect tom.get("/findings").int_at("items.size") == 0
+  })
+}
+
+test "of two different visits that are sent together with the same time, only one is saved" {
+  with_city((eve, tom) => {
+    statuses = simulate(only: [], () => {
+      tasks.all(
+        () => Upload { after: "one" }.send(tom).status(),
+        () => Upload { after: "two" }.send(eve).status(),
+      )
+    })
+
+    expect statuses == (201, 409) or statuses == (409, 201)
+  })
+}
+
+test "a visit that's approved and withdrawn at once isn't offered" {
+  with_city((eve, tom) => {
+    id = Upload {}.record(tom)
+    (approved, withdrawn) = simulate(
+      only: [],
+      () => tasks.all(
+        () => eve.put("/visits/{id}/files/after/approval", "").status(),
+        () => eve.post("/visits/{id}/withdrawal", "").status(),
+      ),
+    )
+
+    expect (approved == 200 or approved == 409) and withdrawn == 200
+    expect tom.get("/intersections/oak/replacement?model=asc3").status() == 404
+  })
+}
+
+test "an upload that races with new regions is classified by them" {
+  set_time_limit(2m)
+  with_city((eve, tom) => {
+    _ = visit_on(tom, 1, "oak", "10aaa1", "11bbb2")
+    (status, _, early) = simulate(
+      only: [],
+      () => tasks.all(
+        () => eve.put("/models/asc3", `{"ignored":[{"start":0,"end":2},{"start":5,"end":6}]}`)
+          .status(),
+        () => visit_on(tom, 2, "oak", "20aaa3", "21bbb4"),
+        () => tom.get("/findings").status(),
+      ),
+    )
+
+    expect status == 200 and early == 200
+    expect becomes_true(
+      10s,
+      () => tom.get("/findings").text_at("items.0.cause") == "older_settings",
+    )
+  })
+}
+
+// Everyone works for one city, so a "customer" here is just a crew with an intersection of its own.
+fn set_up_crew(name: Str) -> Customer {
+  (root, engineer) = (log_in("root"), hire("{name}-engineer", :engineer))
+  technician = hire("{name}-technician", :technician)
+  spare_id = add_member("{name}-spare", :engineer)
+  _ = root.put("/members/{spare_id}/password", "\{\"password\":\"{name}-spare password\"}")
+  _ = root.put("/members/{spare_id}/access", `{"role":"engineer","disabled":false}`)
+  password = "{name}-spare password"
+  change = json.object().put("old_password", password).put("password", password).finish()
+  _ = log_in("{name}-spare").post("/password", change)
+
+  code = name.lower_ascii()
+  _ = engineer.put("/intersections/{code}", json.object().put("name", name).finish())
+  _ = engineer.put("/models/asc3", `{"ignored":[{"start":0,"end":2}]}`)
+  ids = [1, 2, 3].map(day => visit_on(technician, day, code, "00{name} found", "00{name} left"))
+  for id in ids { _ = engineer.put("/visits/{id}/files/after/approval", "") }
+  _ = engineer.delete("/visits/{ids[0]}/files/after/approval")
+  _ = engineer.post("/visits/{ids[0]}/withdrawal", "")
+  _ = technician.get("/intersections/{code}/replacement?model=asc3")
+
+  Customer {
+    people: [root, engineer, technician],
+    refused: [
+      (engineer, "/members/*"),
+      (technician, "/members/*"),
+      (technician, "PUT DELETE /*"),
+      (technician, "/visits/:visit/files/*"),
+      (technician, "/visits/:visit/withdrawal"),
+    ],
+  }
+}
+
+test "each route refuses strangers, and the roles that aren't meant to use it" {
+  set_time_limit(5m)
+  access_test.run(with_server, set_up_crew, [:shared("/*")])
+}
+
+test "no sequence of requests breaks a rule" (seed: request_search.Seed) {
+  set_time_limit(5m)
+  request_search.run(with_server, seed, set_up_crew)
+}

@@ -74,7 +74,11 @@ data Access is Json { role: Role, disabled: Bool }
 // Someone who leaves is disabled and not removed, since the history names them.
 fn set_access(admin: Admin, request: Request, member: Str, access: Access) -> Response {
   database.write(request, admin, (_, tx) => {
-    permission = members.as_staff(admin)
+    // An admin may shut out another, or one who left would keep their access for good. Nobody may
+    // change their own, so there's always an admin left.
+    if member == tx.user_id { fail error.forbidden(code: "own_access") }
+
+    permission = members.allowed_by_app()
     if access.disabled {
       members.disable(edit tx, member, permission, database)
     } else {

@@ -1,3 +1,4 @@
+import tasks
 import server/scenarios { anonymous }
 import ./scene { add_member, hire, with_server }
 
@@ -55,5 +56,26 @@ test "a password is changed by its owner, or reset by an admin" {
     reset = scene.log_in("root").put("/members/{id}/password", `{"password":"green arrow"}`)
     expect reset.status() == 204
     expect login_status("tom", "amber arrow") == 401 and login_status("tom", "green arrow") == 200
+  })
+}
+
+test "an admin can be shut out, but one is always left" {
+  with_server(() => {
+    ada_access = "/members/{add_member("ada", :admin)}/access"
+    root_id = anonymous().post("/login", "name=root&password=root+password", :form).text_at("id")
+    (root, ada) = (scene.log_in("root"), scene.log_in("ada"))
+    shut_out = `{"role":"admin","disabled":true}`
+    expect ada.put(ada_access, shut_out).status() == 403
+
+    statuses = simulate(
+      only: [],
+      () => tasks.all(
+        () => root.put(ada_access, shut_out).status(),
+        () => ada.put("/members/{root_id}/access", shut_out).status(),
+      ),
+    )
+
+    expect (statuses.0 == 200) != (statuses.1 == 200)
+    expect [root, ada].count(admin => admin.get("/members").status() == 200) == 1
   })
 }

@@ -103,3 +103,9 @@ test "a withdrawn visit is still listed, but isn't compared, blamed or offered" 
     expect visit_on(tom, 2, "oak", "20aaaa", "21aaaa") != mistake
   })
 }
+
+test "an upload over a slow link is waited for" {
+  with_city((_, tom) => {
+    expect Upload {}.send(tom.with_slow_body(3m).with_timeout(5m)).status() == 201
+  })
+}

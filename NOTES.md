@@ -5,9 +5,12 @@
   not the one that was approved last, so that approving a late upload can't bring back old
   settings. To go back on purpose, an engineer revokes the newer approval.
 - **What if the controller is dead on arrival?** The spec has both files uploaded, so a visit with
-  no "before" file is refused. The next visit is then compared with the last one that was recorded.
+  a missing or empty file is refused. The technician can upload what the new controller came with
+  as "before", which raises a finding.
 - **Do ignored regions belong to a model or to an intersection?** We assume a controller model,
   since that's what fixes a file's layout.
+- **Should an engineer be able to mark a finding as explained?** The spec doesn't say so, and a
+  finding stays for as long as the visits and regions give rise to it.
 
 ## Rules that must always hold
 1. A difference that lies only in ignored regions never raises a finding.
@@ -22,3 +25,23 @@
    second visit.
 7. Only engineers decide what's ignored and what's approved, and nobody who isn't signed in sees
    anything.
+
+## Other rules
+- A byte that only one of two files has is a difference, unless it's in an ignored region.
+- Two files of different models are compared with the regions of the one that was found.
+- New regions apply to all past visits at once, so they can clear old findings or raise new ones.
+- An intersection's first visit has no finding, and nor does what a visit itself changed.
+- Settings count as the same if they're of one model, and differ only in its ignored regions.
+- If settings were seen both here and elsewhere, the cause is `older_settings`. Either way, `matches`
+  is the latest sighting. A visit at the same time or later explains nothing.
+- Two visits to one intersection can't have the same time. An identical upload gets 200 and the
+  visit that's there, and any other gets 409.
+- A visit may be any time in the past, but no more than five minutes ahead of the server's clock.
+- An upload's intersection and models have to be registered first. Their codes are 1 to 64 of a-z,
+  0-9, - and _.
+- Either of a visit's files can be approved, even by the engineer who uploaded it. If both are, and
+  they're of one model, the "after" file is the later.
+- Withdrawing is final. The visit stays listed and its files can be read, but it isn't compared,
+  matched or offered. Uploading it again makes a new visit, with no approvals.
+- Accounts are disabled and never removed. An admin can change anyone's access but their own, and
+  reset anyone's password but an admin's.

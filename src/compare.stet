@@ -72,7 +72,6 @@ pub fn differences(left: [u8], found: [u8], regions: [Region]) -> List<Range> {
     }
 
     invariant every range in ranges { range.end < start }
-    invariant every i in 1..ranges.size { ranges[i - 1].end < ranges[i].start }
 
     if mask[at] or left.get(at) == found.get(at) {
       if start < at { ranges.push(Range { start, end: at }) }

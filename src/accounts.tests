@@ -1,5 +1,5 @@
 import tasks
-import server/scenarios { anonymous }
+import server/scenarios { anonymous, wait }
 import ./scene { add_member, hire, with_server }
 
 with scenarios
@@ -77,5 +77,43 @@ test "an admin can be shut out, but one is always left" {
 
     expect (statuses.0 == 200) != (statuses.1 == 200)
     expect [root, ada].count(admin => admin.get("/members").status() == 200) == 1
+  })
+}
+
+test "two admins who demote each other at once leave one admin" {
+  with_server(() => {
+    ada_id = add_member("ada", :admin)
+    root_id = anonymous().post("/login", "name=root&password=root+password", :form).text_at("id")
+    (root, ada) = (scene.log_in("root"), scene.log_in("ada"))
+    demote = `{"role":"engineer","disabled":false}`
+    statuses = simulate(
+      only: [],
+      () => tasks.all(
+        () => root.put("/members/{ada_id}/access", demote).status(),
+        () => ada.put("/members/{root_id}/access", demote).status(),
+      ),
+    )
+
+    expect statuses == (200, 403) or statuses == (403, 200)
+    expect [root, ada].count(admin => admin.get("/members").status() == 200) == 1
+  })
+}
+
+test "an engineer who's demoted while a request is on its way is refused" {
+  with_server(() => {
+    access = "/members/{add_member("eve", :engineer)}/access"
+    (root, eve) = (scene.log_in("root"), scene.log_in("eve"))
+    statuses = tasks.all(
+      () => eve.with_slow_body(10s).with_timeout(1m).put("/models/asc3", `{"ignored":[]}`).status(),
+      () => {
+        wait(1s)
+        root.put(access, `{"role":"technician","disabled":false}`).status()
+      },
+    )
+
+    // The library tells a caller who has lost a role since the request began to send it again.
+    expect statuses == (503, 200)
+    expect eve.put("/models/asc3", `{"ignored":[]}`).status() == 403
+    expect root.get("/models").int_at("items.size") == 0
   })
 }

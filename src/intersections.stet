@@ -25,7 +25,8 @@ data NewIntersection is Json { name: Name }
 
 fn save(engineer: Engineer, request: Request, intersection: Str, new: NewIntersection) -> Response {
   code = parse_code("intersection", intersection)
-  database.write(request, engineer.caller, (state, _) => {
+  database.write(request, engineer.caller, (state, tx) => {
+    roles.check_engineer(tx)
     status: u16 = if state.intersections.has(code) { 200 } else { 201 }
     state.intersections.put(code, Intersection { name: new.name })
     http.json_of(status, IntersectionView { code, name: new.name })

@@ -27,6 +27,7 @@ data NewModel is Json { ignored: List<Region> }
 fn save(engineer: Engineer, request: Request, model: Str, new: NewModel) -> Response {
   code = parse_code("model", model)
   database.write(request, engineer.caller, (state, tx) => {
+    roles.check_engineer(tx)
     existed = state.models.update(code, row => row.set_ignored(new.ignored, tx.now))
     if not existed { state.models.insert(code, Model { ignored: new.ignored }) }
     status: u16 = if existed { 200 } else { 201 }

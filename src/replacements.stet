@@ -16,6 +16,7 @@ pub fn add_routes(edit router: http.Router<Text>) {
 // A file is approved for the intersection and the model that it was saved from, and no other.
 fn approve(engineer: Engineer, request: Request, visit: Str, side: Side) -> Response {
   database.write(request, engineer.caller, (state, tx) => {
+    roles.check_engineer(tx)
     var row = history.visit(state, visit)
     if row.withdrawn is not none {
       fail error.conflict("the visit was withdrawn", code: "withdrawn")
@@ -28,7 +29,8 @@ fn approve(engineer: Engineer, request: Request, visit: Str, side: Side) -> Resp
 }
 
 fn revoke(engineer: Engineer, request: Request, visit: Str, side: Side) -> Response {
-  database.write(request, engineer.caller, (state, _) => {
+  database.write(request, engineer.caller, (state, tx) => {
+    roles.check_engineer(tx)
     var row = history.visit(state, visit)
     row.file(side).approval = none
     state.visits.put(visit, row)

@@ -145,6 +145,7 @@ pub const database = saved_state.Database<State>.new()
 pub State is saved_state.Stored {
   keeps_members = true
 
+  // Each rule is proved for every route and job, and also guards each change as it's made.
   fn rules(before: State, after: State, edit tx: Tx) {
     // A new table won't compile until it's listed here.
     State { intersections, models, visits, contents } = after
@@ -154,16 +155,19 @@ pub State is saved_state.Stored {
       before.intersections,
       (_, _, new) => is_engineer and new is not none,
     )
-    tx.guard_rule(
+    kept_intersections = tx.keeps_rule(
       "only an engineer saves an intersection, and nobody removes one",
       intersections_ok,
     )
+    proved require kept_intersections
 
     models_ok = models.all_changes(before.models, (_, was, now) => {
       now is some(model) and (is_engineer or was?.ignored == some(model.ignored))
     })
 
-    tx.guard_rule("only an engineer says what's ignored, and nobody removes a model", models_ok)
+    kept_models =
+      tx.keeps_rule("only an engineer says what's ignored, and nobody removes a model", models_ok)
+    proved require kept_models
 
     fingerprints_expire = models.all_changes(before.models, (_, was, now) => {
       (some(earlier), some(model)) = (was, now) else return true
@@ -171,14 +175,16 @@ pub State is saved_state.Stored {
         or (model.version > earlier.version and model.refresh_at is not none)
     })
 
-    tx.guard_rule("new regions call for new fingerprints", fingerprints_expire)
+    kept_expiry = tx.keeps_rule("new regions call for new fingerprints", fingerprints_expire)
+    proved require kept_expiry
 
-    visits_kept = visits.all_changes(before.visits, (_, was, now) => {
+    visits_fixed = visits.all_changes(before.visits, (_, was, now) => {
       earlier = was else return true
       now is some(visit) and visit.has_same_facts(earlier) and visit.uploaded == earlier.uploaded
     })
 
-    tx.guard_rule("a visit is never rewritten or removed", visits_kept)
+    kept_visits = tx.keeps_rule("a visit is never rewritten or removed", visits_fixed)
+    proved require kept_visits
 
     approvals_ok = visits.all_changes(before.visits, (_, was, now) => {
       is_engineer
@@ -186,15 +192,19 @@ pub State is saved_state.Stored {
           and was?.after.approval == now?.after.approval)
     })
 
-    tx.guard_rule("only an engineer gives or revokes an approval", approvals_ok)
+    kept_approvals = tx.keeps_rule("only an engineer gives or revokes an approval", approvals_ok)
+    proved require kept_approvals
 
     withdrawals_ok = visits.all_changes(before.visits, (_, was, now) => {
       was?.withdrawn == now?.withdrawn or (is_engineer and was?.withdrawn is none)
     })
 
-    tx.guard_rule("only an engineer withdraws a visit, and that's final", withdrawals_ok)
+    kept_withdrawals =
+      tx.keeps_rule("only an engineer withdraws a visit, and that's final", withdrawals_ok)
+    proved require kept_withdrawals
 
-    contents_kept = contents.all_old_rows(before.contents, _ => false)
-    tx.guard_rule("a file is never rewritten or removed", contents_kept)
+    contents_fixed = contents.all_old_rows(before.contents, _ => false)
+    kept_contents = tx.keeps_rule("a file is never rewritten or removed", contents_fixed)
+    proved require kept_contents
   }
 }

@@ -104,6 +104,7 @@ fn upload(
 // Without this, one upload to the wrong intersection or date would raise findings for good.
 fn withdraw(engineer: Engineer, request: Request, visit: Str) -> Response {
   database.write(request, engineer.caller, (state, tx) => {
+    roles.check_engineer(tx)
     var row = history.visit(state, visit)
     if row.withdrawn is none { row.withdrawn = Author.of(tx) }
     state.visits.put(visit, row)

@@ -3,12 +3,28 @@ import codec
 import error
 import sha256
 import ./state { Author, Code, Model, Note, SettingsFile, Side, State, Visit }
+import ./validity
 
 // How far a technician's laptop may be ahead of the server's clock.
 const clock_slack = 5m
 
 pub data NewFile { model: Code, content: List<u8> }
 pub data NewVisit { happened_at: Moment, note: Note, before: NewFile, after: NewFile }
+
+spec fn describes_upload(file: SettingsFile, new: NewFile) -> Bool {
+  file.model == new.model and validity.describes(file, new.content)
+}
+
+spec fn is_record_of(visit: Visit, intersection: Text, new: NewVisit) -> Bool {
+  is_at(visit, intersection, new.happened_at)
+    and visit.note == new.note
+    and describes_upload(visit.before, new.before)
+    and describes_upload(visit.after, new.after)
+}
+
+spec fn is_at(visit: Visit, intersection: Text, at: Moment) -> Bool {
+  visit.withdrawn is none and visit.intersection == intersection and visit.happened_at == at
+}
 
 // Returns the visit's id. If this very visit is already recorded, that's the id that it has.
 pub fn record(
@@ -18,6 +34,35 @@ pub fn record(
   new: NewVisit,
   uploaded: Author,
 ) -> Text {
+  spec is_taken = any id: Text {
+    (old state.visits).row(id) is some(other) and is_at(other, intersection, new.happened_at)
+  }
+
+  // The visit that's acknowledged says what was sent.
+  claim if succeeds {
+    state.visits.row(result) is some(saved) and is_record_of(saved, intersection, new)
+  }
+
+  // A new one has the very bytes that were sent, and is the only visit that changes.
+  claim if succeeds and not is_taken {
+    result == new_id
+      and state.visits.differs_only_at(old state.visits, new_id)
+      and validity.content_of(state, new_id, :before) == some(new.before.content)
+      and validity.content_of(state, new_id, :after) == some(new.after.content)
+  }
+
+  // Sending it again saves nothing, and nor does a refusal.
+  claim if is_taken or fails { identical(state.visits, old state.visits) }
+
+  // An upload is accepted if its names are registered, and its time is possible and free.
+  claim if (old state.intersections).has(intersection)
+      and (old state.models).has(new.before.model)
+      and (old state.models).has(new.after.model)
+      and new.happened_at <= uploaded.at + 5m
+      and not is_taken {
+    succeeds
+  }
+
   check_intersection(state, intersection)
   if new.happened_at > uploaded.at + clock_slack {
     fail error.bad_request("the visit is dated in the future", code: "in_future")

@@ -1,10 +1,13 @@
 // Engineers approve files, and a technician who replaces a controller downloads the latest of them.
+import codec
 import error
+import sha256
 import server/http { Request, Response }
 import server/verbs { Verbs }
 import ./history
 import ./roles { Engineer, Technician }
 import ./state { Author, Code, database, SettingsFile, Side, State, Visit }
+import ./validity
 import ./visits { VisitView }
 
 pub fn add_routes(edit router: http.Router<Text>) {
@@ -54,6 +57,11 @@ fn offer(state: State, intersection: Text, model: Text) -> Offer? {
     state.visits.row(offered.visit) is some(visit)
       and may_offer(visit, offered.side, intersection, model)
       and state.contents.row((offered.visit, offered.side.name)) == some(offered.content)
+  }
+
+  // The hash that's sent with them is theirs.
+  claim if validity.has_all_files(state) and result is some(offered) {
+    offered.sha256 == codec.hex_of(sha256.sha256_of(offered.content))
   }
 
   // If there's any such file, one is offered, and none of the others is from a later visit.

@@ -5,6 +5,7 @@ import server/saved_state { Tx }
 import server/store
 import ./compare { Region }
 import ./roles { Role }
+import ./validity
 
 const code_characters = ascii_set("abcdefghijklmnopqrstuvwxyz0123456789-_")
 
@@ -206,5 +207,10 @@ pub State is saved_state.Stored {
     contents_fixed = contents.all_old_rows(before.contents, _ => false)
     kept_contents = tx.keeps_rule("a file is never rewritten or removed", contents_fixed)
     proved require kept_contents
+
+    // Only tests skip a proof, to break a rule on purpose (package.stet).
+    if not tx.skips_proof {
+      proved require if validity.has_all_files(before) { validity.has_all_files(after) }
+    }
   }
 }

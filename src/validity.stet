@@ -1,0 +1,32 @@
+// What's true of the saved data at all times. A new server starts out this way, and `State.rules`
+// proves that no route or job can change that, so a claim about a read may suppose it.
+//
+// None of this runs, since it would read and hash each file again.
+import codec
+import sha256
+import ./state { SettingsFile, Side, State, Visit }
+
+pub spec fn is_valid(state: State) -> Bool { has_all_files(state) }
+
+pub proof fn new_state_is_valid() { claim is_valid(State {}) }
+
+pub spec fn file_of(visit: Visit, side: Side) -> SettingsFile {
+  if side is :before { visit.before } else { visit.after }
+}
+
+pub spec fn content_of(state: State, id: Text, side: Side) -> List<u8>? {
+  state.contents.row((id, side.name))
+}
+
+pub spec fn describes(file: SettingsFile, content: [u8]) -> Bool {
+  file.size == content.size and file.sha256 == codec.hex_of(sha256.sha256_of(content))
+}
+
+// Each visit has both of its files, of the size and hash that it shows.
+pub spec fn has_all_files(state: State) -> Bool {
+  every id: Text, side: Side {
+    if state.visits.row(id) is some(visit) {
+      content_of(state, id, side) is some(content) and describes(file_of(visit, side), content)
+    }
+  }
+}

@@ -5,6 +5,7 @@ import server/jobs
 import server/saved_state { Tx }
 import ./history
 import ./state { database, Side, State }
+import ./validity
 
 // Uploads wait for a step, so each one is short.
 const visits_per_step = 100
@@ -14,8 +15,24 @@ pub fn add_job(edit router: http.Router<Text>) {
   router.background(() => jobs.when_due(database, s => s.models.times(it => it.refresh), step))
 }
 
+spec fn is_stale(state: State, id: Text, side: Side, code: Text, version: Int) -> Bool {
+  state.visits.row(id) is some(visit)
+    and visit.withdrawn is none
+    and validity.file_of(visit, side).model == code
+    and validity.file_of(visit, side).fingerprint.version < version
+}
+
 fn stale_visits(state: State, code: Text, version: Int) -> List<Text> {
+  // It finds none only if there are none.
+  claim every id: Text, side: Side {
+    if is_stale(state, id, side, code, version) { not result.is_empty() }
+  }
+
   walk = state.visits.all_by(it => it.version).under(code).before((code, version))
+  prove every id: Text, side: Side {
+    if is_stale(state, id, side, code, version) { walk.plan.rows.has(id) }
+  }
+
   walk.limit(visits_per_step).keys()
 }
 

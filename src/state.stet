@@ -210,7 +210,7 @@ pub State is saved_state.Stored {
 
     // Only tests skip a proof, to break a rule on purpose (package.stet).
     if not tx.skips_proof {
-      proved require if validity.has_all_files(before) { validity.has_all_files(after) }
+      proved require if validity.is_valid(before) { validity.is_valid(after) }
     }
   }
 }

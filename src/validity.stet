@@ -4,9 +4,12 @@
 // None of this runs, since it would read and hash each file again.
 import codec
 import sha256
+import ./compare
 import ./state { SettingsFile, Side, State, Visit }
 
-pub spec fn is_valid(state: State) -> Bool { has_all_files(state) }
+pub spec fn is_valid(state: State) -> Bool {
+  has_all_files(state) and has_true_fingerprints(state) and has_refreshed_fingerprints(state)
+}
 
 pub proof fn new_state_is_valid() { claim is_valid(State {}) }
 
@@ -27,6 +30,33 @@ pub spec fn has_all_files(state: State) -> Bool {
   every id: Text, side: Side {
     if state.visits.row(id) is some(visit) {
       content_of(state, id, side) is some(content) and describes(file_of(visit, side), content)
+    }
+  }
+}
+
+// Each file's model is defined. A fingerprint at that model's version is the digest of the file's
+// bytes under that model's regions, and no fingerprint is from a version that's still to come.
+pub spec fn has_true_fingerprints(state: State) -> Bool {
+  every id: Text, side: Side {
+    if state.visits.row(id) is some(visit) {
+      file = file_of(visit, side)
+      state.models.row(file.model) is some(model)
+        and content_of(state, id, side) is some(content)
+        and (file.fingerprint.version < model.version
+          or (file.fingerprint.version == model.version
+            and file.fingerprint.digest == compare.digest(content, model.ignored)))
+    }
+  }
+}
+
+// Once a model's `refresh_at` is cleared, only a withdrawn visit has an older fingerprint.
+pub spec fn has_refreshed_fingerprints(state: State) -> Bool {
+  every id: Text, side: Side {
+    if state.visits.row(id) is some(visit)
+        and visit.withdrawn is none
+        and state.models.row(file_of(visit, side).model) is some(model)
+        and model.refresh_at is none {
+      file_of(visit, side).fingerprint.version >= model.version
     }
   }
 }

@@ -24,6 +24,10 @@ pub spec fn differs_at(left: [u8], found: [u8], regions: [Region], at: Int) -> B
   not is_ignored(regions, at) and left.get(at) != found.get(at)
 }
 
+pub spec fn are_alike(left: [u8], found: [u8], regions: [Region]) -> Bool {
+  every at: Int { not differs_at(left, found, regions, at) }
+}
+
 // Says for each of the first `size` bytes whether it's ignored.
 fn ignored_mask(regions: [Region], size: Size) -> List<Bool> {
   claim result.size == size
@@ -59,7 +63,7 @@ pub fn differences(left: [u8], found: [u8], regions: [Region]) -> List<Range> {
   claim every i in 1..result.size { result[i - 1].end < result[i].start }
 
   // There's nothing to report if, and only if, the files differ only in the regions.
-  claim result.is_empty() == every at: Int { not differs_at(left, found, regions, at) }
+  claim result.is_empty() == are_alike(left, found, regions)
 
   size = max(left.size, found.size)
   mask = ignored_mask(regions, size)
@@ -84,7 +88,7 @@ pub fn differences(left: [u8], found: [u8], regions: [Region]) -> List<Range> {
 }
 
 // Returns the file with its ignored bytes set to 0, and without those that it ends with.
-fn blanked(file: [u8], regions: [Region]) -> List<u8> {
+pub fn blanked(file: [u8], regions: [Region]) -> List<u8> {
   claim every at: Int {
     if not is_ignored(regions, at) { result.get(at) == file.get(at) }
   }
@@ -108,3 +112,17 @@ pub proof fn blanked_files_match_if_nothing_differs(left: [u8], found: [u8], reg
 
 // Two files have the same digest if they differ only in the regions.
 pub fn digest(file: [u8], regions: [Region]) -> [u8; 32] { sha256.sha256(blanked(file, regions)) }
+
+// Says that these two are a collision of SHA-256. None has ever been found, but some must exist, so
+// a claim that rests on digests has to leave them out.
+pub spec fn collide(left: [u8], found: [u8]) -> Bool {
+  left != found and sha256.sha256_of(left) == sha256.sha256_of(found)
+}
+
+pub proof fn digests_match_if_nothing_differs(left: [u8], found: [u8], regions: [Region]) {
+  claim if not collide(blanked(left, regions), blanked(found, regions)) {
+    (digest(left, regions) == digest(found, regions)) == are_alike(left, found, regions)
+  }
+
+  blanked_files_match_if_nothing_differs(left, found, regions)
+}

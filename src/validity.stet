@@ -60,3 +60,50 @@ pub spec fn has_refreshed_fingerprints(state: State) -> Bool {
     }
   }
 }
+
+// This is supposed, and not proved: SHA-256 tells apart the blanked files of each model.
+pub spec fn has_no_collisions(state: State) -> Bool {
+  every id: Text, side: Side, other_id: Text, other_side: Side {
+    if state.visits.row(id) is some(visit)
+        and state.models.row(file_of(visit, side).model) is some(model)
+        and content_of(state, id, side) is some(content)
+        and content_of(state, other_id, other_side) is some(other) {
+      not compare.collide(
+        compare.blanked(other, model.ignored),
+        compare.blanked(content, model.ignored),
+      )
+    }
+  }
+}
+
+// Says whether a file has the settings that a visit found, going by their bytes.
+pub spec fn has_settings_found(state: State, id: Text, side: Side, found_id: Text) -> Bool {
+  state.visits.row(id) is some(visit)
+    and state.visits.row(found_id) is some(finder)
+    and file_of(visit, side).model == finder.before.model
+    and state.models.row(finder.before.model) is some(model)
+    and content_of(state, id, side) is some(content)
+    and content_of(state, found_id, :before) is some(found)
+    and compare.are_alike(content, found, model.ignored)
+}
+
+// So fingerprints that are up to date can stand in for the files.
+pub proof fn fingerprints_tell(state: State, id: Text, side: Side, found_id: Text) {
+  require is_valid(state), has_no_collisions(state)
+  claim if state.visits.row(id) is some(visit)
+      and state.visits.row(found_id) is some(finder)
+      and state.models.row(finder.before.model) is some(model)
+      and file_of(visit, side).model == finder.before.model
+      and file_of(visit, side).fingerprint.version == model.version
+      and finder.before.fingerprint.version == model.version {
+    (file_of(visit, side).fingerprint.digest == finder.before.fingerprint.digest)
+      == has_settings_found(state, id, side, found_id)
+  }
+
+  if state.visits.row(found_id) is some(finder)
+      and state.models.row(finder.before.model) is some(model)
+      and content_of(state, id, side) is some(content)
+      and content_of(state, found_id, :before) is some(found) {
+    compare.digests_match_if_nothing_differs(content, found, model.ignored)
+  }
+}

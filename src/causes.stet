@@ -93,7 +93,7 @@ fn latest(sightings: [Sighting]) -> Sighting? {
   sightings.max_by(seen => (seen.happened_at, seen.side is :after))
 }
 
-spec fn has_fingerprint_found(state: State, id: Text, side: Side, finder: Visit) -> Bool {
+pub spec fn has_fingerprint_found(state: State, id: Text, side: Side, finder: Visit) -> Bool {
   state.visits.row(id) is some(visit)
     and visit.withdrawn is none
     and file_of(visit, side).model == finder.before.model

@@ -1,5 +1,7 @@
 // Findings are worked out from the visits whenever they're asked for, and are never stored. So a
 // late upload or a change to the ignored regions can't leave a stale one behind.
+part finding_rules
+
 import error
 import json { Json }
 import server/http { Request }
@@ -9,7 +11,8 @@ import ./compare { Range }
 import ./history
 import ./paging { Page, Wanted }
 import ./roles { Technician }
-import ./state { database, Model, SettingsFile, State, Visit }
+import ./state { database, Model, SettingsFile, Side, State, Visit }
+import ./validity { content_of, is_sound }
 
 pub fn add_routes(edit router: http.Router<Text>) {
   router.with(http.Options { cpu: 2s }, group => {
@@ -43,8 +46,19 @@ fn is_known_to_match(left: SettingsFile, found: SettingsFile, model: Model) -> B
 
 // Compares what this visit found with what the one before it left.
 fn finding_at(state: State, id: Str, visit: Visit, edit work: Int) -> Finding? {
+  proved require state.visits.row(id) == some(visit) and visit.withdrawn is none
+
+  // There's a finding whenever a byte that isn't ignored has changed, and it's right.
+  claim if is_sound(state) and has_change(state, id) { result is not none }
+  claim if is_sound(state) and result is some(finding) {
+    finding.found.visit == id
+      and has_right_ranges(state, finding)
+      and has_right_cause(state, finding)
+  }
+
   (earlier_id, earlier) = try history.previous(state, visit)
   model = history.model_of(state, visit.before)
+  proof if is_sound(state) { validity.fingerprints_tell(state, earlier_id, :after, id) }
   if is_known_to_match(earlier.after, visit.before, model) { return none }
 
   left = history.content(state, earlier_id, :after)
@@ -55,6 +69,17 @@ fn finding_at(state: State, id: Str, visit: Visit, edit work: Int) -> Finding? {
 
   seen = Sighting.of(id, visit, :before)
   Explanation { cause, matches } = if causes.same_settings(state, visit) is some(same) {
+    prove every other_id: Text, side: Side {
+      if is_sound(state) {
+        causes.has_fingerprint_found(state, other_id, side, visit)
+          == (state.visits.row(other_id) is some(other)
+            and other.withdrawn is none
+            and validity.has_settings_found(state, other_id, side, id))
+      }
+    } by {
+      if is_sound(state) { validity.fingerprints_tell(state, other_id, side, id) }
+    }
+
     work += same.size * work_per_visit
     causes.classify(seen, same)
   } else {

@@ -120,7 +120,7 @@ pub fn model_of(state: State, file: SettingsFile) -> Model {
   state.models.get(file.model) else panic("a file's model is defined, and is never removed")
 }
 
-spec fn leads_to(earlier: Visit, later: Visit) -> Bool {
+pub spec fn leads_to(earlier: Visit, later: Visit) -> Bool {
   earlier.withdrawn is none
     and earlier.intersection == later.intersection
     and earlier.happened_at < later.happened_at

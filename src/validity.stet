@@ -8,7 +8,10 @@ import ./compare
 import ./state { SettingsFile, Side, State, Visit }
 
 pub spec fn is_valid(state: State) -> Bool {
-  has_all_files(state) and has_true_fingerprints(state) and has_refreshed_fingerprints(state)
+  has_no_ties(state)
+    and has_all_files(state)
+    and has_true_fingerprints(state)
+    and has_refreshed_fingerprints(state)
 }
 
 pub proof fn new_state_is_valid() { claim is_valid(State {}) }
@@ -23,6 +26,20 @@ pub spec fn content_of(state: State, id: Text, side: Side) -> List<u8>? {
 
 pub spec fn describes(file: SettingsFile, content: [u8]) -> Bool {
   file.size == content.size and file.sha256 == codec.hex_of(sha256.sha256_of(content))
+}
+
+// Two visits to one intersection never have the same time, so they have only one order.
+pub spec fn has_no_ties(state: State) -> Bool {
+  every id: Text, other_id: Text {
+    if state.visits.row(id) is some(visit)
+        and state.visits.row(other_id) is some(other)
+        and visit.withdrawn is none
+        and other.withdrawn is none
+        and visit.intersection == other.intersection
+        and visit.happened_at == other.happened_at {
+      id == other_id
+    }
+  }
 }
 
 // Each visit has both of its files, of the size and hash that it shows.
@@ -76,6 +93,8 @@ pub spec fn has_no_collisions(state: State) -> Bool {
   }
 }
 
+pub spec fn is_sound(state: State) -> Bool { is_valid(state) and has_no_collisions(state) }
+
 // Says whether a file has the settings that a visit found, going by their bytes.
 pub spec fn has_settings_found(state: State, id: Text, side: Side, found_id: Text) -> Bool {
   state.visits.row(id) is some(visit)
@@ -89,7 +108,7 @@ pub spec fn has_settings_found(state: State, id: Text, side: Side, found_id: Tex
 
 // So fingerprints that are up to date can stand in for the files.
 pub proof fn fingerprints_tell(state: State, id: Text, side: Side, found_id: Text) {
-  require is_valid(state), has_no_collisions(state)
+  require is_sound(state)
   claim if state.visits.row(id) is some(visit)
       and state.visits.row(found_id) is some(finder)
       and state.models.row(finder.before.model) is some(model)

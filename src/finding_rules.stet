@@ -1,0 +1,83 @@
+// What makes a finding right, for the claims in findings.stet. This goes by the visits, their
+// files' bytes and today's regions, and not by fingerprints or indexes.
+part of findings
+
+// Says that `earlier_id` is the last visit to happen at that intersection before `id` did.
+spec fn comes_just_before(state: State, earlier_id: Text, id: Text) -> Bool {
+  state.visits.row(earlier_id) is some(earlier)
+    and state.visits.row(id) is some(visit)
+    and history.leads_to(earlier, visit)
+    and every other_id: Text {
+      if state.visits.row(other_id) is some(other) and history.leads_to(other, visit) {
+        other_id == earlier_id or other.happened_at < earlier.happened_at
+      }
+    }
+}
+
+// Says that this byte isn't ignored, and that what `id` found there isn't what `earlier_id` left.
+spec fn changed_at(state: State, earlier_id: Text, id: Text, at: Int) -> Bool {
+  state.visits.row(id) is some(visit)
+    and state.models.row(visit.before.model) is some(model)
+    and content_of(state, earlier_id, :after) is some(left)
+    and content_of(state, id, :before) is some(found)
+    and compare.differs_at(left, found, model.ignored, at)
+}
+
+spec fn has_change(state: State, id: Text) -> Bool {
+  any earlier_id: Text, at: Int {
+    comes_just_before(state, earlier_id, id) and changed_at(state, earlier_id, id, at)
+  }
+}
+
+// It's about two visits in a row, and has exactly the bytes that changed, of which there are some.
+spec fn has_right_ranges(state: State, finding: Finding) -> Bool {
+  Finding { left, found, ranges, .. } = finding
+  causes.shows(state, left, left.visit, :after)
+    and causes.shows(state, found, found.visit, :before)
+    and comes_just_before(state, left.visit, found.visit)
+    and not ranges.is_empty()
+    and (every i in 1..ranges.size { ranges[i - 1].end < ranges[i].start })
+    and every at: Int {
+      compare.is_reported(ranges, at) == changed_at(state, left.visit, found.visit, at)
+    }
+}
+
+// Says that this file was seen earlier, and has the settings that were found.
+spec fn is_source(state: State, id: Text, side: Side, found: Sighting) -> Bool {
+  state.visits.row(id) is some(visit)
+    and visit.withdrawn is none
+    and visit.happened_at < found.happened_at
+    and validity.has_settings_found(state, id, side, found.visit)
+}
+
+// The intersection's own past comes first, and then whatever was seen last.
+spec fn is_best_source(state: State, blamed: Sighting, found: Sighting) -> Bool {
+  is_here = blamed.intersection == found.intersection
+  causes.shows(state, blamed, blamed.visit, blamed.side)
+    and is_source(state, blamed.visit, blamed.side, found)
+    and every id: Text, side: Side {
+      if is_source(state, id, side, found) and state.visits.row(id) is some(other) {
+        if (other.intersection == found.intersection) == is_here {
+          other.happened_at < blamed.happened_at
+            or (other.happened_at == blamed.happened_at
+              and (side is :before or blamed.side is :after))
+        } else {
+          is_here
+        }
+      }
+    }
+}
+
+spec fn has_right_cause(state: State, finding: Finding) -> Bool {
+  Finding { cause, found, matches, .. } = finding
+  if state.models.row(found.model)?.refresh_at is not none {
+    cause is :pending and matches is none
+  } else if matches is some(blamed) {
+    is_here = blamed.intersection == found.intersection
+    is_best_source(state, blamed, found)
+      and if is_here { cause is :older_settings } else { cause is :other_intersection }
+  } else {
+    cause is :unknown_change
+      and every id: Text, side: Side { not is_source(state, id, side, found) }
+  }
+}

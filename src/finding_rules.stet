@@ -81,3 +81,57 @@ spec fn has_right_cause(state: State, finding: Finding) -> Bool {
       and every id: Text, side: Side { not is_source(state, id, side, found) }
   }
 }
+
+spec fn is_right(state: State, finding: Finding) -> Bool {
+  has_right_ranges(state, finding) and has_right_cause(state, finding)
+}
+
+// Says that a visit belongs in the list for this intersection or the city, at some point after
+// `last`. The list goes back in time, and the city's breaks ties by intersection.
+spec fn is_listed_after(visit: Visit, intersection: Str?, last: Visit?) -> Bool {
+  visit.withdrawn is none
+    and (intersection is none or intersection == some(visit.intersection))
+    and if last is some(other) {
+      if intersection is none {
+        (visit.happened_at, visit.intersection) < (other.happened_at, other.intersection)
+      } else {
+        visit.happened_at < other.happened_at
+      }
+    }
+}
+
+// Says that a visit is listed after `start`, and no later than `end`. With none, there's no limit.
+spec fn is_between(visit: Visit, intersection: Str?, start: Visit?, end: Visit?) -> Bool {
+  is_listed_after(visit, intersection, start)
+    and (end is none or not is_listed_after(visit, intersection, end))
+}
+
+// Says that these are all the findings in that part of the list, and no others, latest first.
+spec fn lists_between(
+  state: State,
+  items: [Finding],
+  intersection: Str?,
+  start: Visit?,
+  end: Visit?,
+) -> Bool {
+  are_right = every finding in items {
+    is_right(state, finding)
+      and state.visits.row(finding.found.visit) is some(visit)
+      and is_between(visit, intersection, start, end)
+  }
+
+  misses_none = every id: Text {
+    if state.visits.row(id) is some(visit)
+        and is_between(visit, intersection, start, end)
+        and has_change(state, id) {
+      any finding in items { finding.found.visit == id }
+    }
+  }
+
+  are_in_order = every i in 1..items.size {
+    (later, earlier) = (items[i - 1].found, items[i].found)
+    (earlier.happened_at, earlier.intersection) < (later.happened_at, later.intersection)
+  }
+
+  are_right and misses_none and are_in_order
+}

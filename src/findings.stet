@@ -51,10 +51,10 @@ fn finding_at(state: State, id: Str, visit: Visit, edit work: Int) -> Finding? {
   // There's a finding whenever a byte that isn't ignored has changed, and it's right.
   claim if is_sound(state) and has_change(state, id) { result is not none }
   claim if is_sound(state) and result is some(finding) {
-    finding.found.visit == id
-      and has_right_ranges(state, finding)
-      and has_right_cause(state, finding)
+    finding.found.visit == id and is_right(state, finding)
   }
+
+  claim work >= old work
 
   (earlier_id, earlier) = try history.previous(state, visit)
   model = history.model_of(state, visit.before)
@@ -91,25 +91,57 @@ fn finding_at(state: State, id: Str, visit: Visit, edit work: Int) -> Finding? {
 
 // Returns the visit that's listed after `last`, going back in time, at one intersection or at all.
 fn next_visit(state: State, intersection: Str?, last: Visit?) -> (Text, Visit)? {
-  if intersection is some(code) {
-    walk = state.visits.all_by(it => it.chain).under(code)
-    walk.before(last.map(visit => (Text(code), visit.happened_at)))
-      .reversed()
-      .limit(1)
-      .to_list()
-      .pop()
-  } else {
-    walk = state.visits.all_by(it => it.timeline)
-    walk.before(last.map(visit => (visit.happened_at, visit.intersection)))
-      .reversed()
-      .limit(1)
-      .to_list()
-      .pop()
+  claim if result is some((id, visit)) {
+    state.visits.row(id) == some(visit) and is_listed_after(visit, intersection, last)
   }
+
+  // None is skipped.
+  claim every other_id: Text {
+    if state.visits.row(other_id) is some(other) and is_listed_after(other, intersection, last) {
+      result is some((_, visit)) and not is_listed_after(visit, intersection, other)
+    }
+  }
+
+  ids = if intersection is some(code) {
+    // A cursor may be from another intersection, and then only its time counts.
+    if last is some(visit) {
+      return history.previous(state, Visit { ..visit, intersection: code })
+    }
+
+    history.last_at(state, code)
+  } else {
+    history.last_in_city(state, last.map(visit => (visit.happened_at, visit.intersection)))
+  }
+
+  id = try ids.first()
+  (id, state.visits.get(id) else panic("an index has only saved rows"))
 }
 
 // A cursor is the id of the last visit that the page before looked at.
 fn page(state: State, intersection: Str?, wanted: Wanted, max_work: Int) -> Page<Finding> {
+  require max_work > 0
+  spec start = if wanted.from.is_empty() { none } else { state.visits.row(wanted.from) }
+
+  // Only a cursor that names no visit is refused.
+  claim succeeds == (wanted.from.is_empty() or state.visits.has(wanted.from))
+
+  // It has the findings from one cursor to the next, or to the end of the list.
+  claim if succeeds and is_sound(state) {
+    if result.next is some(next) {
+      state.visits.row(next) is some(end)
+        and lists_between(state, result.items, intersection, start, end)
+    } else {
+      lists_between(state, result.items, intersection, start, none)
+    }
+  }
+
+  // The cursor moves on, so the list has an end.
+  claim if succeeds and result.next is some(next) {
+    state.visits.row(next) is some(end) and is_listed_after(end, intersection, start)
+  }
+
+  claim if succeeds { result.items.size <= wanted.limit }
+
   var last: (Text, Visit)? = none
   if not wanted.from.is_empty() {
     last = (wanted.from, error.check_field("from", state.visits.get(wanted.from), "isn't a cursor"))
@@ -117,6 +149,19 @@ fn page(state: State, intersection: Str?, wanted: Wanted, max_work: Int) -> Page
 
   var items = List<Finding>(), work = 0
   while next_visit(state, intersection, last?.1) is some((id, visit)) {
+    invariant items.size <= wanted.limit
+    invariant if last is some((last_id, end)) { state.visits.row(last_id) == some(end) }
+    invariant if work == 0 {
+      items.is_empty() and last?.1 == start
+    } else {
+      last is some((_, end)) and is_listed_after(end, intersection, start)
+    }
+
+    invariant work >= 0
+    invariant if is_sound(state) and work > 0 {
+      lists_between(state, items, intersection, start, last?.1)
+    }
+
     if items.size == wanted.limit or work >= max_work { return Page { items, next: last?.0 } }
 
     work += work_per_visit

@@ -174,3 +174,63 @@ fn last_before(state: State, intersection: Text, at: Moment) -> List<Text> {
 
   ids
 }
+
+spec fn is_there(visit: Visit, intersection: Text) -> Bool {
+  visit.withdrawn is none and visit.intersection == intersection
+}
+
+// Returns the id, if any, of the intersection's last visit.
+pub fn last_at(state: State, intersection: Text) -> List<Text> {
+  claim result.size <= 1
+  claim every id in result {
+    state.visits.row(id) is some(last) and is_there(last, intersection)
+  }
+
+  claim every id: Text {
+    if state.visits.row(id) is some(other) and is_there(other, intersection) {
+      result.has(id)
+        or (result.size == 1
+          and state.visits.row(result[0]) is some(last)
+          and other.happened_at <= last.happened_at)
+    }
+  }
+
+  ids = state.visits.all_by(it => it.chain).under(intersection).reversed().limit(1).keys()
+  prove every id: Text {
+    if state.visits.row(id) is some(other) and is_there(other, intersection) {
+      ids.has(id) or ids.size == 1
+    }
+  }
+
+  ids
+}
+
+spec fn is_in_city_before(visit: Visit, end: (Moment, Text)?) -> Bool {
+  visit.withdrawn is none and if end is some(key) { (visit.happened_at, visit.intersection) < key }
+}
+
+// Returns the id, if any, of the city's last visit before `end`, by time and then by intersection.
+pub fn last_in_city(state: State, end: (Moment, Text)?) -> List<Text> {
+  claim result.size <= 1
+  claim every id in result {
+    state.visits.row(id) is some(last) and is_in_city_before(last, end)
+  }
+
+  claim every id: Text {
+    if state.visits.row(id) is some(other) and is_in_city_before(other, end) {
+      result.has(id)
+        or (result.size == 1
+          and state.visits.row(result[0]) is some(last)
+          and (other.happened_at, other.intersection) <= (last.happened_at, last.intersection))
+    }
+  }
+
+  ids = state.visits.all_by(it => it.timeline).before(end).reversed().limit(1).keys()
+  prove every id: Text {
+    if state.visits.row(id) is some(other) and is_in_city_before(other, end) {
+      ids.has(id) or ids.size == 1
+    }
+  }
+
+  ids
+}

@@ -173,10 +173,22 @@ fn page(state: State, intersection: Str?, wanted: Wanted, max_work: Int) -> Page
 }
 
 fn list_all(_: Technician, request: Request, wanted: Wanted) -> Page<Finding> {
+  claim if succeeds {
+    any page(_, place, asked, _) returned listed {
+      place is none and asked == wanted and result == listed
+    }
+  }
+
   database.read(request, state => page(state, none, wanted, work_per_page))
 }
 
 fn list_at(_: Technician, request: Request, intersection: Str, wanted: Wanted) -> Page<Finding> {
+  claim if succeeds {
+    any page(_, place, asked, _) returned listed {
+      place == some(intersection) and asked == wanted and result == listed
+    }
+  }
+
   database.read(request, state => {
     history.check_intersection(state, intersection)
     page(state, intersection, wanted, work_per_page)

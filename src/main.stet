@@ -21,6 +21,13 @@ import ./state { database }
 import ./visits
 
 fn add_routes(edit router: http.Router<Text>) {
+  // Only these two answer someone who isn't signed in.
+  claim before http.Router.adds(_, route, _) {
+    route.entry is :credential | :staff
+      or route.text == "POST /login"
+      or route.text == "GET /healthz"
+  }
+
   accounts.add_routes(edit router)
   intersections.add_routes(edit router)
   models.add_routes(edit router)

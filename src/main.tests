@@ -4,6 +4,7 @@ import tasks
 import server/access_test { Customer }
 import server/request_search
 import server/scenarios { Reply, TestClient, anonymous, becomes_true }
+import server/two_worlds
 import ./scene { Upload, add_member, hire, log_in, visit_on, with_city, with_server }
 
 with scenarios
@@ -125,4 +126,19 @@ test "each route refuses strangers, and the roles that aren't meant to use it" {
 test "no sequence of requests breaks a rule" (seed: request_search.Seed) {
   set_time_limit(5m)
   request_search.run(with_server, seed, set_up_crew)
+}
+
+test "someone who isn't signed in can't tell what's registered, uploaded or approved" {
+  set_time_limit(5m)
+  two_worlds.run(with_server, worlds => {
+    eve = hire("eve", :engineer)
+    _ = worlds.secretly(owner: eve, outsiders: [anonymous()], () => {
+      expect eve.put("/intersections/oak", `{"name":"Oak"}`).status() == 201
+      expect eve.put("/models/asc3", `{"ignored":[]}`).status() == 201
+      ids = [1, 2].map(day => visit_on(eve, day, "oak", "found", "left"))
+      eve.put("/visits/{ids[0]}/files/after/approval", "")
+    })
+
+    worlds.also_get(["/intersections/oak/replacement?model=asc3"])
+  })
 }

@@ -105,6 +105,15 @@ fn download(
   intersection: Str,
   controller: Controller,
 ) -> Response {
+  claim before http.user_file_download(_, _, content) {
+    any offer(_, place, model) returned found {
+      place == intersection
+        and model == controller.model
+        and found is some(file)
+        and file.content == content
+    }
+  }
+
   offered = database.read(request, state => {
     history.check_intersection(state, intersection)
     offer(state, intersection, controller.model)

@@ -68,6 +68,21 @@ test "findings come in pages, latest first, for the city or one intersection" wi
   })
 }
 
+test "a cursor still gives a time if it's from elsewhere, or its visit is withdrawn"
+    with scenarios {
+  with_city((eve, tom) => {
+    at_oak = [1, 2, 4, 5].map(day => visit_on(tom, day, "oak", "00aaaa", "00bbbb"))
+    at_elm = visit_on(tom, 3, "elm", "00aaaa", "00bbbb")
+    expect eve.post("/visits/{at_oak[2]}/withdrawal", "").status() == 200
+    for from in [at_elm, at_oak[2]] {
+      for path in ["/findings", "/intersections/oak/findings"] {
+        rest = tom.get("{path}?from={from}")
+        expect rest.int_at("items.size") == 1 and rest.text_at("items.0.found.visit") == at_oak[1]
+      }
+    }
+  })
+}
+
 // Has no background job, so fingerprints stay as they were taken.
 fn state_with_visits(found_and_left: [(Str, Str)]) -> State {
   var state = State {}

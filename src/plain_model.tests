@@ -5,76 +5,137 @@ import random
 import server/scenarios { TestClient, kill, start, wait }
 import ./scene { Upload, with_city }
 
-const places: List<Text> = ["oak", "elm"]
+const places: List<Text> = ["ash", "elm", "oak"]
 const kinds: List<Text> = ["asc3", "m60"]
+const sides: List<Text> = ["before", "after"]
 
 data File { kind: Text, bytes: List<u8>, is_approved: Bool = false }
 
 // what it found, then what it left
 data Call { id: Text, place: Text, day: Int, files: List<File> }
+
+// Its calls are in the order that they were uploaded.
 data City { calls: List<Call>, ignored: Map<Text, List<Int>> }
 
-fn City.changed_bytes(self, left: File, found: File) -> List<Int> {
-  ignored = @ignored.get(found.kind) else panic("both kinds are defined")
-  [0, 1, 2, 3].filter(at => not ignored.has(at) and left.bytes.get(at) != found.bytes.get(at))
+// These have every field that a client is sent.
+data Span is Json { start: Int, end: Int }
+
+data Seen is Json {
+  visit: Text,
+  side: Text,
+  intersection: Text,
+  happened_at: Text,
+  model: Text,
+  size: Int,
 }
 
-// Returns a line for each finding, sorted.
-fn City.findings(self) -> List<Text> {
-  var lines = List<Text>()
-  for call in @calls {
-    earlier = @calls.filter(other => other.day < call.day)
-    last =
-      earlier.filter(other => other.place == call.place).max_by(other => other.day) else continue
-    found = call.files[0]
-    changed = @changed_bytes(last.files[1], found)
-    if changed.is_empty() { continue }
+data Report is Json { cause: Text, left: Seen, found: Seen, matches: Seen?, ranges: List<Span> }
+data Reports is Json { items: List<Report>, next: Text? }
 
-    sources = earlier.filter(other => {
-      other.files.any(file => file.kind == found.kind and @changed_bytes(file, found).is_empty())
-    })
+fn noon_on(day: Int) -> Text { "2027-02-{day}T12:00:00.000Z" }
 
-    cause = if sources.any(other => other.place == call.place) {
-      "older_settings"
-    } else if sources.is_empty() {
-      "unknown_change"
+fn Call.seen(self, side: Int) -> Seen {
+  Seen {
+    visit: @id,
+    side: sides[side],
+    intersection: @place,
+    happened_at: noon_on(@day),
+    model: @files[side].kind,
+    size: @files[side].bytes.size,
+  }
+}
+
+fn City.changes(self, left: File, found: File) -> List<Span> {
+  ignored = @ignored.get(found.kind) else panic("both kinds are defined")
+  var spans = List<Span>()
+  for at in 0..4 {
+    if ignored.has(at) or left.bytes.get(at) == found.bytes.get(at) { continue }
+
+    if spans.last()?.end == some(at) {
+      spans[spans.size - 1].end += 1
     } else {
-      "other_intersection"
+      spans.push(Span { start: at, end: at + 1 })
     }
-
-    lines.push("{last.id} to {call.id}: {cause} {changed}")
   }
 
-  lines.sorted()
+  spans
 }
 
-fn City.replacement(self, place: Str, kind: Str) -> List<u8>? {
-  var latest: List<u8>? = none
+// Returns the earlier file that best explains what this call found.
+fn City.source(self, call: Call) -> Seen? {
+  found = call.files[0]
+  var best: Seen? = none, best_rank = (false, 0, 0)
+  for other in @calls {
+    for side, file in other.files {
+      rank = (other.place == call.place, other.day, side)
+      is_same = file.kind == found.kind and @changes(file, found).is_empty()
+      if other.day < call.day and is_same and rank > best_rank {
+        (best, best_rank) = (other.seen(side), rank)
+      }
+    }
+  }
+
+  best
+}
+
+// Returns the findings at one place or at all, in the order that they're listed.
+fn City.findings(self, place: Text?) -> List<Report> {
+  var reports = List<Report>()
+  for call in @calls.sorted_by(call => (call.day, call.place[..])).reversed() {
+    if place is some(wanted) and wanted != call.place { continue }
+
+    earlier = @calls.filter(other => other.place == call.place and other.day < call.day)
+    last = earlier.max_by(other => other.day) else continue
+    ranges = @changes(last.files[1], call.files[0])
+    if ranges.is_empty() { continue }
+
+    matches = @source(call)
+    cause = match matches {
+      none => "unknown_change"
+      some(seen) if seen.intersection == call.place => "older_settings"
+      some(_) => "other_intersection"
+    }
+
+    reports.push(Report { cause, left: last.seen(1), found: call.seen(0), matches, ranges })
+  }
+
+  reports
+}
+
+// Returns the file's visit, its side and its bytes.
+fn City.replacement(self, place: Str, kind: Str) -> (Text, Text, List<u8>)? {
+  var latest: (Text, Text, List<u8>)? = none
   for call in @calls.sorted_by(call => call.day) {
-    for file in call.files {
-      if call.place == place and file.kind == kind and file.is_approved { latest = file.bytes }
+    for side, file in call.files {
+      if call.place == place and file.kind == kind and file.is_approved {
+        latest = (call.id, sides[side], file.bytes)
+      }
     }
   }
 
   latest
 }
 
-fn served_findings(client: TestClient) -> List<Text> {
-  var lines = List<Text>(), from = ""
+// Follows a list's cursors to its end. `get` returns the JSON of the page at a cursor.
+fn all_pages(get: fn(Str) -> Text) -> List<Report> {
+  var reports = List<Report>(), from = ""
   loop {
-    page = json.parse(client.get("/findings?limit=3&from={from}").body)
-    for item in page.at("items").items() {
-      var changed = List<Int>()
-      for range in item.at("ranges").items() {
-        for at in range.at("start").int()..range.at("end").int() { changed.push(at) }
-      }
-
-      (left, found) = (item.at("left").at("visit").text(), item.at("found").at("visit").text())
-      lines.push("{left} to {found}: {item.at("cause").text()} {changed}")
-    }
-
-    from = page.at("next").opt_text() else return lines.sorted()
+    page = json.decode<Reports>(get(from))
+    reports.extend(page.items)
+    from = page.next else return reports
   }
+}
+
+fn served_findings(client: TestClient, path: Str, limit: Int) -> List<Report> {
+  all_pages(from => client.get("{path}?limit={limit}&from={from}").body)
+}
+
+fn served_replacement(client: TestClient, place: Str, kind: Str) -> (Text, Text, List<u8>)? {
+  reply = client.get("/intersections/{place}/replacement?model={kind}")
+  if reply.status() == 404 { return none }
+
+  expect reply.status() == 200
+  (reply.header("x-visit"), reply.header("x-side"), reply.bytes())
 }
 
 // There are few possible files and days, so that matches and ties are common.
@@ -85,9 +146,9 @@ fn any_file(edit rng: random.Rng) -> File {
 }
 
 fn upload(edit city: City, edit rng: random.Rng, client: TestClient) {
-  (place, day) = (places[rng.below(2)], 10 + rng.below(12))
+  (place, day) = (places[rng.below(places.size)], 10 + rng.below(12))
   (before, after) = (any_file(edit rng), any_file(edit rng))
-  happened_at = "2027-02-{day}T12:00:00Z"
+  happened_at = noon_on(day)
   reply = Upload {
     intersection: place,
     happened_at,
@@ -117,7 +178,7 @@ fn set_ignored(edit city: City, edit rng: random.Rng, engineer: TestClient) {
 fn toggle_approval(edit city: City, edit rng: random.Rng, engineer: TestClient) {
   edit call = city.calls[rng.below(city.calls.size)]
   side = rng.below(2)
-  path = "/visits/{call.id}/files/{["before", "after"][side]}/approval"
+  path = "/visits/{call.id}/files/{sides[side]}/approval"
   edit file = call.files[side]
   file.is_approved = not file.is_approved
   expect engineer.call(if file.is_approved { "PUT" } else { "DELETE" }, path, "").status() == 200
@@ -129,7 +190,7 @@ test "the server agrees with a plain model" (seed: u64) with scenarios {
     var rng = random.new(seed)
     var city = City { calls: [], ignored: Map.of_pairs([("asc3", [0, 1]), ("m60", [])]) }
     for _ in 0..8 {
-      for _ in 0..2 { upload(edit city, edit rng, tom) }
+      for _ in 0..3 { upload(edit city, edit rng, tom) }
       toggle_approval(edit city, edit rng, eve)
       if rng.below(2) == 0 { set_ignored(edit city, edit rng, eve) }
       if rng.below(4) == 0 {
@@ -144,16 +205,13 @@ test "the server agrees with a plain model" (seed: u64) with scenarios {
       }
 
       wait(2s)  // for the fingerprints to be refreshed
-      expect served_findings(tom) == city.findings()
+      limit = 1 + rng.below(5)
+      expect served_findings(tom, "/findings", limit) == city.findings(none)
       for place in places {
+        path = "/intersections/{place}/findings"
+        expect served_findings(tom, path, limit) == city.findings(place)
         for kind in kinds {
-          reply = tom.get("/intersections/{place}/replacement?model={kind}")
-          expected = city.replacement(place, kind)
-          expect if expected is some(bytes) {
-            reply.bytes() == bytes
-          } else {
-            reply.status() == 404
-          }
+          expect served_replacement(tom, place, kind) == city.replacement(place, kind)
         }
       }
     }

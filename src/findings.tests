@@ -123,3 +123,8 @@ test "a page that runs out of work ends early, and the next goes on from there" 
 
   expect pages == [["v3"], [], ["v1"], []]
 }
+
+// This is for the plain model, which reads what a client would.
+pub fn page_as_json(state: State, place: Str?, from: Str, limit: Int, max_work: Int) -> Text {
+  json.encode(page(state, place, Wanted { from, limit }, max_work))
+}

@@ -74,11 +74,18 @@ test "an upload that races with new regions is classified by them" {
         () => eve.put("/models/asc3", `{"ignored":[{"start":0,"end":2},{"start":5,"end":6}]}`)
           .status(),
         () => visit_on(tom, 2, "oak", "20aaa3", "21bbb4"),
-        () => tom.get("/findings").status(),
+        () => tom.get("/findings"),
       ),
     )
 
-    expect status == 200 and early == 200
+    expect status == 200 and early.status() == 200
+
+    // Whenever the list was read, its cause and its ranges go by the same regions.
+    if early.int_at("items.size") > 0 {
+      (cause, end) = (early.text_at("items.0.cause"), early.int_at("items.0.ranges.0.end"))
+      expect (cause, end) is ("unknown_change", 6) | ("pending", 5) | ("older_settings", 5)
+    }
+
     expect becomes_true(
       10s,
       () => tom.get("/findings").text_at("items.0.cause") == "older_settings",

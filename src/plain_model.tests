@@ -2,8 +2,14 @@
 // and compares their findings and replacement files. The model calls none of the server's code.
 import json { Json }
 import random
+import time
 import server/scenarios { TestClient, kill, start, wait }
+import ./compare { Region }
+import ./findings
+import ./history { NewFile, NewVisit }
+import ./refresh
 import ./scene { Upload, with_city }
+import ./state { Author, Intersection, Model, State }
 
 const places: List<Text> = ["ash", "elm", "oak"]
 const kinds: List<Text> = ["asc3", "m60"]
@@ -14,8 +20,12 @@ data File { kind: Text, bytes: List<u8>, is_approved: Bool = false }
 // what it found, then what it left
 data Call { id: Text, place: Text, day: Int, files: List<File> }
 
-// Its calls are in the order that they were uploaded.
-data City { calls: List<Call>, ignored: Map<Text, List<Int>> }
+data City {
+  calls: List<Call>,  // in the order that they were uploaded
+  ignored: Map<Text, List<Int>>,
+  // the kinds whose files haven't been read since `ignored` changed
+  unrefreshed: Set<Text> = Set(),
+}
 
 // These have every field that a client is sent.
 data Span is Json { start: Int, end: Int }
@@ -89,8 +99,10 @@ fn City.findings(self, place: Text?) -> List<Report> {
     ranges = @changes(last.files[1], call.files[0])
     if ranges.is_empty() { continue }
 
-    matches = @source(call)
+    is_pending = @unrefreshed.has(call.files[0].kind)
+    matches = if is_pending { none } else { @source(call) }
     cause = match matches {
+      none if is_pending => "pending"
       none => "unknown_change"
       some(seen) if seen.intersection == call.place => "older_settings"
       some(_) => "other_intersection"
@@ -167,9 +179,13 @@ fn upload(edit city: City, edit rng: random.Rng, client: TestClient) {
   }
 }
 
+fn any_bytes_to_ignore(edit rng: random.Rng) -> List<Int> {
+  [3, 0, 2, 1].filter(_ => rng.below(3) == 0)
+}
+
 fn set_ignored(edit city: City, edit rng: random.Rng, engineer: TestClient) {
   kind = kinds[rng.below(2)]
-  ignored = [3, 0, 2, 1].filter(_ => rng.below(3) == 0)
+  ignored = any_bytes_to_ignore(edit rng)
   regions = ignored.map(at => "\{\"start\":{at},\"end\":{at + 1}}").join(",")
   expect engineer.put("/models/{kind}", "\{\"ignored\":[{regions}]}").status() == 200
   city.ignored[kind] = ignored
@@ -216,4 +232,62 @@ test "the server agrees with a plain model" (seed: u64) with scenarios {
       }
     }
   })
+}
+
+// A server refreshes its fingerprints too soon for a scene to see much that's pending. So the rest
+// of this file works on a State, where a refresh only happens when the test says so.
+
+fn author() -> Author { Author { id: "t", name: "tom", at: Clock.now() } }
+
+fn record_any(edit city: City, edit rng: random.Rng, edit state: State, id: Text) {
+  (place, day) = (places[rng.below(places.size)], 10 + rng.below(12))
+  if city.calls.any(call => call.place == place and call.day == day) { return }
+
+  files = [any_file(edit rng), any_file(edit rng)]
+  new = NewVisit {
+    happened_at: time.parse(noon_on(day)) else panic("it's a day of February"),
+    note: "",
+    before: NewFile { model: files[0].kind, content: files[0].bytes },
+    after: NewFile { model: files[1].kind, content: files[1].bytes },
+  }
+
+  expect history.record(edit state, id, place, new, author()) == id
+  city.calls.push(Call { id, place, day, files })
+}
+
+test "findings agree with the model while their causes are pending, and after" (seed: u64) {
+  var rng = random.new(seed), state = State {}, city = City { calls: [], ignored: Map() }
+  for place in places { state.intersections.put(place, Intersection { name: place }) }
+  for kind in kinds {
+    state.models.put(kind, Model { ignored: [] })
+    city.ignored[kind] = []
+  }
+
+  for turn in 10..50 {
+    record_any(edit city, edit rng, edit state, "v{turn}")
+    kind = kinds[rng.below(2)]
+    match rng.below(6) {
+      0 | 1 => {
+        ignored = any_bytes_to_ignore(edit rng)
+        regions = ignored.map(at => Region { start: at, end: at + 1 })
+        _ = state.models.update(kind, model => model.set_ignored(regions, Clock.now()))
+        if city.ignored.put(kind, ignored) != some(ignored) { city.unrefreshed.add(kind) }
+      }
+      2 | 3 => {
+        _ = refresh.finish(edit state, kind)
+        _ = city.unrefreshed.swap_remove(kind)
+      }
+      4 => {
+        call = city.calls.remove(rng.below(city.calls.size))
+        _ = state.visits.update(call.id, visit => { visit.withdrawn = author() })
+      }
+      else => {}
+    }
+
+    // A page may be cut short by its limit, or by the work that it takes.
+    (limit, max_work) = (1 + rng.below(5), 1 + rng.below(5_000))
+    place: Text? = places.get(rng.below(2 * places.size))
+    listed = all_pages(from => findings.page_as_json(state, place, from, limit, max_work))
+    expect listed == city.findings(place)
+  }
 }

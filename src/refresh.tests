@@ -36,10 +36,10 @@ fn ignore(edit state: State, regions: [Region]) {
 }
 
 // Returns how many steps it took.
-fn finish(edit state: State) -> Int {
+pub fn finish(edit state: State, code: Str = "asc3") -> Int {
   var steps = 0, tx = saved_state.fake_tx("", Moment.epoch())
-  while state.models.get("asc3")?.refresh_at is not none {
-    step(edit state, edit tx, "asc3")
+  while state.models.get(code)?.refresh_at is not none {
+    step(edit state, edit tx, code)
     steps += 1
   }
 

@@ -75,8 +75,6 @@ pub fn differences(left: [u8], found: [u8], regions: [Region]) -> List<Range> {
       is_reported(ranges, i) == (i < start and differs_at(left, found, regions, i))
     }
 
-    invariant every range in ranges { range.end < start }
-
     if mask[at] or left.get(at) == found.get(at) {
       if start < at { ranges.push(Range { start, end: at }) }
       start = at + 1
@@ -124,5 +122,6 @@ pub proof fn digests_match_if_nothing_differs(left: [u8], found: [u8], regions: 
     (digest(left, regions) == digest(found, regions)) == are_alike(left, found, regions)
   }
 
+  // A digest is the hash of the blanked file.
   blanked_files_match_if_nothing_differs(left, found, regions)
 }

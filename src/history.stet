@@ -38,6 +38,10 @@ pub fn record(
     (old state.visits).row(id) is some(other) and is_at(other, intersection, new.happened_at)
   }
 
+  spec is_repeat = any id: Text {
+    (old state.visits).row(id) is some(other) and is_record_of(other, intersection, new)
+  }
+
   // The visit that's acknowledged says what was sent.
   claim if succeeds {
     state.visits.row(result) is some(saved) and is_record_of(saved, intersection, new)
@@ -51,15 +55,16 @@ pub fn record(
       and validity.content_of(state, new_id, :after) == some(new.after.content)
   }
 
-  // Sending it again saves nothing, and nor does a refusal.
+  // Sending it again adds no visit and changes none, and nor does a refusal.
   claim if is_taken or fails { identical(state.visits, old state.visits) }
 
-  // An upload is accepted if its names are registered, and its time is possible and free.
+  // It's accepted if its names are registered and its time is possible, unless another has that
+  // time.
   claim if (old state.intersections).has(intersection)
       and (old state.models).has(new.before.model)
       and (old state.models).has(new.after.model)
       and new.happened_at <= uploaded.at + 5m
-      and not is_taken {
+      and (is_repeat or not is_taken) {
     succeeds
   }
 

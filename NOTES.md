@@ -22,7 +22,7 @@
 5. A replacement file is offered only if an engineer approved it for that intersection and that
    controller model, and it's the latest such file.
 6. An upload that was acknowledged is never lost or altered, and sending it again doesn't record a
-   second visit.
+   second visit. Each visit has both of its files, of the size and hash that it shows.
 7. Only engineers decide what's ignored and what's approved, and nobody who isn't signed in sees
    anything.
 
@@ -47,3 +47,5 @@
   matched or offered. Uploading it again makes a new visit, with no approvals.
 - Accounts are disabled and never removed. An admin can change anyone's access but their own, and
   reset anyone's password but an admin's.
+- If someone loses a role while their request's body is still arriving, it gets 503 and saves
+  nothing.

@@ -68,27 +68,54 @@ differ. Bytes count from 0, and a range or region doesn't include its `end`. Its
 A page of findings may be short or empty before that.
 
 ## What's proved, and what isn't
-NOTES.md has the rules. The proofs take the store's word for its tables and indexes.
+NOTES.md has the rules, and `stet prove --list-claims` lists the claims.
 
-Proved, for all files and histories:
-- Comparing two files reports exactly the bytes that differ outside the ignored regions, as ordered
-  ranges that can't be joined, and reports nothing only if there are none.
-- Two files are equal with their ignored bytes blanked just when comparing them reports nothing.
-  Fingerprints are hashes of those blanked files, and SHA-256 is trusted not to collide.
-- The visit that's found to precede another is the latest earlier one at that intersection that
-  isn't withdrawn, and one is found whenever there is one.
-- Given the places where the same settings were seen, the cause is right, and any file that's blamed
-  was seen earlier, at the kind of place that the cause says. Finding those places is only tested.
-- The bytes that are chosen as a replacement are those of a file that's approved for that
-  intersection and model, from a visit that isn't withdrawn. If there's any such file, the latest
-  is chosen.
+**Proved of the saved data,** for every route and job (`State.rules` in src/state.stet):
+- A recorded visit's facts and files are never rewritten or removed, and a withdrawal is final.
+- Only engineers register intersections, set regions, approve, revoke or withdraw. No intersection
+  or model is removed. New regions always call for new fingerprints.
+- Each visit has both of its files, of the size and hash that it shows.
+- No two visits to one intersection have the same time, unless one is withdrawn.
+- A fingerprint at its model's version is the digest of that file's bytes under that model's
+  regions. Once a refresh has ended, only a withdrawn visit has an older one.
 
-Checked on every change to the data: a recorded visit's facts and files are never rewritten or
-removed, and only engineers register intersections, set regions, approve or withdraw.
+The first two points are also checked on every change. The rest (src/validity.stet) are proved of a
+new server and of each change to it, and aren't checked at run time or when data is loaded.
 
-Only tested:
-- That the routes put those parts together, and keep fingerprints fresh. Generated histories are
-  compared with a plain model of the spec.
-- That an acknowledged upload survives crashes and disk faults, and a retry isn't saved twice.
-- That each route refuses strangers and lesser roles, and that racing requests keep the rules.
+**Proved of findings,** from the files' bytes and today's regions (src/finding_rules.stet):
+- A visit has a finding just when a byte outside the ignored regions differs from what was left by
+  the visit that happened last before it there. Withdrawn visits don't count.
+- A finding names those two files, and has exactly those bytes, as ordered ranges that can't be
+  joined. That holds while its cause is `pending` too.
+- The cause is `pending` just while the model's refresh is under way. Otherwise `matches` is an
+  earlier file with the same settings: the latest at that intersection, or else the latest
+  elsewhere. The cause says which, and is `unknown_change` only if there's no such file.
+- A page has every finding between its cursors and no other, latest first, and its cursor moves on.
+  Both routes return such a page, for the intersection and the query that were asked for.
+
+**Also proved:**
+- Recording an upload saves the bytes, time, note and models that it's given. A repeat adds no
+  visit. It isn't refused if its intersection and models are registered, its time is at most five
+  minutes ahead, and no different visit there has that time.
+- The bytes that a replacement's download is made from are those of a file that's approved for the
+  intersection and model that were asked for, from a visit that isn't withdrawn. If there's any such
+  file, the latest is chosen, along with its hash.
+- Every route but `POST /login` and `GET /healthz` requires a caller who's signed in.
+
+**Where the proofs stop.** They're about calls that return, so they don't rule out a panic or a time
+limit. They take the store's word for its tables and indexes, and the server library's for who a
+caller is. Those about findings suppose that no two stored files, with their ignored bytes blanked,
+are a collision of SHA-256. A repeated upload is also recognized by its files' hashes.
+
+**Only tested:**
+- Reading requests, and writing replies and their headers. Also that a route saves the regions,
+  approval or withdrawal that was asked for, and lists or downloads the right visit. Generated
+  histories are compared with a plain model of the spec: every field of each finding, in order, for
+  the city and for each intersection, while causes are `pending` and after, and each replacement.
+- That a refresh ends, so that a cause doesn't stay `pending`.
+- Which file is blamed if two other intersections had the settings at the same time.
+- That an acknowledged upload survives crashes and disk faults, and a retry after one isn't saved
+  twice.
+- Accounts, and that only engineers download any file and only admins manage members. Also that
+  nothing a stranger is told depends on the data, and that racing requests keep the rules.
 - That the largest files work, on the built program.

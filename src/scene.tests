@@ -47,6 +47,7 @@ pub data Upload {
   before: [u8] = "00abcd",
   after: [u8] = "00abcd",
   extra: List<(Str, Str)> = [],
+  extra_files: List<(Str, Str)> = [],
 }
 
 pub fn Upload.send(self, client: TestClient) -> Reply {
@@ -57,6 +58,7 @@ pub fn Upload.send(self, client: TestClient) -> Reply {
     :file("after", "after.bin", "", @after),
   ]
   for (name, value) in @extra { parts.push(:field(name, value)) }
+  for (name, content) in @extra_files { parts.push(:file(name, "extra.txt", "", content)) }
 
   form = multipart.encode(parts) catch e { panic("the form is well formed: {e}") }
   client.with_header("content-type", form.content_type)

@@ -109,3 +109,11 @@ test "an upload over a slow link is waited for" {
     expect Upload {}.send(tom.with_slow_body(3m).with_timeout(5m)).status() == 201
   })
 }
+
+test "a new controller's model that's sent as a file isn't taken for the old one" {
+  with_city((_, tom) => {
+    reply = Upload { extra_files: [("after_model", "m60")] }.send(tom)
+    expect reply.status() == 400
+    expect reply.text_at("field") == "after_model"
+  })
+}

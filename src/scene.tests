@@ -59,10 +59,13 @@ pub fn Upload.send(self, client: TestClient) -> Reply {
   ]
   for (name, value) in @extra { parts.push(:field(name, value)) }
   for (name, content) in @extra_files { parts.push(:file(name, "extra.txt", "", content)) }
+  send_form(client, @intersection, parts)
+}
 
+pub fn send_form(client: TestClient, intersection: Str, parts: [multipart.Part]) -> Reply {
   form = multipart.encode(parts) catch e { panic("the form is well formed: {e}") }
   client.with_header("content-type", form.content_type)
-    .call_with_bytes("POST", "/intersections/{@intersection}/visits", form.body)
+    .call_with_bytes("POST", "/intersections/{intersection}/visits", form.body)
 }
 
 // Returns the new visit's id.

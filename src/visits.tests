@@ -1,4 +1,4 @@
-import server/scenarios { power_loss, start }
+import server/scenarios { Reply, TestClient, power_loss, start }
 import ./scene { Upload, visit_on, with_city }
 
 with scenarios
@@ -115,5 +115,58 @@ test "a new controller's model that's sent as a file isn't taken for the old one
     reply = Upload { extra_files: [("after_model", "m60")] }.send(tom)
     expect reply.status() == 400
     expect reply.text_at("field") == "after_model"
+  })
+}
+
+// Each part's name and value, and what a visit's JSON has once that value is saved.
+const sample_parts: List<(Text, Text, Text)> = [
+  ("happened_at", "2027-02-01T12:00:00.000Z", `"happened_at":"2027-02-01T12:00:00.000Z"`),
+  ("model", "asc3", `"before":{"model":"asc3"`),
+  ("after_model", "m60", `"after":{"model":"m60"`),
+  ("note", "new unit", `"note":"new unit"`),
+  ("before", "found", `"size":5,`),
+  ("after", "left", `"size":4,`),
+]
+
+type Sending = as_text | as_file
+
+fn Sending.part(self, name: Str, value: Str) -> multipart.Part {
+  match self {
+    :as_text => :field(name, value)
+    :as_file => :file(name, "sent.bin", "", value)
+  }
+}
+
+fn usual_way(name: Str) -> Sending {
+  if name is "before" | "after" { :as_file } else { :as_text }
+}
+
+// Sends the sample with `odd` added, and without the part named `left_out`.
+fn send_sample(client: TestClient, left_out: Str, odd: multipart.Part) -> Reply {
+  var parts: List<multipart.Part> = [odd]
+  for (name, value, _) in sample_parts {
+    if name != left_out { parts.push(usual_way(name).part(name, value)) }
+  }
+
+  scene.send_form(client, "oak", parts)
+}
+
+test "however a part is named or sent, it's saved or the upload is refused" {
+  with_city((_, tom) => {
+    for way in Sending.all {
+      for (name, value, saved) in sample_parts {
+        reply = send_sample(tom, name, way.part(name, value))
+        if way == usual_way(name) {
+          expect reply.body.contains(saved)
+        } else {
+          expect reply.status() == 400
+        }
+
+        // A visit has no room for a second value, or for one under another name.
+        misspelled = "{name}s"
+        expect send_sample(tom, "", way.part(name, "other")).status() == 400
+        expect send_sample(tom, "", way.part(misspelled, value)).status() == 400
+      }
+    }
   })
 }

@@ -57,7 +57,8 @@ An engineer may do all that a technician may, and an admin all that an engineer 
 
 **An upload** is a multipart form with the files `before` and `after`, of up to 4 MiB each, the
 controller's `model`, and `happened_at`, an RFC 3339 time with its offset. It may have a `note`, and
-an `after_model` if the controller was replaced with another kind.
+an `after_model` if the controller was replaced with another kind. All but the two files are text
+fields, and a form with any other part is refused.
 
 **A finding** has the file that was `left`, the one that was `found`, and the `ranges` where they
 differ. Bytes count from 0, and a range or region doesn't include its `end`. Its `cause` is

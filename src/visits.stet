@@ -65,15 +65,24 @@ fn read_file(form: multipart.Form, side: Side, model: Code) -> NewFile {
   NewFile { model, content: file.content }
 }
 
-fn read_visit(form: multipart.Form) -> NewVisit {
-  // A misspelled after_model would otherwise file the settings under the wrong model.
-  known_fields = ["happened_at", "model", "after_model", "note", "before", "after"]
+// An after_model that's misspelled or sent as a file would put the settings under the wrong model.
+fn check_names(form: multipart.Form) {
   for (name, _) in form.fields.all {
-    if not known_fields.has(name) {
-      fail error.with_field(error.bad_request("isn't known"), name)
+    if not ["happened_at", "model", "after_model", "note"].has(name) {
+      fail error.with_field(error.bad_request("isn't known as a text field"), name)
     }
   }
 
+  for file in form.files {
+    name = file.header.field_name
+    if Side.from_name(name) is none {
+      fail error.with_field(error.bad_request("isn't known as a file"), name)
+    }
+  }
+}
+
+fn read_visit(form: multipart.Form) -> NewVisit {
+  check_names(form)
   when = error.check_field("happened_at", form.fields.get("happened_at"), "is needed")
   model = parse_code("model", error.check_field("model", form.fields.get("model"), "is needed"))
   after_model = parse_code("after_model", form.fields.get("after_model") else model)

@@ -170,3 +170,14 @@ test "however a part is named or sent, it's saved or the upload is refused" {
     }
   })
 }
+
+test "an upload is known by what it says, even if it has an idempotency key" {
+  with_city((_, tom) => {
+    client = tom.with_header("idempotency-key", "work-order-2027-0042")
+    id = Upload {}.record(client)
+    again = Upload {}.send(client)
+    expect again.status() == 200 and again.text_at("id") == id
+
+    expect Upload { intersection: "elm" }.record(client) != id
+  })
+}

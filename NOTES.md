@@ -37,7 +37,7 @@
   A visit at the same time as the finding, or later, explains nothing.
 - The city's findings with the same time are listed by intersection, from z to a.
 - Two visits to one intersection can't have the same time. An identical upload gets 200 and the
-  visit that's there, and any other gets 409.
+  visit that's there, and any other gets 409. An upload's `idempotency-key` header is ignored.
 - A visit may be any time in the past, but no more than five minutes ahead of the server's clock.
 - An upload's intersection and models have to be registered first. Their codes are 1 to 64 of a-z,
   0-9, - and _.

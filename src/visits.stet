@@ -4,6 +4,7 @@ import json { Json }
 import multipart
 import time
 import server/http { Request, Response }
+import server/rules
 import server/verbs { Verbs }
 import ./history { NewFile, NewVisit }
 import ./paging { Page, Wanted }
@@ -102,7 +103,9 @@ fn upload(
   form: multipart.Form,
 ) -> Response {
   new = read_visit(form)
-  database.write(request, caller, (state, tx) => {
+
+  // `record` knows a repeat by its facts. The store would call any upload under a used key done.
+  database.write(request, rules.caller(caller).ignore_idempotency_key(), (state, tx) => {
     new_id = tx.new_id()
     id = history.record(edit state, new_id, intersection, new, Author.of(tx))
     status: u16 = if id == new_id { 201 } else { 200 }

@@ -62,3 +62,15 @@ test "the latest file goes by when its visit happened, and revoking goes back on
     expect at_oak(tom).status() == 404
   })
 }
+
+test "a bad file can be revoked when the disk has run out of space" {
+  with_city((eve, tom) => {
+    good = visit_on(tom, 1, "oak", "10aaaa", "11good")
+    bad = visit_on(tom, 2, "oak", "20good", "21bad")
+    for id in [good, bad] { _ = eve.put(approval(id, :after), "") }
+
+    scene.fill_disk(tom)
+    expect eve.delete(approval(bad, :after)).status() == 200
+    expect at_oak(tom).body == "11good"
+  })
+}

@@ -1,7 +1,7 @@
 // Steps that the scenes share. A scene runs the real server on a simulated network, disk and clock.
 import json
 import multipart
-import server/scenarios { Reply, TestClient, anonymous, as_user }
+import server/scenarios { Reply, TestClient, anonymous, as_user, wait }
 import ./main
 import ./roles { Role }
 
@@ -79,4 +79,12 @@ pub fn Upload.record(self, client: TestClient) -> Text {
 pub fn visit_on(client: TestClient, day: Int, intersection: Str, before: Str, after: Str) -> Text {
   happened_at = "2027-02-{day.zero_pad(2)}T12:00:00Z"
   Upload { intersection, happened_at, before, after }.record(client)
+}
+
+// Leaves only the space that the store holds in reserve. `set_disk_fault(:full)` takes that too.
+pub fn fill_disk(client: TestClient) {
+  wait(1m)  // for the reserve to be set aside
+  scenarios.main_host().edit_disk(disk => { disk.free_bytes = 0 })
+  large = "x".repeat(300_000)
+  expect Upload { intersection: "ash", after: large }.send(client).status() == 507
 }

@@ -149,3 +149,30 @@ test "someone who isn't signed in can't tell what's registered, uploaded or appr
     worlds.also_get(["/intersections/oak/replacement?model=asc3"])
   })
 }
+
+test "whatever gives out a file can be taken back when the disk has run out of space" {
+  with_city((eve, tom) => {
+    visit = "/visits/{Upload {}.record(tom)}"
+    member = "/members/{add_member("bo", :engineer)}"
+    (root, bo) = (log_in("root"), log_in("bo"))
+    (file, replacement) = ("{visit}/files/after", "/intersections/oak/replacement?model=asc3")
+    _ = eve.put("{file}/approval", "")
+
+    // Each has who takes it back, their request, and what bo can't download after that.
+    ways: List<(TestClient, Text, Text, Text, Text)> = [
+      (eve, "POST", "{visit}/withdrawal", "", replacement),
+      (eve, "DELETE", "{file}/approval", "", replacement),
+      (root, "PUT", "{member}/access", `{"role":"technician","disabled":false}`, file),
+      (root, "PUT", "{member}/access", `{"role":"engineer","disabled":true}`, file),
+      (root, "PUT", "{member}/password", `{"password":"green arrow"}`, file),
+      (bo, "POST", "/password", `{"old_password":"bo password","password":"green arrow"}`, file),
+      (bo, "POST", "/logout", "", file),
+    ]
+
+    (client, method, path, body, download) = ways[each(0..ways.size)]
+    scene.fill_disk(tom)
+    expect bo.get(download).status() == 200
+    expect client.call(method, path, body).status() is 200 | 204
+    expect bo.get(download).status() is 401 | 403 | 404
+  })
+}

@@ -45,6 +45,8 @@
   they're of one model, the "after" file is the later.
 - Withdrawing is final. The visit stays listed and its files can be read, but it isn't compared,
   matched or offered. Uploading it again makes a new visit, with no approvals.
+- When the disk or memory is full, uploads get 507. Revoking, withdrawing and shutting someone out
+  still work, from the store's reserve.
 - Accounts are disabled and never removed. An admin can change anyone's access but their own, and
   reset anyone's password but an admin's.
 - If someone loses a role while their request's body is still arriving, it gets 503 and saves

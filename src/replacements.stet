@@ -34,6 +34,7 @@ fn approve(engineer: Engineer, request: Request, visit: Str, side: Side) -> Resp
 fn revoke(engineer: Engineer, request: Request, visit: Str, side: Side) -> Response {
   database.write(request, engineer.caller, (state, tx) => {
     roles.check_engineer(tx)
+    tx.allow_when_full()  // or a full disk would keep a bad file on offer
     var row = history.visit(state, visit)
     row.file(side).approval = none
     state.visits.put(visit, row)

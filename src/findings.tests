@@ -124,6 +124,17 @@ test "a page that runs out of work ends early, and the next goes on from there" 
   expect pages == [["v3"], [], ["v1"], []]
 }
 
+fn ignore_counters(edit state: State, count: Size) {
+  regions = List.filled_by(count, i => Region { start: 2 * i + 2, end: 2 * i + 3 })
+  _ = state.models.update("asc3", model => model.set_ignored(regions, Moment.epoch()))
+}
+
+test "a page ends early if each of its visits has thousands of regions to sort" {
+  var state = state_with_visits(List.filled(50, ("0a", "0a")))
+  ignore_counters(edit state, 2_500)
+  expect page(state, none, Wanted {}, 100_000).next is not none
+}
+
 // This is for the plain model, which reads what a client would.
 pub fn page_as_json(state: State, place: Str?, from: Str, limit: Int, max_work: Int) -> Text {
   json.encode(page(state, place, Wanted { from, limit }, max_work))

@@ -1,6 +1,7 @@
 import server/scenarios
 import ./compare { Region }
 import ./history { NewFile, NewVisit }
+import ./refresh
 import ./state { Author, Intersection }
 import ./scene { visit_on, with_city }
 
@@ -133,6 +134,24 @@ test "a page ends early if each of its visits has thousands of regions to sort" 
   var state = state_with_visits(List.filled(50, ("0a", "0a")))
   ignore_counters(edit state, 2_500)
   expect page(state, none, Wanted {}, 100_000).next is not none
+}
+
+test "whatever makes its visits costly, a page stops at the one that uses up its work" {
+  (size, regions, max_work) = (each(1, 9_000), each(0, 300, 2_500), each(5_000, 30_000))
+  (left, changed) = ("a".repeat(size), "b".repeat(size))
+  found = if each(false, true) { changed } else { left }
+  var state = state_with_visits(List.filled(40, (found[..], left[..])))
+  ignore_counters(edit state, regions)
+  is_refreshed = each(false, true)
+  if is_refreshed { _ = refresh.finish(edit state) }
+
+  // Each visit's regions are loaded, and its files are read unless fingerprints show a match.
+  least_each = regions + if is_refreshed and found == left { 0 } else { 2 * size }
+  cursor = page(state, none, Wanted {}, max_work).next else "v0"
+  passed_over = state.visits.all()
+    .values()
+    .count(visit => visit.happened_at > history.visit(state, cursor).happened_at)
+  expect passed_over * least_each < max_work
 }
 
 // This is for the plain model, which reads what a client would.

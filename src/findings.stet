@@ -36,6 +36,7 @@ Finding is Json { writes_null = true }
 const work_per_page = 32 << 20
 const work_per_visit = 1_000
 const work_per_range = 250
+const work_per_region = 25
 
 // Most visits find what was left, and this tells so without reading either file.
 fn is_known_to_match(left: SettingsFile, found: SettingsFile, model: Model) -> Bool {
@@ -58,6 +59,7 @@ fn finding_at(state: State, id: Str, visit: Visit, edit work: Int) -> Finding? {
 
   (earlier_id, earlier) = try history.previous(state, visit)
   model = history.model_of(state, visit.before)
+  work += model.ignored.size * work_per_region
   proof if is_sound(state) { validity.fingerprints_tell(state, earlier_id, :after, id) }
   if is_known_to_match(earlier.after, visit.before, model) { return none }
 

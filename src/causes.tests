@@ -55,13 +55,13 @@ test "a newly ignored counter changes a past finding's cause, even across a cras
   })
 }
 
-test "of two other intersections that had the settings at one time, the first uploaded is blamed" {
+test "if two other intersections had the settings at one time, upload order doesn't pick one" {
   with_city((_, tom) => {
     (first, second) = each(("ash", "elm"), ("elm", "ash"))
-    source = visit_on(tom, 2, first, "10aaaa", "11eeee")
+    _ = visit_on(tom, 2, first, "10aaaa", "11eeee")
     _ = visit_on(tom, 2, second, "20aaaa", "21eeee")
     _ = visit_on(tom, 1, "oak", "30aaaa", "31aaaa")
     _ = visit_on(tom, 3, "oak", "40eeee", "41eeee")
-    expect latest_at_oak(tom).text_at("items.0.matches.visit") == source
+    expect latest_at_oak(tom).text_at("items.0.matches.intersection") == "elm"
   })
 }

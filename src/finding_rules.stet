@@ -68,6 +68,13 @@ spec fn is_best_source(state: State, blamed: Sighting, found: Sighting) -> Bool 
     }
 }
 
+// The visits' facts leave only one file to blame, so the order of their uploads has no say.
+proof fn best_source_is_unique(state: State, one: Sighting, other: Sighting, found: Sighting) {
+  require validity.has_no_ties(state)
+  require is_best_source(state, one, found) and is_best_source(state, other, found)
+  claim one == other
+}
+
 spec fn has_right_cause(state: State, finding: Finding) -> Bool {
   Finding { cause, found, matches, .. } = finding
   if state.models.row(found.model)?.refresh_at is not none {

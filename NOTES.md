@@ -33,8 +33,9 @@
 - An intersection's first visit has no finding, and nor does what a visit itself changed.
 - Settings count as the same if they're of one model, and differ only in its ignored regions.
 - If settings were seen both here and elsewhere, the cause is `older_settings`. Either way, `matches`
-  is the latest sighting. Of two at one time, that's an "after" file, or else the first uploaded.
-  A visit at the same time as the finding, or later, explains nothing.
+  is the latest sighting. Of two at one time, that's an "after" file, or else the one whose
+  intersection's code sorts last. A visit at the same time as the finding, or later, explains
+  nothing.
 - The city's findings with the same time are listed by intersection, from z to a.
 - Two visits to one intersection can't have the same time. An identical upload gets 200 and the
   visit that's there, and any other gets 409. An upload's `idempotency-key` header is ignored.

@@ -90,7 +90,8 @@ new server and of each change to it, and aren't checked at run time or when data
   joined. That holds while its cause is `pending` too.
 - The cause is `pending` just while the model's refresh is under way. Otherwise `matches` is an
   earlier file with the same settings: the latest at that intersection, or else the latest
-  elsewhere. The cause says which, and is `unknown_change` only if there's no such file.
+  elsewhere. The cause says which, and is `unknown_change` only if there's no such file. The order
+  of the uploads has no say in which file that is, even in a tie.
 - A page has every finding between its cursors and no other, latest first, and its cursor moves on.
   Both routes return such a page, for the intersection and the query that were asked for.
 
@@ -114,7 +115,6 @@ are a collision of SHA-256. A repeated upload is also recognized by its files' h
   histories are compared with a plain model of the spec: every field of each finding, in order, for
   the city and for each intersection, while causes are `pending` and after, and each replacement.
 - That a refresh ends, so that a cause doesn't stay `pending`.
-- Which file is blamed if two other intersections had the settings at the same time.
 - That an acknowledged upload survives crashes and disk faults, and a retry after one isn't saved
   twice.
 - Accounts, and that only engineers download any file and only admins manage members. Also that

@@ -45,8 +45,8 @@ pub Cause is Json
 pub data Explanation { cause: Cause, matches: Sighting? = none }
 
 spec fn is_later(seen: Sighting, other: Sighting) -> Bool {
-  seen.happened_at > other.happened_at
-    or (seen.happened_at == other.happened_at and seen.side is :after and other.side is :before)
+  (seen.happened_at, seen.side is :after, seen.intersection)
+    > (other.happened_at, other.side is :after, other.intersection)
 }
 
 // `same` has the sightings of the settings that were found, in any order.
@@ -69,7 +69,7 @@ pub fn classify(found: Sighting, same: [Sighting]) -> Explanation {
       and (blamed.intersection == found.intersection) == (result.cause is :older_settings)
   }
 
-  // It's the latest of those, and what a visit left is later than what it found.
+  // It's the latest of those. Ties go to what was left, and then by intersection.
   claim if result.matches is some(blamed) {
     every seen in same {
       if seen.happened_at < found.happened_at
@@ -90,7 +90,7 @@ pub fn classify(found: Sighting, same: [Sighting]) -> Explanation {
 }
 
 fn latest(sightings: [Sighting]) -> Sighting? {
-  sightings.max_by(seen => (seen.happened_at, seen.side is :after))
+  sightings.max_by(seen => (seen.happened_at, seen.side is :after, seen.intersection[..]))
 }
 
 pub spec fn has_fingerprint_found(state: State, id: Text, side: Side, finder: Visit) -> Bool {

@@ -50,7 +50,8 @@ spec fn is_source(state: State, id: Text, side: Side, found: Sighting) -> Bool {
     and validity.has_settings_found(state, id, side, found.visit)
 }
 
-// The intersection's own past comes first, and then whatever was seen last.
+// The intersection's own past comes first, and then whatever was seen last. Ties go to a file that
+// was left, and then to the intersection that the city's list has first.
 spec fn is_best_source(state: State, blamed: Sighting, found: Sighting) -> Bool {
   is_here = blamed.intersection == found.intersection
   causes.shows(state, blamed, blamed.visit, blamed.side)
@@ -58,9 +59,8 @@ spec fn is_best_source(state: State, blamed: Sighting, found: Sighting) -> Bool 
     and every id: Text, side: Side {
       if is_source(state, id, side, found) and state.visits.row(id) is some(other) {
         if (other.intersection == found.intersection) == is_here {
-          other.happened_at < blamed.happened_at
-            or (other.happened_at == blamed.happened_at
-              and (side is :before or blamed.side is :after))
+          (other.happened_at, side is :after, other.intersection)
+            <= (blamed.happened_at, blamed.side is :after, blamed.intersection)
         } else {
           is_here
         }
@@ -69,7 +69,7 @@ spec fn is_best_source(state: State, blamed: Sighting, found: Sighting) -> Bool 
 }
 
 // The visits' facts leave only one file to blame, so the order of their uploads has no say.
-proof fn best_source_is_unique(state: State, one: Sighting, other: Sighting, found: Sighting) {
+pub proof fn best_source_is_unique(state: State, one: Sighting, other: Sighting, found: Sighting) {
   require validity.has_no_ties(state)
   require is_best_source(state, one, found) and is_best_source(state, other, found)
   claim one == other

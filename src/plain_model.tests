@@ -74,10 +74,10 @@ fn City.changes(self, left: File, found: File) -> List<Span> {
 // Returns the earlier file that best explains what this call found.
 fn City.source(self, call: Call) -> Seen? {
   found = call.files[0]
-  var best: Seen? = none, best_rank = (false, 0, 0)
+  var best: Seen? = none, best_rank: (Bool, Int, Int, Text) = (false, 0, 0, "")
   for other in @calls {
     for side, file in other.files {
-      rank = (other.place == call.place, other.day, side)
+      rank = (other.place == call.place, other.day, side, copy other.place)
       is_same = file.kind == found.kind and @changes(file, found).is_empty()
       if other.day < call.day and is_same and rank > best_rank {
         (best, best_rank) = (other.seen(side), rank)

@@ -96,9 +96,11 @@ new server and of each change to it, and aren't checked at run time or when data
   Both routes return such a page, for the intersection and the query that were asked for.
 
 **Also proved:**
-- Recording an upload saves the bytes, time, note and models that it's given. A repeat adds no
-  visit. It isn't refused if its intersection and models are registered, its time is at most five
-  minutes ahead, and no different visit there has that time.
+- Recording an upload saves the bytes, time, note, models and author that it's given, and approves
+  nothing. A repeat adds no visit, unless the first was withdrawn. It's refused if its intersection
+  isn't registered, or its time is over five minutes ahead. Otherwise it's accepted, if its models
+  are defined and no different visit there has that time.
+- Replacing a model's regions leaves it with just the new ones.
 - The bytes that a replacement's download is made from are those of a file that's approved for the
   intersection and model that were asked for, from a visit that isn't withdrawn. If there's any such
   file, the latest is chosen, along with its hash.

@@ -55,6 +55,14 @@ pub fn record(
       and validity.content_of(state, new_id, :after) == some(new.after.content)
   }
 
+  // It names whoever sent it, and nothing in it is approved, even if they're an engineer.
+  claim if succeeds and not is_taken {
+    state.visits.row(new_id) is some(saved)
+      and saved.uploaded == uploaded
+      and saved.before.approval is none
+      and saved.after.approval is none
+  }
+
   // Sending it again adds no visit and changes none, and nor does a refusal.
   claim if is_taken or fails { identical(state.visits, old state.visits) }
 
@@ -66,6 +74,11 @@ pub fn record(
       and new.happened_at <= uploaded.at + 5m
       and (is_repeat or not is_taken) {
     succeeds
+  }
+
+  // A typo can't start a new history, or date a visit after all the repairs that are still to come.
+  claim if succeeds {
+    (old state.intersections).has(intersection) and new.happened_at <= uploaded.at + 5m
   }
 
   check_intersection(state, intersection)

@@ -29,6 +29,8 @@ pub data Fingerprint { version: Int, digest: [u8; 32] }
 pub data Model { ignored: List<Region>, version: Int = 0, refresh_at: Moment? = none }
 
 pub fn Model.set_ignored(edit self, regions: [Region], now: Moment) {
+  claim @ignored == regions
+
   if @ignored == regions { return }
 
   @ignored = regions

@@ -101,6 +101,8 @@ new server and of each change to it, and aren't checked at run time or when data
   isn't registered, or its time is over five minutes ahead. Otherwise it's accepted, if its models
   are defined and no different visit there has that time.
 - Replacing a model's regions leaves it with just the new ones.
+- Approving or revoking a file does so to that file and no other. It's refused only if there's no
+  such visit, or it would approve a withdrawn one.
 - The bytes that a replacement's download is made from are those of a file that's approved for the
   intersection and model that were asked for, from a visit that isn't withdrawn. If there's any such
   file, the latest is chosen, along with its hash.

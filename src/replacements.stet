@@ -16,18 +16,41 @@ pub fn add_routes(edit router: http.Router<Text>) {
   router.read("GET /intersections/:intersection/replacement", download)
 }
 
-// A file is approved for the intersection and the model that it was saved from, and no other.
+// A file is approved for the intersection and the model that it was saved from, and no other. An
+// `approval` of none revokes that.
+fn set_approval(edit state: State, id: Str, side: Side, approval: Author?) {
+  claim if succeeds {
+    state.visits.row(id) is some(visit)
+      and (validity.file_of(visit, side).approval is none) == (approval is none)
+  }
+
+  // No other file gains or loses one, even the visit's other file.
+  claim every other_id: Text, other_side: Side {
+    if (other_id != id or other_side != side) and (old state.visits).row(other_id) is some(was) {
+      state.visits.row(other_id) is some(now)
+        and validity.file_of(now, other_side) == validity.file_of(was, other_side)
+    }
+  }
+
+  // Revoking always works, and so does approving, unless the visit was withdrawn.
+  claim succeeds
+    == ((old state.visits).row(id) is some(was) and (approval is none or was.withdrawn is none))
+
+  var row = history.visit(state, id)
+  if approval is not none and row.withdrawn is not none {
+    fail error.conflict("the visit was withdrawn", code: "withdrawn")
+  }
+
+  // A file that's approved twice keeps its first author.
+  if approval is none or row.file(side).approval is none { row.file(side).approval = approval }
+  state.visits.put(id, row)
+}
+
 fn approve(engineer: Engineer, request: Request, visit: Str, side: Side) -> Response {
   database.write(request, engineer.caller, (state, tx) => {
     roles.check_engineer(tx)
-    var row = history.visit(state, visit)
-    if row.withdrawn is not none {
-      fail error.conflict("the visit was withdrawn", code: "withdrawn")
-    }
-
-    if row.file(side).approval is none { row.file(side).approval = Author.of(tx) }
-    state.visits.put(visit, row)
-    http.json_of(200, VisitView.of(visit, row))
+    set_approval(edit state, visit, side, Author.of(tx))
+    http.json_of(200, VisitView.of(visit, history.visit(state, visit)))
   })
 }
 
@@ -35,10 +58,8 @@ fn revoke(engineer: Engineer, request: Request, visit: Str, side: Side) -> Respo
   database.write(request, engineer.caller, (state, tx) => {
     roles.check_engineer(tx)
     tx.allow_when_full()  // or a full disk would keep a bad file on offer
-    var row = history.visit(state, visit)
-    row.file(side).approval = none
-    state.visits.put(visit, row)
-    http.json_of(200, VisitView.of(visit, row))
+    set_approval(edit state, visit, side, none)
+    http.json_of(200, VisitView.of(visit, history.visit(state, visit)))
   })
 }
 

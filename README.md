@@ -118,9 +118,10 @@ are a collision of SHA-256. A repeated upload is also recognized by its files' h
   approval or withdrawal that was asked for, and lists or downloads the right visit. Generated
   histories are compared with a plain model of the spec: every field of each finding, in order, for
   the city and for each intersection, while causes are `pending` and after, and each replacement.
-- That a refresh ends, so that a cause doesn't stay `pending`.
+- That a refresh ends, even after a crash or a full disk, so that a cause doesn't stay `pending`.
+- That a page of findings keeps to its limit on work.
 - That an acknowledged upload survives crashes and disk faults, and a retry after one isn't saved
-  twice.
+  twice. Also that a file can be taken off offer when the disk is full.
 - Accounts, and that only engineers download any file and only admins manage members. Also that
   nothing a stranger is told depends on the data, and that racing requests keep the rules.
 - That the largest files work, on the built program.

@@ -1,4 +1,4 @@
-import server/scenarios { Reply, TestClient, becomes_true, kill, start }
+import server/scenarios { Reply, TestClient, becomes_true, kill, set_disk_fault, start, wait }
 import ./scene { Upload, visit_on, with_city }
 
 with scenarios
@@ -63,5 +63,26 @@ test "if two other intersections had the settings at one time, upload order does
     _ = visit_on(tom, 1, "oak", "30aaaa", "31aaaa")
     _ = visit_on(tom, 3, "oak", "40eeee", "41eeee")
     expect latest_at_oak(tom).text_at("items.0.matches.intersection") == "elm"
+  })
+}
+
+test "a refresh that a full disk holds up ends once there's room" {
+  with_city((eve, tom) => {
+    _ = visit_on(tom, 1, "oak", "10aaa1", "11bbb2")
+    _ = visit_on(tom, 2, "oak", "20aaa3", "21bbb4")
+
+    // These make the refresh take several steps.
+    for year in 1800..2020 {
+      happened_at = "{year}-01-01T12:00:00Z"
+      _ = Upload { intersection: "elm", happened_at }.record(tom)
+    }
+
+    _ = eve.put("/models/asc3", `{"ignored":[{"start":0,"end":2},{"start":5,"end":6}]}`)
+    set_disk_fault(:full)
+    wait(5m)
+    expect cause_at_oak(tom) == "pending"
+
+    set_disk_fault(:ok)
+    expect becomes_true(2m, () => cause_at_oak(tom) == "older_settings")
   })
 }

@@ -11,6 +11,19 @@
   since that's what fixes a file's layout.
 - **Should an engineer be able to mark a finding as explained?** The spec doesn't say so, and a
   finding stays for as long as the visits and regions give rise to it.
+- **Is a change of model between two visits a finding by itself?** We compare only bytes, so a swap
+  that no visit recorded raises none if the files agree outside the found model's regions.
+- **If another intersection's file turns up here twice, what's the second cause?** We say
+  `older_settings`, since it was seen here before. We could count only files that were left here.
+- **Can a later visit elsewhere explain a finding?** We say no, so it's `unknown_change` even if
+  the other intersection's first visit finds that very file the next day.
+- **Should sending a withdrawn visit again bring it back?** It does, as a new visit with no
+  approvals. That undoes a mistaken withdrawal, but a laptop that resends can undo a right one.
+  We could refuse it, and let engineers restore a visit.
+- **May one admin take over another's account?** They can, by demoting them, resetting their
+  password and promoting them again. Forbidding that needs a role above admin, to remove one.
+- **Should an account have a quota?** There's none, and nothing is ever removed, so one technician
+  can fill the disk or memory, and stop everyone's uploads.
 
 ## Rules that must always hold
 1. A difference that lies only in ignored regions never raises a finding.
@@ -22,7 +35,8 @@
 5. A replacement file is offered only if an engineer approved it for that intersection and that
    controller model, and it's the latest such file.
 6. An upload that was acknowledged is never lost or altered, and sending it again doesn't record a
-   second visit. Each visit has both of its files, of the size and hash that it shows.
+   second visit, unless it was withdrawn. Each visit has both of its files, of the size and hash
+  that it shows.
 7. Only engineers decide what's ignored and what's approved, and nobody who isn't signed in sees
    anything.
 
@@ -37,6 +51,7 @@
   intersection's code sorts last. A visit at the same time as the finding, or later, explains
   nothing.
 - The city's findings with the same time are listed by intersection, from z to a.
+- A list of findings refuses a `from` that isn't a cursor. Other lists don't, and may start again.
 - Two visits to one intersection can't have the same time. An identical upload gets 200 and the
   visit that's there, and any other gets 409. An upload's `idempotency-key` header is ignored.
 - A visit may be any time in the past, but no more than five minutes ahead of the server's clock.
@@ -45,7 +60,7 @@
 - Either of a visit's files can be approved, even by the engineer who uploaded it. If both are, and
   they're of one model, the "after" file is the later.
 - Withdrawing is final. The visit stays listed and its files can be read, but it isn't compared,
-  matched or offered. Uploading it again makes a new visit, with no approvals.
+  matched or offered.
 - When the disk or memory is full, uploads get 507. Revoking, withdrawing and shutting someone out
   still work, from the store's reserve.
 - Accounts are disabled and never removed. An admin can change anyone's access but their own, and

@@ -111,7 +111,8 @@ new server and of each change to it, and aren't checked at run time or when data
 **Where the proofs stop.** They're about calls that return, so they don't rule out a panic or a time
 limit. They take the store's word for its tables and indexes, and the server library's for who a
 caller is. Those about findings suppose that no two stored files, with their ignored bytes blanked,
-are a collision of SHA-256. A repeated upload is also recognized by its files' hashes.
+are a collision of SHA-256. A repeated upload is also recognized by its files' hashes. If a file
+is damaged on disk, the store fails each request that needs it with 500.
 
 **Only tested:**
 - Reading requests, and writing replies and their headers. Also that a route saves the regions,

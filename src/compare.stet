@@ -69,8 +69,6 @@ pub fn differences(left: [u8], found: [u8], regions: [Region]) -> List<Range> {
   mask = ignored_mask(regions, size)
   var ranges = List<Range>(), start = 0
   for at in 0..size {
-    invariant 0 <= start <= at
-
     // The range that's still open began at `start`.
     invariant every i in start..at { differs_at(left, found, regions, i) }
     invariant every i: Int {

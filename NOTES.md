@@ -60,5 +60,5 @@ None.
   reset anyone's password but an admin's. Admins are trusted with each other's accounts, since one
   can demote another first.
 - There are no quotas.
-- If someone loses a role while their request's body is still arriving, it gets 503 and saves
-  nothing.
+- If someone loses a role while their request's body is still arriving, it saves nothing, and gets
+  503, or 401 if it's an upload.

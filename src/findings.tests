@@ -94,7 +94,8 @@ fn state_with_visits(found_and_left: [(Str, Str)]) -> State {
     before = NewFile { model: "asc3", content: copy found.bytes }
     after = NewFile { model: "asc3", content: copy left.bytes }
     new = NewVisit { happened_at: at, note: "", before, after }
-    _ = history.record(edit state, "v{i}", "oak", new, Author { id: "t", name: "tom", at })
+    tom = Author { id: "t", name: "tom", at }
+    _ = history.record(edit state, "v{i}", "oak", new, tom, :technician)
   }
 
   state

@@ -2,6 +2,7 @@
 import codec
 import error
 import sha256
+import ./roles { Role }
 import ./state { Author, Code, Model, Note, SettingsFile, Side, State, Visit }
 import ./validity
 
@@ -16,7 +17,12 @@ spec fn describes_upload(file: SettingsFile, new: NewFile) -> Bool {
 }
 
 spec fn is_record_of(visit: Visit, intersection: Text, new: NewVisit) -> Bool {
-  is_at(visit, intersection, new.happened_at)
+  visit.withdrawn is none and has_facts_of(visit, intersection, new)
+}
+
+spec fn has_facts_of(visit: Visit, intersection: Text, new: NewVisit) -> Bool {
+  visit.intersection == intersection
+    and visit.happened_at == new.happened_at
     and visit.note == new.note
     and describes_upload(visit.before, new.before)
     and describes_upload(visit.after, new.after)
@@ -27,12 +33,14 @@ spec fn is_at(visit: Visit, intersection: Text, at: Moment) -> Bool {
 }
 
 // Returns the visit's id. If this very visit is already recorded, that's the id that it has.
+// `role` is the sender's.
 pub fn record(
   edit state: State,
   new_id: Str,
   intersection: Str,
   new: NewVisit,
   uploaded: Author,
+  role: Role,
 ) -> Text {
   spec is_taken = any id: Text {
     (old state.visits).row(id) is some(other) and is_at(other, intersection, new.happened_at)
@@ -40,6 +48,12 @@ pub fn record(
 
   spec is_repeat = any id: Text {
     (old state.visits).row(id) is some(other) and is_record_of(other, intersection, new)
+  }
+
+  spec was_withdrawn = any id: Text {
+    (old state.visits).row(id) is some(other)
+      and other.withdrawn is not none
+      and has_facts_of(other, intersection, new)
   }
 
   // The visit that's acknowledged says what was sent.
@@ -66,13 +80,16 @@ pub fn record(
   // Sending it again adds no visit and changes none, and nor does a refusal.
   claim if is_taken or fails { identical(state.visits, old state.visits) }
 
-  // It's accepted if its names are registered and its time is possible, unless another has that
-  // time.
+  // A technician can't bring back a withdrawn visit.
+  claim if was_withdrawn and role is :technician { identical(state.visits, old state.visits) }
+
+  // Otherwise it's accepted if its names are registered and its time is possible, unless another
+  // has that time.
   claim if (old state.intersections).has(intersection)
       and (old state.models).has(new.before.model)
       and (old state.models).has(new.after.model)
       and new.happened_at <= uploaded.at + 5m
-      and (is_repeat or not is_taken) {
+      and (is_repeat or (not is_taken and not (was_withdrawn and role is :technician))) {
     succeeds
   }
 
@@ -100,6 +117,10 @@ pub fn record(
 
     // Nothing could say which of the two came first.
     fail error.conflict("another visit there has the same time", code: "same_time")
+  }
+
+  if role is :technician and state.has_withdrawn(visit) {
+    fail error.conflict("an engineer withdrew that visit", code: "withdrawn")
   }
 
   state.visits.insert(new_id, visit)

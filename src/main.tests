@@ -64,6 +64,23 @@ test "a visit that's approved and withdrawn at once isn't offered" {
   })
 }
 
+test "a visit that's sent again while it's being withdrawn stays withdrawn" {
+  with_city((eve, tom) => {
+    id = Upload {}.record(tom)
+    (resent, withdrawn) = simulate(
+      only: [],
+      () => tasks.all(
+        () => Upload {}.send(tom).status(),
+        () => eve.post("/visits/{id}/withdrawal", "").status(),
+      ),
+    )
+
+    expect (resent == 200 or resent == 409) and withdrawn == 200
+    listed = tom.get("/intersections/oak/visits")
+    expect listed.int_at("items.size") == 1 and listed.text_at("items.0.withdrawn.name") == "eve"
+  })
+}
+
 test "an upload that races with new regions is classified by them" {
   set_time_limit(2m)
   with_city((eve, tom) => {

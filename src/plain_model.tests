@@ -22,6 +22,7 @@ data Call { id: Text, place: Text, day: Int, files: List<File> }
 
 data City {
   calls: List<Call>,  // in the order that they were uploaded
+  withdrawn: List<Call> = [],
   ignored: Map<Text, List<Int>>,
   // the kinds whose files haven't been read since `ignored` changed
   unrefreshed: Set<Text> = Set(),
@@ -157,9 +158,18 @@ fn any_file(edit rng: random.Rng) -> File {
   File { kind, bytes: List.filled_by(size, _ => u8(rng.below(2))) }
 }
 
-fn upload(edit city: City, edit rng: random.Rng, client: TestClient) {
+fn any_call(edit rng: random.Rng) -> Call {
   (place, day) = (places[rng.below(places.size)], 10 + rng.below(12))
-  (before, after) = (any_file(edit rng), any_file(edit rng))
+  Call { id: "", place, day, files: [any_file(edit rng), any_file(edit rng)] }
+}
+
+// Leaves out what the server and the engineers have added.
+fn Call.as_sent(self) -> Call {
+  Call { ..self, id: "", files: @files.map(file => File { ..file, is_approved: false }) }
+}
+
+fn upload(edit city: City, sent: Call, client: TestClient, is_engineer: Bool = false) {
+  (place, day, before, after) = (sent.place, sent.day, sent.files[0], sent.files[1])
   happened_at = noon_on(day)
   reply = Upload {
     intersection: place,
@@ -171,11 +181,16 @@ fn upload(edit city: City, edit rng: random.Rng, client: TestClient) {
   }.send(client)
 
   if city.calls.first_where(call => call.place == place and call.day == day) is some(taken) {
-    is_repeat = taken.files.map(file => File { ..file, is_approved: false }) == [before, after]
-    expect reply.status() == if is_repeat { 200 } else { 409 }
+    if taken.as_sent() == sent {
+      expect reply.status() == 200 and reply.text_at("id") == taken.id
+    } else {
+      expect reply.status() == 409 and reply.text_at("error") == "same_time"
+    }
+  } else if not is_engineer and city.withdrawn.any(call => call.as_sent() == sent) {
+    expect reply.status() == 409 and reply.text_at("error") == "withdrawn"
   } else {
     expect reply.status() == 201
-    city.calls.push(Call { id: reply.text_at("id"), place, day, files: [before, after] })
+    city.calls.push(Call { ..sent, id: reply.text_at("id") })
   }
 }
 
@@ -206,13 +221,19 @@ test "the server agrees with a plain model" (seed: u64) with scenarios {
     var rng = random.new(seed)
     var city = City { calls: [], ignored: Map.of_pairs([("asc3", [0, 1]), ("m60", [])]) }
     for _ in 0..8 {
-      for _ in 0..3 { upload(edit city, edit rng, tom) }
+      for _ in 0..3 { upload(edit city, any_call(edit rng), tom) }
       toggle_approval(edit city, edit rng, eve)
       if rng.below(2) == 0 { set_ignored(edit city, edit rng, eve) }
       if rng.below(4) == 0 {
         at = rng.below(city.calls.size)
         expect eve.post("/visits/{city.calls[at].id}/withdrawal", "").status() == 200
-        city.calls.remove(at)
+        city.withdrawn.push(city.calls.remove(at))
+      }
+
+      if rng.below(2) == 0 and not city.withdrawn.is_empty() {
+        again = city.withdrawn[rng.below(city.withdrawn.size)].as_sent()
+        is_engineer = rng.below(3) == 0
+        upload(edit city, again, if is_engineer { eve } else { tom }, is_engineer)
       }
 
       if rng.below(8) == 0 {
@@ -251,7 +272,8 @@ fn record_any(edit city: City, edit rng: random.Rng, edit state: State, id: Text
     after: NewFile { model: files[1].kind, content: files[1].bytes },
   }
 
-  expect history.record(edit state, id, place, new, author()) == id
+  // An engineer sends it, since it may be identical to a withdrawn one.
+  expect history.record(edit state, id, place, new, author(), :engineer) == id
   city.calls.push(Call { id, place, day, files })
 }
 

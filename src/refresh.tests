@@ -17,11 +17,8 @@ fn state_with_visits(count: u8) -> State {
       after: NewFile { model: "m60", content: [i, 7] },
     }
 
-    _ = history.record(edit state, "v{i}", "oak", new, Author {
-      id: "t",
-      name: "tom",
-      at: Moment.epoch(),
-    })
+    tom = Author { id: "t", name: "tom", at: Moment.epoch() }
+    _ = history.record(edit state, "v{i}", "oak", new, tom, :technician)
   }
 
   state

@@ -9,6 +9,13 @@ import server/verbs
 pub type Role = technician | engineer | admin
 pub Role is Json
 
+// Returns the role of whoever a change is made for.
+pub fn role_of(tx: Tx) -> Role {
+  claim Int(result) == tx.role
+
+  Role.all[tx.role]
+}
+
 pub type Technician = http.SignedIn<Text>
 pub type Engineer = verbs.HasRole<Text, 1>
 pub type Admin = http.Staff<Text>

@@ -42,7 +42,7 @@ pub fn with_city(scene: fn(TestClient, TestClient)) {
 
 pub data Upload {
   intersection: Str = "oak",
-  happened_at: Str = "2027-02-01T12:00:00Z",
+  happened_at: Text = "2027-02-01T12:00:00Z",
   model: Str = "asc3",
   before: [u8] = "00abcd",
   after: [u8] = "00abcd",
@@ -79,6 +79,19 @@ pub fn Upload.record(self, client: TestClient) -> Text {
 pub fn visit_on(client: TestClient, day: Int, intersection: Str, before: Str, after: Str) -> Text {
   happened_at = "2027-02-{day.zero_pad(2)}T12:00:00Z"
   Upload { intersection, happened_at, before, after }.record(client)
+}
+
+// Reads "oak 3 E/A" as a visit to oak at noon on 3 March 2026, which found the file "E" and left
+// "A". Its model ignores nothing.
+pub fn in_march(visit: Str) -> Upload {
+  [intersection, day, files] = visit.words().list() else panic("a visit has three words")
+  (before, some(after)) = files.cut('/') else panic("a visit has two files")
+  happened_at = "2026-03-{day.pad_start(2, '0')}T12:00:00Z"
+  Upload { intersection, happened_at, model: "m60", before, after }
+}
+
+pub fn withdraw_visit(engineer: TestClient, id: Str) {
+  expect engineer.post("/visits/{id}/withdrawal", "").status() == 200
 }
 
 // Leaves only the space that the store holds in reserve. `set_disk_fault(:full)` takes that too.

@@ -143,6 +143,18 @@ pub type State {
 
 pub State is store.Tables
 
+// Says whether a visit with these very facts has been withdrawn.
+pub fn State.has_withdrawn(self, visit: Visit) -> Bool {
+  claim result == any id: Text {
+    @visits.row(id) is some(other) and other.withdrawn is not none and other.has_same_facts(visit)
+  }
+
+  @visits
+    .all_with_key(it => it.listed, (visit.intersection, visit.happened_at))
+    .to_list()
+    .any(((_, other)) => other.withdrawn is not none and other.has_same_facts(visit))
+}
+
 pub const database = saved_state.Database<State>.new()
 
 pub State is saved_state.Stored {
@@ -205,6 +217,14 @@ pub State is saved_state.Stored {
     kept_withdrawals =
       tx.keeps_rule("only an engineer withdraws a visit, and that's final", withdrawals_ok)
     proved require kept_withdrawals
+
+    resends_ok = visits.all_changes(before.visits, (_, was, now) => {
+      (none, some(visit)) = (was, now) else return true
+      is_engineer or not before.has_withdrawn(visit)
+    })
+
+    kept_resends = tx.keeps_rule("only an engineer brings back a withdrawn visit", resends_ok)
+    proved require kept_resends
 
     contents_fixed = contents.all_old_rows(before.contents, _ => false)
     kept_contents = tx.keeps_rule("a file is never rewritten or removed", contents_fixed)

@@ -96,3 +96,14 @@ test "only an engineer withdraws a visit, and that's final" {
   saved_state.run_rules(before, after, edit tx)
   expect tx.broken_rule is not none
 }
+
+test "only an engineer brings back a withdrawn visit" {
+  role = each(Role.all)
+  var before = sample_state(), tx = saved_state.fake_tx("ann", Moment.epoch(), Int(role))
+  visit = before.visits.get("v1") else panic("it's in the sample")
+  before.visits.put("v1", Visit { ..visit, withdrawn: tom() })
+  var after = copy before
+  after.visits.put("v2", visit)
+  saved_state.run_rules(before, after, edit tx)
+  expect (tx.broken_rule is none) == (role is :engineer | :admin)
+}

@@ -107,7 +107,7 @@ fn upload(
   // `record` knows a repeat by its facts. The store would call any upload under a used key done.
   database.write(request, rules.caller(caller).ignore_idempotency_key(), (state, tx) => {
     new_id = tx.new_id()
-    id = history.record(edit state, new_id, intersection, new, Author.of(tx))
+    id = history.record(edit state, new_id, intersection, new, Author.of(tx), roles.role_of(tx))
     status: u16 = if id == new_id { 201 } else { 200 }
     http.json_of(status, VisitView.of(id, history.visit(state, id)))
   })

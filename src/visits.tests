@@ -1,5 +1,6 @@
-import server/scenarios { Reply, TestClient, power_loss, start }
-import ./scene { Upload, visit_on, with_city }
+import tasks
+import server/scenarios { Reply, TestClient, power_loss, start, wait }
+import ./scene { Upload, add_member, in_march, log_in, visit_on, with_city, withdraw_visit }
 
 with scenarios
 
@@ -179,5 +180,86 @@ test "an upload is known by what it says, even if it has an idempotency key" {
     expect again.status() == 200 and again.text_at("id") == id
 
     expect Upload { intersection: "elm" }.record(client) != id
+  })
+}
+
+fn is_conflict(reply: Reply, code: Str) -> Bool {
+  reply.status() == 409 and reply.text_at("error") == code
+}
+
+test "a technician's resend doesn't undo a withdrawal, but an engineer's or an admin's does" {
+  with_city((eve, tom) => {
+    for visit in ["oak 1 A/A", "oak 3 A/A"] { _ = in_march(visit).record(tom) }
+    misfiled = in_march("oak 2 E/E")
+    id = misfiled.record(tom)
+    expect eve.put("/visits/{id}/files/after/approval", "").status() == 200
+    withdraw_visit(eve, id)
+    expect is_conflict(misfiled.send(tom), "withdrawn")
+
+    power_loss()
+    start([])
+    expect is_conflict(misfiled.send(tom), "withdrawn")
+    expect tom.get("/intersections/oak/visits").int_at("items.size") == 3
+    expect tom.get("/intersections/oak/findings").int_at("items.size") == 0
+
+    new_id = misfiled.record(log_in(each("eve", "root")))
+    expect new_id != id and not tom.get("/visits/{new_id}").contains("approval")
+    expect tom.get("/intersections/oak/findings").int_at("items.size") == 2
+    again = misfiled.send(tom)
+    expect again.status() == 200 and again.text_at("id") == new_id
+  })
+}
+
+test "a withdrawn visit whose time has been taken is refused for that, whoever sends it" {
+  with_city((eve, tom) => {
+    (misfiled, right) = (in_march("oak 2 E/E"), in_march("oak 2 A/A"))
+    withdraw_visit(eve, misfiled.record(tom))
+    id = right.record(tom)
+    for client in [tom, eve] { expect is_conflict(misfiled.send(client), "same_time") }
+
+    // Each of the visits that were withdrawn from one time stays so.
+    withdraw_visit(eve, id)
+    for visit in [misfiled, right] { expect is_conflict(visit.send(tom), "withdrawn") }
+  })
+}
+
+test "an upload that differs from a withdrawn visit in any fact is a new visit" {
+  with_city((eve, tom) => {
+    withdraw_visit(eve, Upload {}.record(eve))
+    for other in [
+      Upload { intersection: "elm" },
+      Upload { happened_at: "2027-02-01T12:00:00.000001Z" },
+      Upload { extra: [("note", "second try")] },
+      Upload { model: "m60", extra: [("after_model", "asc3")] },
+      Upload { extra: [("after_model", "m60")] },
+      Upload { before: "11abcd" },
+      Upload { after: "11abcd" },
+    ] {
+      withdraw_visit(eve, other.record(tom))
+    }
+
+    // Who sends it and how it's spelled aren't facts.
+    same = Upload { happened_at: "2027-02-01T07:00:00-05:00", extra: [("after_model", "asc3")] }
+    expect is_conflict(same.send(tom), "withdrawn")
+  })
+}
+
+test "an engineer who's demoted during an upload doesn't bring back a withdrawn visit" {
+  with_city((eve, tom) => {
+    withdraw_visit(eve, Upload {}.record(tom))
+    access = "/members/{add_member("bo", :engineer)}/access"
+    (root, bo) = (log_in("root"), log_in("bo"))
+    statuses = tasks.all(
+      () => Upload {}.send(bo.with_slow_body(10s)).status(),
+      () => {
+        wait(5s)
+        root.put(access, `{"role":"technician","disabled":false}`).status()
+      },
+    )
+
+    // The library turns away an upload whose caller has changed since it began.
+    expect statuses == (401, 200)
+    expect is_conflict(Upload {}.send(bo), "withdrawn")
+    expect tom.get("/intersections/oak/visits").int_at("items.size") == 1
   })
 }

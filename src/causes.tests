@@ -1,5 +1,6 @@
+import json
 import server/scenarios { Reply, TestClient, becomes_true, kill, set_disk_fault, start, wait }
-import ./scene { Upload, visit_on, with_city }
+import ./scene { Upload, in_march, visit_on, with_city, withdraw_visit }
 
 with scenarios
 
@@ -84,5 +85,89 @@ test "a refresh that a full disk holds up ends once there's room" {
 
     set_disk_fault(:ok)
     expect becomes_true(2m, () => cause_at_oak(tom) == "older_settings")
+  })
+}
+
+// Uploads these visits in the order given, and in another run of the test, backwards.
+fn record_all(client: TestClient, visits: [Str]) {
+  in_order = if each(false, true) { visits.reversed() } else { copy visits }
+  for visit in in_order { _ = in_march(visit).record(client) }
+}
+
+fn place_and_day(seen: json.Node) -> Text {
+  day = seen.at("happened_at").text()[8..10].to_int() else panic("it's an RFC 3339 time")
+  "{seen.at("intersection").text()} {day}"
+}
+
+// Returns a line for each of the city's findings, such as "oak 3: older_settings, oak 2 before".
+fn causes_in_city(client: TestClient) -> List<Text> {
+  page = json.parse(client.get("/findings").body)
+  page.at("items").items().map(finding => {
+    line = "{place_and_day(finding.at("found"))}: {finding.at("cause").text()}"
+    if finding.at("matches").json() == "null" { return line }
+
+    "{line}, {place_and_day(finding.at("matches"))} {finding.at("matches").at("side").text()}"
+  })
+}
+
+test "another intersection's file is still theirs when it's loaded here a second time" {
+  with_city((_, tom) => {
+    record_all(tom, ["elm 1 E/E", "oak 2 A/A", "oak 3 E/A", "oak 4 E/A"])
+    expect causes_in_city(tom)
+      == ["oak 4: other_intersection, elm 1 after", "oak 3: other_intersection, elm 1 after"]
+  })
+}
+
+test "one reset to the factory file doesn't explain the next, here or elsewhere" {
+  with_city((_, tom) => {
+    record_all(tom, ["oak 1 A/A", "oak 2 F/A", "oak 3 F/A", "elm 1 E/E", "elm 4 F/E"])
+    expect causes_in_city(tom)
+      == ["elm 4: unknown_change", "oak 3: unknown_change", "oak 2: unknown_change"]
+
+    findings = tom.get("/findings")
+    for i in 0..3 {
+      expect findings.json_at("items.{i}.ranges") == `[{"start":0,"end":1}]`
+    }
+  })
+}
+
+test "a repair that's undone twice goes back both times to the file that raised no finding" {
+  with_city((_, tom) => {
+    record_all(tom, ["oak 1 A/A", "oak 2 A/B", "oak 3 A/B", "oak 4 A/B"])
+    expect causes_in_city(tom)
+      == ["oak 4: older_settings, oak 2 before", "oak 3: older_settings, oak 2 before"]
+  })
+}
+
+test "the file that a visit left counts, even if that visit has a finding" {
+  with_city((_, tom) => {
+    record_all(tom, ["oak 1 A/A", "oak 2 X/X", "oak 3 Y/A", "oak 4 X/A"])
+    expect causes_in_city(tom)
+      == ["oak 4: older_settings, oak 2 after", "oak 3: unknown_change", "oak 2: unknown_change"]
+  })
+}
+
+test "a late upload or a withdrawal changes whether a file can explain a finding" {
+  with_city((eve, tom) => {
+    record_all(tom, ["oak 2 X/A", "oak 3 X/A"])
+    expect causes_in_city(tom) == ["oak 3: older_settings, oak 2 before"]
+
+    late = in_march("oak 1 A/A").record(tom)
+    expect causes_in_city(tom) == ["oak 3: unknown_change", "oak 2: unknown_change"]
+
+    withdraw_visit(eve, late)
+    expect causes_in_city(tom) == ["oak 3: older_settings, oak 2 before"]
+  })
+}
+
+test "a file explains again once new regions clear its finding, whichever model was left" {
+  with_city((eve, tom) => {
+    _ = Upload { ..in_march("oak 1 1X/1X"), model: each("m60", "asc3") }.record(tom)
+    record_all(tom, ["oak 2 2X/2A", "oak 3 2X/2A"])
+    expect causes_in_city(tom) == ["oak 3: unknown_change", "oak 2: unknown_change"]
+
+    _ = eve.put("/models/m60", `{"ignored":[{"start":0,"end":1}]}`)
+    expect becomes_true(10s, () => cause_at_oak(tom) != "pending")
+    expect causes_in_city(tom) == ["oak 3: older_settings, oak 2 before"]
   })
 }

@@ -42,12 +42,13 @@ spec fn has_right_ranges(state: State, finding: Finding) -> Bool {
     }
 }
 
-// Says that this file was seen earlier, and has the settings that were found.
+// Says that this file was seen earlier, has the settings that were found, and raised no finding.
 spec fn is_source(state: State, id: Text, side: Side, found: Sighting) -> Bool {
   state.visits.row(id) is some(visit)
     and visit.withdrawn is none
     and visit.happened_at < found.happened_at
     and validity.has_settings_found(state, id, side, found.visit)
+    and (side is :after or not has_change(state, id))
 }
 
 // The intersection's own past comes first, and then whatever was seen last. Ties go to a file that
@@ -75,8 +76,7 @@ pub proof fn best_source_is_unique(state: State, one: Sighting, other: Sighting,
   claim one == other
 }
 
-spec fn has_right_cause(state: State, finding: Finding) -> Bool {
-  Finding { cause, found, matches, .. } = finding
+spec fn has_right_cause(state: State, found: Sighting, cause: Cause, matches: Sighting?) -> Bool {
   if state.models.row(found.model)?.refresh_at is not none {
     cause is :pending and matches is none
   } else if matches is some(blamed) {
@@ -90,7 +90,14 @@ spec fn has_right_cause(state: State, finding: Finding) -> Bool {
 }
 
 spec fn is_right(state: State, finding: Finding) -> Bool {
-  has_right_ranges(state, finding) and has_right_cause(state, finding)
+  has_right_ranges(state, finding)
+    and has_right_cause(state, finding.found, finding.cause, finding.matches)
+}
+
+// An engineer who follows one finding's `matches` never arrives at the file that raised another.
+pub proof fn no_finding_explains_another(state: State, one: Finding, other: Finding) {
+  require is_right(state, one) and is_right(state, other)
+  claim one.matches != some(other.found)
 }
 
 // Says that a visit belongs in the list for this intersection or the city, at some point after

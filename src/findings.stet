@@ -37,12 +37,75 @@ const work_per_page = 32 << 20
 const work_per_visit = 1_000
 const work_per_range = 250
 const work_per_region = 25
+const work_per_hashed_byte = 2
 
 // Most visits find what was left, and this tells so without reading either file.
 fn is_known_to_match(left: SettingsFile, found: SettingsFile, model: Model) -> Bool {
   left.model == found.model
     and left.fingerprint == found.fingerprint
     and found.fingerprint.version == model.version
+}
+
+// Says whether a visit has a finding, once its model's fingerprints are up to date.
+fn has_finding(state: State, id: Str, model: Model, edit work: Int) -> Bool {
+  proved require state.visits.row(id) is some(saved)
+    and saved.withdrawn is none
+    and state.models.row(saved.before.model) == some(model)
+  proved require model.refresh_at is none
+  claim if is_sound(state) { result == has_change(state, id) }
+  claim work >= old work
+
+  work += work_per_visit
+  visit = state.visits.get(id) else panic("a sighting is of a saved visit")
+  (earlier_id, earlier) = history.previous(state, visit) else return false
+  left = if earlier.after.model == visit.before.model {
+    earlier.after.fingerprint
+  } else {
+    work += earlier.after.size * work_per_hashed_byte + model.ignored.size * work_per_region
+    model.fingerprint(history.content(state, earlier_id, :after))
+  }
+
+  left.digest != visit.before.fingerprint.digest
+}
+
+// Works out where the file that this visit found came from.
+fn explain(
+  state: State,
+  found: Sighting,
+  visit: Visit,
+  model: Model,
+  edit work: Int,
+) -> Explanation {
+  proved require state.visits.row(found.visit) == some(visit)
+  proved require causes.shows(state, found, found.visit, :before)
+  proved require state.models.row(found.model) == some(model)
+  claim if is_sound(state) { has_right_cause(state, found, result.cause, result.matches) }
+  claim work >= old work
+
+  same = causes.same_settings(state, visit) else return Explanation { cause: :pending }
+  prove every id: Text, side: Side {
+    if is_sound(state) {
+      causes.has_fingerprint_found(state, id, side, visit)
+        == (state.visits.row(id) is some(other)
+          and other.withdrawn is none
+          and validity.has_settings_found(state, id, side, found.visit))
+    }
+  } by {
+    if is_sound(state) { validity.fingerprints_tell(state, id, side, found.visit) }
+  }
+
+  work += same.size * work_per_visit
+  var sources = List<Sighting>()
+  for seen in same {
+    if seen.happened_at >= found.happened_at { continue }
+
+    // A file that raised a finding didn't belong where it was found, so it explains nothing.
+    if seen.side is :after or not has_finding(state, seen.visit, model, edit work) {
+      sources.push(seen)
+    }
+  }
+
+  causes.classify(found, sources)
 }
 
 // Compares what this visit found with what the one before it left.
@@ -70,24 +133,7 @@ fn finding_at(state: State, id: Str, visit: Visit, edit work: Int) -> Finding? {
   if ranges.is_empty() { return none }
 
   seen = Sighting.of(id, visit, :before)
-  Explanation { cause, matches } = if causes.same_settings(state, visit) is some(same) {
-    prove every other_id: Text, side: Side {
-      if is_sound(state) {
-        causes.has_fingerprint_found(state, other_id, side, visit)
-          == (state.visits.row(other_id) is some(other)
-            and other.withdrawn is none
-            and validity.has_settings_found(state, other_id, side, id))
-      }
-    } by {
-      if is_sound(state) { validity.fingerprints_tell(state, other_id, side, id) }
-    }
-
-    work += same.size * work_per_visit
-    causes.classify(seen, same)
-  } else {
-    Explanation { cause: :pending }
-  }
-
+  Explanation { cause, matches } = explain(state, seen, visit, model, edit work)
   Finding { cause, left: Sighting.of(earlier_id, earlier, :after), found: seen, matches, ranges }
 }
 

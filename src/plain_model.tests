@@ -72,6 +72,15 @@ fn City.changes(self, left: File, found: File) -> List<Span> {
   spans
 }
 
+fn City.call_before(self, call: Call) -> Call? {
+  earlier = @calls.filter(other => other.place == call.place and other.day < call.day)
+  earlier.max_by(other => other.day)
+}
+
+fn City.has_finding(self, call: Call) -> Bool {
+  @call_before(call) is some(last) and not @changes(last.files[1], call.files[0]).is_empty()
+}
+
 // Returns the earlier file that best explains what this call found.
 fn City.source(self, call: Call) -> Seen? {
   found = call.files[0]
@@ -81,6 +90,8 @@ fn City.source(self, call: Call) -> Seen? {
       rank = (other.place == call.place, other.day, side, copy other.place)
       is_same = file.kind == found.kind and @changes(file, found).is_empty()
       if other.day < call.day and is_same and rank > best_rank {
+        if sides[side] == "before" and @has_finding(other) { continue }
+
         (best, best_rank) = (other.seen(side), rank)
       }
     }
@@ -95,8 +106,7 @@ fn City.findings(self, place: Text?) -> List<Report> {
   for call in @calls.sorted_by(call => (call.day, call.place[..])).reversed() {
     if place is some(wanted) and wanted != call.place { continue }
 
-    earlier = @calls.filter(other => other.place == call.place and other.day < call.day)
-    last = earlier.max_by(other => other.day) else continue
+    last = @call_before(call) else continue
     ranges = @changes(last.files[1], call.files[0])
     if ranges.is_empty() { continue }
 

@@ -12,6 +12,7 @@ import ./history
 import ./paging { Page, Wanted }
 import ./roles { Technician }
 import ./state { database, Model, SettingsFile, Side, State, Visit }
+import ./swaps
 import ./validity { content_of, is_sound }
 
 pub fn add_routes(edit router: http.Router<Text>) {
@@ -48,9 +49,9 @@ fn is_known_to_match(left: SettingsFile, found: SettingsFile, model: Model) -> B
 
 // Says whether a visit has a finding, once its model's fingerprints are up to date.
 fn has_finding(state: State, id: Str, model: Model, edit work: Int) -> Bool {
-  proved require state.visits.row(id) is some(saved)
-    and saved.withdrawn is none
-    and state.models.row(saved.before.model) == some(model)
+  proved require state.visits.row(id) is some(row)
+    and row.withdrawn is none
+    and state.models.row(row.before.model) == some(model)
   proved require model.refresh_at is none
   claim if is_sound(state) { result == has_change(state, id) }
   claim work >= old work
@@ -60,6 +61,8 @@ fn has_finding(state: State, id: Str, model: Model, edit work: Int) -> Bool {
   (earlier_id, earlier) = history.previous(state, visit) else return false
   left = if earlier.after.model == visit.before.model {
     earlier.after.fingerprint
+  } else if swaps.saved(state, earlier_id, visit.before.model, model) is some(fingerprint) {
+    fingerprint
   } else {
     work += earlier.after.size * work_per_hashed_byte + model.ignored.size * work_per_region
     model.fingerprint(history.content(state, earlier_id, :after))

@@ -2,7 +2,7 @@ import server/scenarios
 import ./compare { Region }
 import ./history { NewFile, NewVisit }
 import ./refresh
-import ./state { Author, Intersection }
+import ./state { Author, Code, Intersection }
 import ./scene { visit_on, with_city }
 
 test "a change between two visits is a finding, unless it's only in the clock" with scenarios {
@@ -85,14 +85,15 @@ test "a cursor still gives a time if it's from elsewhere, or its visit is withdr
 }
 
 // Has no background job, so fingerprints stay as they were taken.
-fn state_with_visits(found_and_left: [(Str, Str)]) -> State {
+fn state_with_visits(found_and_left: [(Str, Str)], left_model: Code = "asc3") -> State {
   var state = State {}
   state.intersections.put("oak", Intersection { name: "Oak" })
   state.models.put("asc3", Model { ignored: [Region { start: 0, end: 1 }] })
+  state.models.put("m60", Model { ignored: [] })
   for i, (found, left) in found_and_left {
     at = Moment.epoch() + 1h * i
     before = NewFile { model: "asc3", content: copy found.bytes }
-    after = NewFile { model: "asc3", content: copy left.bytes }
+    after = NewFile { model: left_model, content: copy left.bytes }
     new = NewVisit { happened_at: at, note: "", before, after }
     tom = Author { id: "t", name: "tom", at }
     _ = history.record(edit state, "v{i}", "oak", new, tom, :technician)
@@ -153,6 +154,23 @@ test "whatever makes its visits costly, a page stops at the one that uses up its
     .values()
     .count(visit => visit.happened_at > history.visit(state, cursor).happened_at)
   expect passed_over * least_each < max_work
+}
+
+test "a page keeps to its work when thousands of visits found one file, whatever they left" {
+  set_time_limit(120s)
+  left = List.filled_by(2_000, i => "0{i}".pad_end(20_000))
+  var state = state_with_visits(left.map(file => ("factory", file[..])), each("asc3", "m60"))
+  if each(false, true) {
+    ignore_counters(edit state, 1)
+    _ = refresh.finish(edit state)
+  }
+
+  // To read each file that was left would take more than a whole page's work.
+  var work = 0
+  latest = finding_at(state, "v1999", history.visit(state, "v1999"), edit work)
+  expect latest?.matches?.visit == some("v0")
+  expect 3_990 * work_per_visit < work < work_per_page / 4
+  expect page(state, none, Wanted {}, work_per_page).items.size == work_per_page.ceil_div(work)
 }
 
 // This is for the plain model, which reads what a client would.

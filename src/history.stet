@@ -4,6 +4,7 @@ import error
 import sha256
 import ./roles { Role }
 import ./state { Author, Code, Model, Note, SettingsFile, Side, State, Visit }
+import ./swaps
 import ./validity
 
 // How far a technician's laptop may be ahead of the server's clock.
@@ -126,7 +127,17 @@ pub fn record(
   state.visits.insert(new_id, visit)
   state.contents.insert((new_id, Side.before.name), new.before.content)
   state.contents.insert((new_id, Side.after.name), new.after.content)
+  _ = swaps.save_before(edit state, visit)
+  swaps.save_after(edit state, visit)
   new_id
+}
+
+// A visit that's withdrawn twice keeps its first author.
+pub fn withdraw(edit state: State, id: Str, author: Author) {
+  var row = visit(state, id)
+  if row.withdrawn is none { row.withdrawn = author }
+  state.visits.put(id, row)
+  swaps.save_after(edit state, row)
 }
 
 fn describe(state: State, file: NewFile) -> SettingsFile {

@@ -10,6 +10,7 @@ import ./history { NewFile, NewVisit }
 import ./refresh
 import ./scene { Upload, with_city }
 import ./state { Author, Intersection, Model, State }
+import ./swaps
 
 const places: List<Text> = ["ash", "elm", "oak"]
 const kinds: List<Text> = ["asc3", "m60"]
@@ -311,7 +312,7 @@ test "findings agree with the model while their causes are pending, and after" (
       }
       4 => {
         call = city.calls.remove(rng.below(city.calls.size))
-        _ = state.visits.update(call.id, visit => { visit.withdrawn = author() })
+        history.withdraw(edit state, call.id, author())
       }
       else => {}
     }
@@ -321,5 +322,11 @@ test "findings agree with the model while their causes are pending, and after" (
     place: Text? = places.get(rng.below(2 * places.size))
     listed = all_pages(from => findings.page_as_json(state, place, from, limit, max_work))
     expect listed == city.findings(place)
+
+    // Every swap has its fingerprint, though the answers are the same without them.
+    if city.unrefreshed.is_empty() { expect swaps.are_all_saved(state) }
+    var without = copy state
+    without.swaps.clear()
+    expect all_pages(from => findings.page_as_json(without, place, from, limit, max_work)) == listed
   }
 }

@@ -5,6 +5,7 @@ import server/jobs
 import server/saved_state { Tx }
 import ./history
 import ./state { database, Side, State }
+import ./swaps
 import ./validity
 
 // Uploads wait for a step, so each one is short.
@@ -53,6 +54,7 @@ fn step(edit state: State, edit _tx: Tx, code: Str) {
     }
 
     state.visits.put(id, visit)
+    bytes_read += swaps.save_before(edit state, visit)
   }
 
   is_done = stale_visits(state, code, model.version).is_empty()

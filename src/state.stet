@@ -139,6 +139,9 @@ pub type State {
 
   // The files' bytes, by visit and side. They're saved in the same change as their visit.
   pub contents: store.Table<(Text, Text), List<u8>, store.OnDisk> = store.Table(),
+
+  // Fingerprints of "after" files under another model than their own, by visit and that model.
+  pub swaps: store.Table<(Text, Text), Fingerprint> = store.Table(),
 }
 
 pub State is store.Tables
@@ -163,7 +166,7 @@ pub State is saved_state.Stored {
   // Each rule is proved for every route and job, and also guards each change as it's made.
   fn rules(before: State, after: State, edit tx: Tx) {
     // A new table won't compile until it's listed here.
-    State { intersections, models, visits, contents } = after
+    State { intersections, models, visits, contents, swaps: _ } = after
     is_engineer = tx.role >= Int(Role.engineer)
 
     intersections_ok = intersections.all_changes(

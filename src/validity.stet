@@ -11,6 +11,7 @@ pub spec fn is_valid(state: State) -> Bool {
   has_no_ties(state)
     and has_all_files(state)
     and has_true_fingerprints(state)
+    and has_true_swaps(state)
     and has_refreshed_fingerprints(state)
 }
 
@@ -62,6 +63,19 @@ pub spec fn has_true_fingerprints(state: State) -> Bool {
         and (file.fingerprint.version < model.version
           or (file.fingerprint.version == model.version
             and file.fingerprint.digest == compare.digest(content, model.ignored)))
+    }
+  }
+}
+
+// The same goes for an "after" file's fingerprint under another model.
+pub spec fn has_true_swaps(state: State) -> Bool {
+  every id: Text, code: Text {
+    if state.swaps.row((id, code)) is some(fingerprint) {
+      state.models.row(code) is some(model)
+        and content_of(state, id, :after) is some(content)
+        and (fingerprint.version < model.version
+          or (fingerprint.version == model.version
+            and fingerprint.digest == compare.digest(content, model.ignored)))
     }
   }
 }

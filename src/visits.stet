@@ -118,10 +118,8 @@ fn withdraw(engineer: Engineer, request: Request, visit: Str) -> Response {
   database.write(request, engineer.caller, (state, tx) => {
     roles.check_engineer(tx)
     tx.allow_when_full()  // or a full disk would keep its files on offer
-    var row = history.visit(state, visit)
-    if row.withdrawn is none { row.withdrawn = Author.of(tx) }
-    state.visits.put(visit, row)
-    http.json_of(200, VisitView.of(visit, row))
+    history.withdraw(edit state, visit, Author.of(tx))
+    http.json_of(200, VisitView.of(visit, history.visit(state, visit)))
   })
 }
 

@@ -42,11 +42,17 @@ fn put(api: web.Client, path: Url, body: Str) {
   _ = api.request(path, web.Request { method: "PUT", body: :bytes("application/json", body) })
 }
 
-fn upload(api: web.Client, day: Int, before: [u8], after: [u8]) -> web.SendResult {
+fn upload(
+  api: web.Client,
+  day: Int,
+  before: [u8],
+  after: [u8],
+  model: Str = "asc3",
+) -> web.SendResult {
   happened_at = "2020-01-0{day}T12:00:00Z"
   form = multipart.encode([
     :field("happened_at", happened_at),
-    :field("model", "asc3"),
+    :field("model", model),
     :file("before", "before.bin", "", before),
     :file("after", "after.bin", "", after),
   ])
@@ -94,5 +100,10 @@ fn main() {
   check(found[0].ranges == expected, "every changed byte is reported, but the ignored one")
   offered = api.get("/intersections/oak/replacement?model=asc3").body
   check(offered == repaired, "the approved file is offered")
+
+  // This makes a swap with the visit before it and the one after, so it's the costliest upload.
+  put(api, "/models/m60", json.object().put("ignored", regions).finish())
+  check(upload(api, 4, original, repaired).status() == some(201), "a later visit is saved")
+  check(upload(api, 3, original, repaired, "m60").status() == some(201), "another model is saved")
   check(exec.stop(server, :term, 10s) is :exited(0), "the server stops cleanly")
 }

@@ -1,0 +1,37 @@
+// A swap is where a visit finds another model than the one before it left. The two files' own
+// fingerprints can't be compared, so the left one gets another, under the model that was found.
+//
+// Without that, finding one cause could read a file for each of thousands of visits. These only
+// save work: a missing one is taken again from the file, and the answer is the same.
+import ./history
+import ./state { Fingerprint, Model, State, Visit }
+
+// Returns the fingerprint, under the model `code`, of what this visit left, if it's up to date.
+pub fn saved(state: State, id: Str, code: Str, model: Model) -> Fingerprint? {
+  fingerprint = try state.swaps.get((id, code))
+  if fingerprint.version == model.version { fingerprint } else { none }
+}
+
+// Returns the id of the visit before this one, if the two make a swap that needs a fingerprint.
+fn missing_before(state: State, visit: Visit) -> Text? {
+  (id, earlier) = try history.previous(state, visit)
+  if earlier.after.model == visit.before.model { return none }
+
+  model = history.model_of(state, visit.before)
+  if saved(state, id, visit.before.model, model) is none { id } else { none }
+}
+
+// Saves a fingerprint if this visit found a swap. Returns how many bytes that read.
+pub fn save_before(edit state: State, visit: Visit) -> Size {
+  id = missing_before(state, visit) else return 0
+  left = history.content(state, id, :after)
+  state.swaps.put((id, visit.before.model), history.model_of(state, visit.before).fingerprint(left))
+  left.size
+}
+
+// When a visit is recorded or withdrawn, the next one there is compared with another file.
+pub fn save_after(edit state: State, visit: Visit) {
+  there = state.visits.all_by(it => it.chain).under(visit.intersection)
+  next = there.after((visit.intersection, visit.happened_at)).limit(1).values()
+  if next.first() is some(later) { _ = save_before(edit state, later) }
+}

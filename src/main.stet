@@ -18,6 +18,7 @@ import ./refresh
 import ./replacements
 import ./roles { Role }
 import ./state { database }
+import ./swaps
 import ./visits
 
 fn add_routes(edit router: http.Router<Text>) {
@@ -56,6 +57,7 @@ fn main() {
   http_config.validate(host)
   with saved_state.Store = saved_state_disk.open(database) {
     members.add_admin_from_env("ADMIN_NAME", "ADMIN_PASSWORD", database, role: Int(Role.admin))
+    swaps.save_missing()
     cores.each(config.core_count(port), _ => {
       http.serve(
         host,

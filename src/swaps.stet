@@ -3,8 +3,9 @@
 //
 // Without that, finding one cause could read a file for each of thousands of visits. These only
 // save work: a missing one is taken again from the file, and the answer is the same.
+import server/rules
 import ./history
-import ./state { Fingerprint, Model, State, Visit }
+import ./state { database, Fingerprint, Model, State, Visit }
 
 // Returns the fingerprint, under the model `code`, of what this visit left, if it's up to date.
 pub fn saved(state: State, id: Str, code: Str, model: Model) -> Fingerprint? {
@@ -34,4 +35,23 @@ pub fn save_after(edit state: State, visit: Visit) {
   there = state.visits.all_by(it => it.chain).under(visit.intersection)
   next = there.after((visit.intersection, visit.happened_at)).limit(1).values()
   if next.first() is some(later) { _ = save_before(edit state, later) }
+}
+
+// Returns the ids of the visits that found a swap which has no fingerprint.
+fn all_missing(state: State) -> List<Text> {
+  ids = state.visits.all_by(it => it.chain).keys()
+  ids.filter(id => state.visits.get(id) is some(visit) and missing_before(state, visit) is not none)
+}
+
+// Data from an earlier release has none of these fingerprints. If they can't be saved, as on a full
+// disk, the server still has to start.
+pub fn save_missing() {
+  for id in all_missing(database.state()) {
+    _ = database.change(rules.no_caller(), (state, _) => {
+      save_before(edit state, history.visit(state, id))
+    }) catch e {
+      Log.line("couldn't save a fingerprint, so findings may be slow until the next start: {e}")
+      return
+    }
+  }
 }

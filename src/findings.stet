@@ -47,17 +47,20 @@ fn is_known_to_match(left: SettingsFile, found: SettingsFile, model: Model) -> B
     and found.fingerprint.version == model.version
 }
 
-// Says whether a visit has a finding, once its model's fingerprints are up to date.
-fn has_finding(state: State, id: Str, model: Model, edit work: Int) -> Bool {
-  proved require state.visits.row(id) is some(row)
-    and row.withdrawn is none
-    and state.models.row(row.before.model) == some(model)
-  proved require model.refresh_at is none
-  claim if is_sound(state) { result == has_change(state, id) }
+// Such a file didn't belong where it was found, so it explains nothing.
+fn raised_finding(state: State, seen: Sighting, model: Model, edit work: Int) -> Bool {
+  proved require causes.shows(state, seen, seen.visit, seen.side)
+  proved require state.models.row(seen.model) == some(model) and model.refresh_at is none
+  claim if is_sound(state) {
+    result == (seen.side is :before and has_change(state, seen.visit))
+  }
+
   claim work >= old work
 
+  if seen.side is :after { return false }
+
   work += work_per_visit
-  visit = state.visits.get(id) else panic("a sighting is of a saved visit")
+  visit = state.visits.get(seen.visit) else panic("a sighting is of a saved visit")
   (earlier_id, earlier) = history.previous(state, visit) else return false
   left = if earlier.after.model == visit.before.model {
     earlier.after.fingerprint
@@ -98,12 +101,15 @@ fn explain(
   }
 
   work += same.size * work_per_visit
+
+  // Usually the first choice raised no finding, and then the others needn't be asked about.
+  first_choice = causes.classify(found, same)
+  blamed = first_choice.matches else return first_choice
+  if not raised_finding(state, blamed, model, edit work) { return first_choice }
+
   var sources = List<Sighting>()
   for seen in same {
-    if seen.happened_at >= found.happened_at { continue }
-
-    // A file that raised a finding didn't belong where it was found, so it explains nothing.
-    if seen.side is :after or not has_finding(state, seen.visit, model, edit work) {
+    if seen.happened_at < found.happened_at and not raised_finding(state, seen, model, edit work) {
       sources.push(seen)
     }
   }

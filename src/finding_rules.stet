@@ -29,6 +29,34 @@ spec fn has_change(state: State, id: Text) -> Bool {
   }
 }
 
+// So the two files' digests, under the found one's regions, say whether a visit has a finding.
+proof fn digests_tell_change(state: State, earlier_id: Text, id: Text) {
+  require is_sound(state) and comes_just_before(state, earlier_id, id)
+  claim if state.visits.row(id) is some(visit)
+      and state.models.row(visit.before.model) is some(model)
+      and content_of(state, earlier_id, :after) is some(left)
+      and content_of(state, id, :before) is some(found) {
+    has_change(state, id)
+      == (compare.digest(left, model.ignored) != compare.digest(found, model.ignored))
+  }
+
+  if state.visits.row(id) is some(visit)
+      and state.models.row(visit.before.model) is some(model)
+      and content_of(state, earlier_id, :after) is some(left)
+      and content_of(state, id, :before) is some(found) {
+    compare.digests_match_if_nothing_differs(left, found, model.ignored)
+    prove every other_id: Text {
+      if comes_just_before(state, other_id, id) { other_id == earlier_id }
+    }
+
+    prove every at: Int {
+      changed_at(state, earlier_id, id, at) == compare.differs_at(left, found, model.ignored, at)
+    }
+
+    prove has_change(state, id) == not compare.are_alike(left, found, model.ignored)
+  }
+}
+
 // It's about two visits in a row, and has exactly the bytes that changed, of which there are some.
 spec fn has_right_ranges(state: State, finding: Finding) -> Bool {
   Finding { left, found, ranges, .. } = finding
@@ -98,6 +126,9 @@ spec fn is_right(state: State, finding: Finding) -> Bool {
 pub proof fn no_finding_explains_another(state: State, one: Finding, other: Finding) {
   require is_right(state, one) and is_right(state, other)
   claim one.matches != some(other.found)
+
+  prove compare.is_reported(other.ranges, other.ranges[0].start)
+  prove has_change(state, other.found.visit)
 }
 
 // Says that a visit belongs in the list for this intersection or the city, at some point after

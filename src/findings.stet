@@ -71,6 +71,7 @@ fn raised_finding(state: State, seen: Sighting, model: Model, edit work: Int) ->
     model.fingerprint(history.content(state, earlier_id, :after))
   }
 
+  proof if is_sound(state) { digests_tell_change(state, earlier_id, seen.visit) }
   left.digest != visit.before.fingerprint.digest
 }
 
@@ -108,9 +109,24 @@ fn explain(
   if not raised_finding(state, blamed, model, edit work) { return first_choice }
 
   var sources = List<Sighting>()
-  for seen in same {
+  for done, seen in same {
+    invariant every source in sources {
+      same.has(source)
+        and if is_sound(state) { source.side is :after or not has_change(state, source.visit) }
+    }
+
+    invariant every other in same[..done] {
+      if is_sound(state) and is_source(state, other.visit, other.side, found) { sources.has(other) }
+    }
+
     if seen.happened_at < found.happened_at and not raised_finding(state, seen, model, edit work) {
       sources.push(seen)
+    }
+  }
+
+  prove every id: Text, side: Side {
+    if is_sound(state) and is_source(state, id, side, found) {
+      any source in sources { causes.shows(state, source, id, side) }
     }
   }
 

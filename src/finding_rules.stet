@@ -45,15 +45,6 @@ proof fn digests_tell_change(state: State, earlier_id: Text, id: Text) {
       and content_of(state, earlier_id, :after) is some(left)
       and content_of(state, id, :before) is some(found) {
     compare.digests_match_if_nothing_differs(left, found, model.ignored)
-    prove every other_id: Text {
-      if comes_just_before(state, other_id, id) { other_id == earlier_id }
-    }
-
-    prove every at: Int {
-      changed_at(state, earlier_id, id, at) == compare.differs_at(left, found, model.ignored, at)
-    }
-
-    prove has_change(state, id) == not compare.are_alike(left, found, model.ignored)
   }
 }
 
@@ -127,8 +118,8 @@ pub proof fn no_finding_explains_another(state: State, one: Finding, other: Find
   require is_right(state, one) and is_right(state, other)
   claim one.matches != some(other.found)
 
+  // The other's first range has a byte that changed.
   prove compare.is_reported(other.ranges, other.ranges[0].start)
-  prove has_change(state, other.found.visit)
 }
 
 // Says that a visit belongs in the list for this intersection or the city, at some point after

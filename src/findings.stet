@@ -148,6 +148,8 @@ fn finding_at(state: State, id: Str, visit: Visit, edit work: Int) -> Finding? {
   (earlier_id, earlier) = try history.previous(state, visit)
   model = history.model_of(state, visit.before)
   work += model.ignored.size * work_per_region
+
+  // Equal fingerprints mean that the bytes agree.
   proof if is_sound(state) { validity.fingerprints_tell(state, earlier_id, :after, id) }
   if is_known_to_match(earlier.after, visit.before, model) { return none }
 

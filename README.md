@@ -34,6 +34,33 @@ call '/intersections/oak-5th/replacement?model=asc3'
 # 0930green=35
 ```
 
+## Backing up and restoring
+The data folder is the city's only record. **To back it up,** stop the server (Ctrl-C or SIGTERM),
+wait for it to exit, copy the whole folder, and start the server again:
+
+    cp -a data backup-2027-01-07
+
+A copy that's made while the server runs may be unusable. Keep backups on another machine, and keep
+them private, since they have every file and account. The server doesn't know about these copies, so
+its log still says that it knows of no backup.
+
+**To restore one,** stop the server, move any data folder aside, put a copy of the backup in its
+place, and start the server:
+
+    mv data data-replaced
+    cp -a backup-2027-01-07 data
+
+All that happened after the backup is undone. So upload those visits again, and repeat any
+withdrawals, and any changes to approvals, regions and accounts.
+
+Take a backup before an upgrade too, since an earlier release may refuse the data afterward.
+
+## Limits
+- Admins are trusted with each other's accounts. One can demote another, reset their password, and
+  sign in as them.
+- There are no quotas, and nothing is ever removed. So one account can fill the disk or memory,
+  which stops everyone's uploads.
+
 ## Routes
 An engineer may do all that a technician may, and an admin all that an engineer may.
 
@@ -58,12 +85,14 @@ An engineer may do all that a technician may, and an admin all that an engineer 
 **An upload** is a multipart form with the files `before` and `after`, of up to 4 MiB each, the
 controller's `model`, and `happened_at`, an RFC 3339 time with its offset. It may have a `note`, and
 an `after_model` if the controller was replaced with another kind. All but the two files are text
-fields, and a form with any other part is refused.
+fields, and a form with any other part is refused. A technician who sends a withdrawn visit again
+gets 409 `withdrawn`. To undo a mistaken withdrawal, an engineer sends it, which makes a new visit.
 
 **A finding** has the file that was `left`, the one that was `found`, and the `ranges` where they
 differ. Bytes count from 0, and a range or region doesn't include its `end`. Its `cause` is
 `older_settings` or `other_intersection`, with the file that it `matches`, or `unknown_change`. It's
-`pending` while the model's files are read again after a change to its regions.
+`pending` while the model's files are read again after a change to its regions. A "before" file that
+raised a finding is never the `matches` of another.
 
 **A list** is `{items, next}`. Pass `next` as `?from=`, with a `limit` of up to 200, until it's null.
 A page of findings may be short or empty before that.
@@ -75,12 +104,13 @@ NOTES.md has the rules, and `stet prove --list-claims` lists the claims.
 - A recorded visit's facts and files are never rewritten or removed, and a withdrawal is final.
 - Only engineers register intersections, set regions, approve, revoke or withdraw. No intersection
   or model is removed. New regions always call for new fingerprints.
+- Only an engineer or admin adds a visit that's identical to a withdrawn one.
 - Each visit has both of its files, of the size and hash that it shows.
 - No two visits to one intersection have the same time, unless one is withdrawn.
 - A fingerprint at its model's version is the digest of that file's bytes under that model's
-  regions. Once a refresh has ended, only a withdrawn visit has an older one.
+  regions. Once a refresh has ended, only a withdrawn visit has an older one for its own model.
 
-The first two points are also checked on every change. The rest (src/validity.stet) are proved of a
+The first three points are also checked on every change. The rest (src/validity.stet) are proved of a
 new server and of each change to it, and aren't checked at run time or when data is loaded.
 
 **Proved of findings,** from the files' bytes and today's regions (src/finding_rules.stet):
@@ -89,17 +119,19 @@ new server and of each change to it, and aren't checked at run time or when data
 - A finding names those two files, and has exactly those bytes, as ordered ranges that can't be
   joined. That holds while its cause is `pending` too.
 - The cause is `pending` just while the model's refresh is under way. Otherwise `matches` is an
-  earlier file with the same settings: the latest at that intersection, or else the latest
-  elsewhere. The cause says which, and is `unknown_change` only if there's no such file. The order
-  of the uploads has no say in which file that is, even in a tie.
+  earlier file with the same settings, and never a "before" file whose own visit has a finding. Of
+  the rest, it's the latest at that intersection, or else the latest elsewhere. The cause says
+  which, and is `unknown_change` only if there's no such file. The order of the uploads has no say
+  in which file that is, even in a tie.
 - A page has every finding between its cursors and no other, latest first, and its cursor moves on.
   Both routes return such a page, for the intersection and the query that were asked for.
 
 **Also proved:**
 - Recording an upload saves the bytes, time, note, models and author that it's given, and approves
-  nothing. A repeat adds no visit, unless the first was withdrawn. It's refused if its intersection
-  isn't registered, or its time is over five minutes ahead. Otherwise it's accepted, if its models
-  are defined and no different visit there has that time.
+  nothing. A repeat adds no visit, unless the first was withdrawn and an engineer or admin sends it.
+  It's refused if its intersection isn't registered, or its time is over five minutes ahead.
+  Otherwise it's accepted, if its models are defined, no different visit there has that time, and
+  it wouldn't be a technician bringing back a withdrawn visit.
 - Replacing a model's regions leaves it with just the new ones.
 - Approving or revoking a file does so to that file and no other. It's refused only if there's no
   such visit, or it would approve a withdrawn one.
@@ -120,7 +152,10 @@ is damaged on disk, the store fails each request that needs it with 500.
   histories are compared with a plain model of the spec: every field of each finding, in order, for
   the city and for each intersection, while causes are `pending` and after, and each replacement.
 - That a refresh ends, even after a crash or a full disk, so that a cause doesn't stay `pending`.
-- That a page of findings keeps to its limit on work.
+- That a page of findings keeps to its limit on work, by stopping at the visit that uses it up. Also
+  that working out a cause reads no files, even if thousands of visits found the same one. Where a
+  visit finds another model than was left, that takes a saved fingerprint (src/swaps.stet). Older
+  data gets those as the server starts. If the disk is full then, causes are right but may be slow.
 - That an acknowledged upload survives crashes and disk faults, and a retry after one isn't saved
   twice. Also that a file can be taken off offer when the disk is full.
 - Accounts, and that only engineers download any file and only admins manage members. Also that

@@ -1,30 +1,17 @@
 import server/saved_state
 import server/saved_state_disk
-import server/scenarios { kill, run_command, start }
-import server/scenarios_disk { disk_store_rows }
+import server/scenarios { TestClient, kill, run_command, start }
 import ./main
-import ./scene { Upload, in_march, log_in, with_city, withdraw_visit }
+import ./scene { Upload, in_march, log_in, withdraw_visit }
 
-test "a withdrawal that makes a swap works when the disk is full" with scenarios {
-  with_city((eve, tom) => {
-    _ = in_march("oak 1 A/A").record(tom)
-    replaced = Upload { ..in_march("oak 2 A/B"), extra: [("after_model", "asc3")] }.record(tom)
-    _ = Upload { ..in_march("oak 3 B/B"), model: "asc3" }.record(tom)
-    expect disk_store_rows("swaps").is_empty()
-
-    scene.fill_disk(tom)
-    withdraw_visit(eve, replaced)
-    expect disk_store_rows("swaps").size == 1
-  })
-}
-
+// Leaves the data as an earlier release would have, and prints how many fingerprints it had.
 fn forget_swaps() {
   with saved_state.Store = saved_state_disk.open(database) {
+    Console.print("{database.state().swaps.size()}")
     database.change(rules.no_caller(), (state, _) => state.swaps.clear())
   }
 }
 
-// With the argument "forget", this leaves the data as an earlier release would have.
 fn serve_or_forget() -> u8 {
   if Env.args().is_empty() { return main.main() }
 
@@ -32,20 +19,45 @@ fn serve_or_forget() -> u8 {
   0
 }
 
-test "older data gets its fingerprints at the start, and is served even if the disk is full"
-    with scenarios {
+fn stop_and_forget() -> Int {
+  kill()
+  outcome = run_command("forget")
+  expect outcome.exit_code == 0
+  outcome.stdout.trim().to_int() else panic("it prints a count")
+}
+
+fn with_admin(steps: fn(TestClient)) {
   first_admin = ["ADMIN_NAME=root", "ADMIN_PASSWORD=root password"]
   scenarios.run(serve_or_forget, settings: first_admin, () => {
     root = log_in("root")
-    _ = root.put("/intersections/oak", `{"name":"Oak"}`)
+    for code in ["oak", "ash"] { _ = root.put("/intersections/{code}", `{"name":"A street"}`) }
     for code in ["asc3", "m60"] { _ = root.put("/models/{code}", `{"ignored":[]}`) }
-    ids = ["oak 1 F/A", "oak 2 F/B", "oak 3 F/C"].map(visit => {
-      Upload { ..in_march(visit), extra: [("after_model", "asc3")] }.record(root)
-    })
+    steps(root)
+  })
+}
 
-    kill()
-    expect run_command("forget").exit_code == 0
-    expect disk_store_rows("swaps").is_empty()
+// The visit finds an m60, and leaves an asc3.
+fn replacing(visit: Str) -> Upload {
+  Upload { ..in_march(visit), extra: [("after_model", "asc3")] }
+}
+
+test "a withdrawal that makes a swap works when the disk is full" with scenarios {
+  with_admin(root => {
+    _ = in_march("oak 1 A/A").record(root)
+    replaced = replacing("oak 2 A/B").record(root)
+    _ = Upload { ..in_march("oak 3 B/B"), model: "asc3" }.record(root)
+
+    scene.fill_disk(root)
+    withdraw_visit(root, replaced)
+    expect stop_and_forget() == 1
+  })
+}
+
+test "older data gets its fingerprints at the start, and is served even if the disk is full"
+    with scenarios {
+  with_admin(root => {
+    ids = ["oak 1 F/A", "oak 2 F/B", "oak 3 F/C"].map(visit => replacing(visit).record(root))
+    expect stop_and_forget() == 2
 
     is_full = each(false, true)
     if is_full {
@@ -53,8 +65,8 @@ test "older data gets its fingerprints at the start, and is served even if the d
     }
 
     start([])
-    expect disk_store_rows("swaps").size == if is_full { 0 } else { 2 }
     expect root.get("/findings").text_at("items.0.matches.visit") == ids[0]
+    expect stop_and_forget() == if is_full { 0 } else { 2 }
   })
 }
 

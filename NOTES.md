@@ -17,9 +17,14 @@ None.
    of the size and hash that it shows.
 7. Only engineers decide what's ignored and what's approved, and nobody who isn't signed in sees
    anything.
-8. A finding's `matches` is never a "before" file that raised a finding itself, whatever order the
-   visits were uploaded in.
+8. A finding's `matches` is never a "before" file that raised a finding itself, unless that finding
+   is now closed as `intended`, whatever order the visits were uploaded in.
 9. A technician who sends the same visit again never undoes an engineer's withdrawal.
+10. A finding never reads `closed` unless an engineer closed it, between those same two visits, with
+    every byte that it now reports.
+11. Closing never changes which visits have findings, their ranges, or which replacement is offered.
+12. A filtered list has exactly the findings of the whole list that pass its filters.
+13. A closing or a reopening that was acknowledged is never lost or altered.
 
 ## Other rules
 - A byte that only one of two files has is a difference, unless it's in an ignored region.
@@ -28,17 +33,26 @@ None.
   model isn't a finding by itself.
 - New regions apply to all past visits at once, so they can clear old findings or raise new ones.
 - An intersection's first visit has no finding, and nor does what a visit itself changed.
-- A finding can't be marked as explained. It stays while the visits and regions give rise to it.
+- A finding stays, open or closed, while the visits and regions give rise to it.
+- A finding is closed just when its visit's latest entry is a closing, its `left` visit is the one it
+  was then, and every byte that it reports now was reported then. So new regions, a late upload or a
+  withdrawal can open it, or close it again. That takes effect at once, and adds no entry.
+- A closing is checked for its body (400), its visit (404), and then its finding and key (409). Only
+  then does it count as a repeat, if it has the key, verdict and note of the visit's latest entry. A
+  repeat adds nothing and gets that entry, even if another engineer sends it.
+- Reopening adds an entry just when the visit's latest is a closing, even if it has no finding now.
 - Settings count as the same if they're of one model, and differ only in its ignored regions.
-- Any "after" file can explain a finding, and so can a "before" file whose own visit has none. That
-  goes by the visits and regions as they stand now. If no such file has the settings, the cause is
-  `unknown_change`.
+- Any "after" file can explain a finding, and so can a "before" file whose own visit has none, or
+  has one that's closed as `intended`. That goes by the visits, regions and entries as they stand
+  now. If no such file has the settings, the cause is `unknown_change`.
 - If settings were seen both here and elsewhere, the cause is `older_settings`. Either way, `matches`
   is the latest sighting. Of two at one time, that's an "after" file, or else the one whose
   intersection's code sorts last. A visit at the same time as the finding, or later, explains
   nothing.
 - The city's findings with the same time are listed by intersection, from z to a.
-- A page of findings keeps to its limit on work, even when thousands of visits found the same file.
+- A page of findings keeps to its limit on work, even when thousands of visits found the same file,
+  and however many findings are closed or filtered out.
+- A filter that's empty or given twice gets 400. `cause=pending` lists just the pending findings.
 - A list of findings refuses a `from` that isn't a cursor. Other lists don't, and may start again.
 - Two visits to one intersection can't have the same time. An identical upload gets 200 and the
   visit that's there, and any other gets 409. An upload's `idempotency-key` header is ignored.
@@ -54,8 +68,8 @@ None.
 - The latest approved file goes by when its visit happened, and not by when it was approved.
 - Withdrawing is final. The visit stays listed and its files can be read, but it isn't compared,
   matched or offered.
-- When the disk or memory is full, uploads get 507. Revoking, withdrawing and shutting someone out
-  still work, from the store's reserve.
+- When the disk or memory is full, uploads and an engineer's closings get 507. Revoking, withdrawing,
+  reopening and shutting someone out still work, from the store's reserve.
 - Accounts are disabled and never removed. An admin can change anyone's access but their own, and
   reset anyone's password but an admin's. Admins are trusted with each other's accounts, since one
   can demote another first.

@@ -8,6 +8,7 @@ import server/http { Request }
 import server/verbs { Verbs }
 import ./causes { Cause, Explanation, Sighting }
 import ./compare { Range }
+import ./finding_keys { key_of }
 import ./history
 import ./paging { Page, Wanted }
 import ./roles { Technician }
@@ -23,6 +24,7 @@ pub fn add_routes(edit router: http.Router<Text>) {
 }
 
 data Finding {
+  key: Text,
   cause: Cause,
   left: Sighting,
   found: Sighting,
@@ -161,7 +163,14 @@ fn finding_at(state: State, id: Str, visit: Visit, edit work: Int) -> Finding? {
 
   seen = Sighting.of(id, visit, :before)
   Explanation { cause, matches } = explain(state, seen, visit, model, edit work)
-  Finding { cause, left: Sighting.of(earlier_id, earlier, :after), found: seen, matches, ranges }
+  Finding {
+    key: key_of(earlier_id, id, ranges),
+    cause,
+    left: Sighting.of(earlier_id, earlier, :after),
+    found: seen,
+    matches,
+    ranges,
+  }
 }
 
 // Returns the visit that's listed after `last`, going back in time, at one intersection or at all.

@@ -11,6 +11,7 @@ import server/members
 import server/saved_state
 import server/saved_state_disk
 import ./accounts
+import ./closures
 import ./findings
 import ./intersections
 import ./models
@@ -34,6 +35,7 @@ fn add_routes(edit router: http.Router<Text>) {
   models.add_routes(edit router)
   visits.add_routes(edit router)
   findings.add_routes(edit router)
+  closures.add_routes(edit router)
   replacements.add_routes(edit router)
   refresh.add_job(edit router)
   router.health("/healthz", () => true)

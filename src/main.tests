@@ -5,7 +5,7 @@ import server/access_test { Customer }
 import server/request_search
 import server/scenarios { Reply, TestClient, anonymous, becomes_true }
 import server/two_worlds
-import ./scene { Upload, add_member, hire, log_in, visit_on, with_city, with_server }
+import ./scene { Upload, add_member, close_as, hire, log_in, visit_on, with_city, with_server }
 
 with scenarios
 
@@ -128,6 +128,9 @@ fn set_up_crew(name: Str) -> Customer {
   for id in ids { _ = engineer.put("/visits/{id}/files/after/approval", "") }
   _ = engineer.delete("/visits/{ids[0]}/files/after/approval")
   _ = engineer.post("/visits/{ids[0]}/withdrawal", "")
+  close_as(engineer, ids[2], "unintended")
+  _ = engineer.delete("/visits/{ids[2]}/closure")
+  close_as(engineer, ids[2], "intended")
   _ = technician.get("/intersections/{code}/replacement?model=asc3")
 
   Customer {
@@ -160,6 +163,7 @@ test "someone who isn't signed in can't tell what's registered, uploaded or appr
       expect eve.put("/intersections/oak", `{"name":"Oak"}`).status() == 201
       expect eve.put("/models/asc3", `{"ignored":[]}`).status() == 201
       ids = [1, 2].map(day => visit_on(eve, day, "oak", "found", "left"))
+      close_as(eve, ids[1], "intended")
       eve.put("/visits/{ids[0]}/files/after/approval", "")
     })
 

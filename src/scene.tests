@@ -94,6 +94,35 @@ pub fn withdraw_visit(engineer: TestClient, id: Str) {
   expect engineer.post("/visits/{id}/withdrawal", "").status() == 200
 }
 
+pub fn is_conflict(reply: Reply, code: Str) -> Bool {
+  reply.status() == 409 and reply.text_at("error") == code
+}
+
+// Returns the present key of this visit's finding.
+pub fn key_at(client: TestClient, id: Str) -> Text {
+  page = json.parse(client.get("/findings").body)
+  for finding in page.at("items").items() {
+    if finding.at("found").at("visit").text() == id { return finding.at("key").text() }
+  }
+
+  panic("the visit has a finding")
+}
+
+pub fn send_closing(
+  client: TestClient,
+  id: Str,
+  key: Str,
+  verdict: Str = "intended",
+  note: Str = "order 41",
+) -> Reply {
+  body = json.object().put("key", key).put("verdict", verdict).put("note", note)
+  client.put("/visits/{id}/closure", body.finish())
+}
+
+pub fn close_as(engineer: TestClient, id: Str, verdict: Str) {
+  expect send_closing(engineer, id, key_at(engineer, id), verdict).status() == 200
+}
+
 // Leaves only the space that the store holds in reserve. `set_disk_fault(:full)` takes that too.
 pub fn fill_disk(client: TestClient) {
   wait(1m)  // for the reserve to be set aside

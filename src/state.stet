@@ -132,6 +132,21 @@ pub VisitIndexes is store.Indexes<Text, Visit> {
   }
 }
 
+pub type Verdict = intended | unintended
+pub Verdict is Json
+
+pub type Reason = Note where not it.is_blank(), "can't be blank"
+
+// What an engineer decided about the finding that has this key.
+pub data Decision is Json { key: Text, verdict: Verdict, note: Reason }
+
+// `left` is the finding's earlier visit, and `ignored` is its model's regions at the time. Files
+// never change, so those two say which bytes were reported, without saving millions of ranges.
+pub data Closing { decision: Decision, left: Text, ignored: Frozen<List<Region>> }
+
+// An entry with no closing is a reopening.
+pub data Entry { closing: Closing?, by: Author }
+
 pub type State {
   pub intersections: store.Table<Text, Intersection> = store.Table(),
   pub models: store.Table<Text, Model, store.InMemory, ModelIndexes> = store.Table(),
@@ -142,6 +157,9 @@ pub type State {
 
   // Fingerprints of "after" files under another model than their own, by visit and that model.
   pub swaps: store.Table<(Text, Text), Fingerprint> = store.Table(),
+
+  // By the visit that found the change, and a number that rises with each of its entries.
+  pub entries: store.Table<(Text, Int), Entry> = store.Table(),
 }
 
 pub State is store.Tables
@@ -166,7 +184,7 @@ pub State is saved_state.Stored {
   // Each rule is proved for every route and job, and also guards each change as it's made.
   fn rules(before: State, after: State, edit tx: Tx) {
     // A new table won't compile until it's listed here.
-    State { intersections, models, visits, contents, swaps: _ } = after
+    State { intersections, models, visits, contents, swaps: _, entries } = after
     is_engineer = tx.role >= Int(Role.engineer)
 
     intersections_ok = intersections.all_changes(
@@ -232,6 +250,18 @@ pub State is saved_state.Stored {
     contents_fixed = contents.all_old_rows(before.contents, _ => false)
     kept_contents = tx.keeps_rule("a file is never rewritten or removed", contents_fixed)
     proved require kept_contents
+
+    entries_fixed = entries.all_old_rows(before.entries, _ => false)
+    kept_entries = tx.keeps_rule("an entry is never rewritten or removed", entries_fixed)
+    proved require kept_entries
+
+    authors_ok = entries.all_new_values(
+      before.entries,
+      entry => entry.by.id,
+      author => is_engineer and author == tx.user_id,
+    )
+    kept_authors = tx.keeps_rule("only an engineer adds an entry, in their own name", authors_ok)
+    proved require kept_authors
 
     // Only tests skip a proof, to break a rule on purpose (package.stet).
     if not tx.skips_proof {

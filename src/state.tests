@@ -19,6 +19,7 @@ fn sample_state() -> State {
   })
 
   state.contents.put(("v1", "after"), [1])
+  state.entries.put(("v1", 1), Entry { closing: none, by: tom() })
   state
 }
 
@@ -106,4 +107,17 @@ test "only an engineer brings back a withdrawn visit" {
   after.visits.put("v2", visit)
   saved_state.run_rules(before, after, edit tx)
   expect (tx.broken_rule is none) == (role is :engineer | :admin)
+}
+
+test "only an engineer adds an entry, in their own name" {
+  (by_ann, by_tom) = (Author { ..tom(), id: "ann" }, tom())
+  (role, by) = (each(Role.all), each(by_ann, by_tom))
+  expect is_allowed(role, state => state.entries.put(("v1", 2), Entry { closing: none, by }))
+    == (role is :engineer | :admin and by == by_ann)
+}
+
+test "an entry is never rewritten or removed" {
+  later = Entry { closing: none, by: Author { ..tom(), at: Moment.epoch() + 1s } }
+  expect not is_allowed(:admin, state => state.entries.put(("v1", 1), later))
+  expect not is_allowed(:admin, state => state.entries.remove(("v1", 1)))
 }

@@ -1,6 +1,8 @@
 import tasks
 import server/scenarios { Reply, TestClient, power_loss, start, wait }
-import ./scene { Upload, add_member, in_march, log_in, visit_on, with_city, withdraw_visit }
+import ./scene {
+  Upload, add_member, in_march, is_conflict, log_in, visit_on, with_city, withdraw_visit,
+}
 
 with scenarios
 
@@ -181,10 +183,6 @@ test "an upload is known by what it says, even if it has an idempotency key" {
 
     expect Upload { intersection: "elm" }.record(client) != id
   })
-}
-
-fn is_conflict(reply: Reply, code: Str) -> Bool {
-  reply.status() == 409 and reply.text_at("error") == code
 }
 
 test "a technician's resend doesn't undo a withdrawal, but an engineer's or an admin's does" {

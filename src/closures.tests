@@ -1,0 +1,127 @@
+import json
+import server/scenarios { Reply, TestClient, power_loss, start }
+import ./scene {
+  Upload, close_as, hire, in_march, is_conflict, key_at, send_closing, with_city, withdraw_visit,
+}
+
+with scenarios
+
+// Gives the scene the id of oak 2, which has a finding.
+fn with_finding(steps: fn(TestClient, TestClient, Str)) {
+  with_city((eve, tom) => {
+    _ = in_march("oak 1 A/A").record(tom)
+    steps(eve, tom, in_march("oak 2 B/B").record(tom))
+  })
+}
+
+// Returns the verdict of each of the visit's entries, or its action if it has none.
+fn entries_of(client: TestClient, id: Str) -> List<Text> {
+  items = json.parse(client.get("/visits/{id}/closures").body)
+  items.at("items").items().map(item => item.at("verdict").opt_text() else item.at("action").text())
+}
+
+test "an engineer's closing outlasts a power failure, and sending it again adds nothing" {
+  with_finding((eve, tom, id) => {
+    key = key_at(tom, id)
+    expect send_closing(tom, id, key).status() == 403
+
+    closed = send_closing(eve, id, key, "intended", "order 41")
+    expect closed.status() == 200 and closed.text_at("action") == "closed"
+    expect closed.text_at("key") == key and closed.text_at("verdict") == "intended"
+    expect closed.text_at("note") == "order 41" and closed.text_at("by.name") == "eve"
+
+    power_loss()
+    start([])
+    for engineer in [eve, hire("bo", :engineer)] {
+      again = send_closing(engineer, id, key, "intended", "order 41")
+      expect again.status() == 200 and again.body == closed.body
+    }
+
+    expect tom.get("/visits/{id}/closures").json_at("items") == "[{closed.body}]"
+    expect tom.get("/intersections/oak/replacement?model=m60").status() == 404
+
+    expect send_closing(eve, id, key, "intended", "order 42").status() == 200
+    expect entries_of(tom, id) == ["intended", "intended"]
+  })
+}
+
+test "entries are listed latest first, even after a withdrawal, and one reopening is enough" {
+  with_finding((eve, tom, id) => {
+    never_closed = eve.delete("/visits/{id}/closure")
+    expect never_closed.status() == 200 and never_closed.body == "null"
+
+    for verdict in ["intended", "unintended"] { close_as(eve, id, verdict) }
+    expect tom.delete("/visits/{id}/closure").status() == 403
+    for _ in 0..2 {
+      reopened = eve.delete("/visits/{id}/closure")
+      expect reopened.status() == 200 and reopened.text_at("by.name") == "eve"
+      for field in ["key", "verdict", "note"] { expect reopened.json_at(field) == "null" }
+    }
+
+    expect entries_of(tom, id) == ["reopened", "unintended", "intended"]
+    withdraw_visit(eve, id)
+    expect entries_of(tom, id) == ["reopened", "unintended", "intended"]
+
+    first = tom.get("/visits/{id}/closures?limit=2")
+    rest = tom.get("/visits/{id}/closures?from={first.text_at("next")}")
+    expect rest.int_at("items.size") == 1 and rest.text_at("items.0.verdict") == "intended"
+  })
+}
+
+test "a bad closing is refused, and adds no entry" {
+  with_finding((eve, tom, id) => {
+    key = key_at(tom, id)
+    for note in ["", " ", "\t\n\u{a0}", "é".repeat(2_000) + "a"] {
+      expect send_closing(eve, id, key, "intended", note).status() == 400
+    }
+
+    for body in [
+      "",
+      `{"verdict":"intended","note":"a"}`,
+      `{"key":"KEY","note":"a"}`,
+      `{"key":"KEY","verdict":"intended"}`,
+      `{"key":null,"verdict":"intended","note":"a"}`,
+      `{"key":"KEY","verdict":"Intended","note":"a"}`,
+      `{"key":"KEY","verdict":"intended","note":"a","by":"bo"}`,
+    ] {
+      expect eve.put("/visits/{id}/closure", body.replace("KEY", key)).status() == 400
+    }
+
+    expect is_conflict(send_closing(eve, id, "another"), "changed")
+    expect send_closing(eve, "nothing", key).status() == 404
+    expect eve.delete("/visits/nothing/closure").status() == 404
+    expect tom.get("/visits/nothing/closures").status() == 404
+    expect entries_of(tom, id) == []
+
+    // JSON takes six bytes for each of these.
+    longest = "\u{1}".repeat(4_000)
+    expect send_closing(eve, id, key, "intended", longest).text_at("note") == longest
+  })
+}
+
+test "a visit that has lost its finding can be reopened, but not closed, even by a repeat" {
+  with_finding((eve, tom, id) => {
+    key = key_at(tom, id)
+    expect send_closing(eve, id, key).status() == 200
+    match each("withdrawn", "explained", "ignored") {
+      "withdrawn" => withdraw_visit(eve, id)
+      "explained" =>
+        _ = Upload { ..in_march("oak 1 A/B"), happened_at: "2026-03-01T13:00:00Z" }.record(tom)
+      else => _ = eve.put("/models/m60", `{"ignored":[{"start":0,"end":1}]}`)
+    }
+
+    expect is_conflict(send_closing(eve, id, key), "no_finding")
+    expect eve.delete("/visits/{id}/closure").status() == 200
+    expect entries_of(tom, id) == ["reopened", "intended"]
+  })
+}
+
+test "a finding can be reopened when the disk has run out of space" {
+  with_finding((eve, tom, id) => {
+    close_as(eve, id, "intended")
+    scene.fill_disk(tom)
+    expect eve.delete("/visits/{id}/closure").status() == 200
+    expect send_closing(eve, id, key_at(tom, id)).status() == 507
+    expect entries_of(tom, id) == ["reopened", "intended"]
+  })
+}

@@ -22,6 +22,8 @@ fn entries_of(client: TestClient, id: Str) -> List<Text> {
 
 test "an engineer's closing outlasts a power failure, and sending it again adds nothing" {
   with_finding((eve, tom, id) => {
+    was = tom.get("/findings")
+    expect was.text_at("items.0.status") == "open" and was.json_at("items.0.closure") == "null"
     key = key_at(tom, id)
     expect send_closing(tom, id, key).status() == 403
 
@@ -30,8 +32,16 @@ test "an engineer's closing outlasts a power failure, and sending it again adds 
     expect closed.text_at("key") == key and closed.text_at("verdict") == "intended"
     expect closed.text_at("note") == "order 41" and closed.text_at("by.name") == "eve"
 
+    now = tom.get("/findings")
+    expect now.text_at("items.0.status") == "closed"
+    expect now.json_at("items.0.closure") == closed.body
+    for field in ["key", "cause", "ranges"] {
+      expect now.json_at("items.0.{field}") == was.json_at("items.0.{field}")
+    }
+
     power_loss()
     start([])
+    expect tom.get("/findings").body == now.body
     for engineer in [eve, hire("bo", :engineer)] {
       again = send_closing(engineer, id, key, "intended", "order 41")
       expect again.status() == 200 and again.body == closed.body
@@ -59,6 +69,7 @@ test "entries are listed latest first, even after a withdrawal, and one reopenin
     }
 
     expect entries_of(tom, id) == ["reopened", "unintended", "intended"]
+    expect tom.get("/findings").text_at("items.0.status") == "open"
     withdraw_visit(eve, id)
     expect entries_of(tom, id) == ["reopened", "unintended", "intended"]
 
@@ -123,5 +134,63 @@ test "a finding can be reopened when the disk has run out of space" {
     expect eve.delete("/visits/{id}/closure").status() == 200
     expect send_closing(eve, id, key_at(tom, id)).status() == 507
     expect entries_of(tom, id) == ["reopened", "intended"]
+  })
+}
+
+test "a late upload opens a closed finding, and withdrawing it closes that again" {
+  with_city((eve, tom) => {
+    (first, third) = (in_march("oak 1 A/A").record(tom), in_march("oak 3 B/B").record(tom))
+    key = key_at(tom, third)
+    close_as(eve, third, "intended")
+
+    late = in_march("oak 2 A/A").record(tom)
+    opened = tom.get("/findings")
+    expect opened.text_at("items.0.status") == "open"
+    expect opened.json_at("items.0.closure") == "null" and opened.text_at("items.0.key") != key
+    expect is_conflict(send_closing(eve, third, key), "changed")
+
+    withdraw_visit(eve, late)
+    expect tom.get("/findings").text_at("items.0.status") == "closed"
+    expect key_at(tom, third) == key and entries_of(tom, third) == ["intended"]
+    for id in [first, late] { expect is_conflict(send_closing(eve, id, key), "no_finding") }
+  })
+}
+
+fn ignore_only(engineer: TestClient, start: Int, end: Int) {
+  body = "\{\"ignored\":[\{\"start\":{start},\"end\":{end}}]}"
+  expect engineer.put("/models/m60", body).status() == 200
+}
+
+// Returns each finding's status and its first range, as in "open 0..2".
+fn statuses(client: TestClient) -> List<Text> {
+  page = json.parse(client.get("/findings").body)
+  page.at("items").items().map(finding => {
+    range = finding.at("ranges").item(0)
+    "{finding.at("status").text()} {range.at("start").int()}..{range.at("end").int()}"
+  })
+}
+
+test "a closing holds while more bytes are ignored, but not while another is uncovered" {
+  with_city((eve, tom) => {
+    ignore_only(eve, 0, 1)
+    _ = in_march("oak 1 AAA/AAA").record(tom)
+    id = in_march("oak 2 BBB/BBB").record(tom)
+    close_as(eve, id, "intended")
+    expect statuses(tom) == ["closed 1..3"]
+
+    ignore_only(eve, 0, 2)
+    expect statuses(tom) == ["closed 2..3"]
+    ignore_only(eve, 2, 3)
+    expect statuses(tom) == ["open 0..2"]
+    ignore_only(eve, 0, 3)
+    expect statuses(tom) == []
+    ignore_only(eve, 0, 1)
+    expect statuses(tom) == ["closed 1..3"] and entries_of(tom, id) == ["intended"]
+
+    // Only the latest entry counts, even if an earlier one covered more.
+    ignore_only(eve, 0, 2)
+    close_as(eve, id, "intended")
+    ignore_only(eve, 0, 1)
+    expect statuses(tom) == ["open 1..3"]
   })
 }

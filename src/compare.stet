@@ -85,6 +85,17 @@ pub fn differences(left: [u8], found: [u8], regions: [Region]) -> List<Range> {
   ranges
 }
 
+// Says whether each byte that differs under the regions `now` also did under those of `then`.
+pub fn uncovers_nothing(left: [u8], found: [u8], then: [Region], now: [Region]) -> Bool {
+  size = max(left.size, found.size)
+  (mask_then, mask_now) = (ignored_mask(then, size), ignored_mask(now, size))
+  for at in 0..size {
+    if mask_then[at] and not mask_now[at] and left.get(at) != found.get(at) { return false }
+  }
+
+  true
+}
+
 // Returns the file with its ignored bytes set to 0, and without those that it ends with.
 pub fn blanked(file: [u8], regions: [Region]) -> List<u8> {
   claim every at: Int {

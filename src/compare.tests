@@ -1,5 +1,9 @@
+fn regions_of(pairs: [(Size, Size)]) -> List<Region> {
+  pairs.map(((start, end)) => Region { start, end })
+}
+
 fn changes(left: Str, found: Str, ignored: [(Size, Size)]) -> Text {
-  regions = ignored.map(((start, end)) => Region { start, end })
+  regions = regions_of(ignored)
   differences(left, found, regions).map(range => "{range.start}..{range.end}").join(" ")
 }
 
@@ -17,6 +21,19 @@ test changes {
 }
 
 expect differences([7], [7, 0], []) == [Range { start: 1, end: 2 }]
+
+fn is_covered(left: Str, found: Str, then: [(Size, Size)], now: [(Size, Size)]) -> Bool {
+  uncovers_nothing(left, found, regions_of(then), regions_of(now))
+}
+
+test is_covered {
+  "abc", "XXX", [(0, 1)], [(0, 2)]  => true
+  "abc", "XXX", [(0, 1)], [(2, 3)]  => false
+  "abc", "aXX", [(0, 1)], []        => true
+  "abc", "Xbcd", [(3, 9)], []       => false
+  "abcd", "Xbc", [(3, 9)], [(4, 9)] => false
+  "abc", "Xbc", [(3, 9)], []        => true
+}
 
 test "a digest leaves out the regions, and nothing else" {
   regions = [Region { start: 1, end: 3 }, Region { start: 5, end: 9 }]

@@ -8,11 +8,13 @@ import server/http { Request }
 import server/verbs { Verbs }
 import ./causes { Cause, Explanation, Sighting }
 import ./compare { Range }
+import ./coverage
+import ./entries { EntryView }
 import ./finding_keys { key_of }
 import ./history
 import ./paging { Page, Wanted }
 import ./roles { Technician }
-import ./state { database, Model, SettingsFile, Side, State, Visit }
+import ./state { database, Entry, Model, SettingsFile, Side, State, Visit }
 import ./swaps
 import ./validity { content_of, is_sound }
 
@@ -23,8 +25,12 @@ pub fn add_routes(edit router: http.Router<Text>) {
   })
 }
 
+type Status = open | closed
+
 data Finding {
   key: Text,
+  status: Status,
+  closure: EntryView?,
   cause: Cause,
   left: Sighting,
   found: Sighting,
@@ -47,6 +53,17 @@ fn is_known_to_match(left: SettingsFile, found: SettingsFile, model: Model) -> B
   left.model == found.model
     and left.fingerprint == found.fingerprint
     and found.fingerprint.version == model.version
+}
+
+// Returns the entry that closes any finding between the visits `earlier_id` and `id`.
+fn closure_of(state: State, earlier_id: Str, id: Str, model: Model, edit work: Int) -> Entry? {
+  (_, entry) = try entries.latest(state, id)
+  work += work_per_visit
+  closing = try entry.closing
+  if closing.left != earlier_id { return none }
+
+  work += (closing.ignored.size + model.ignored.size) * work_per_region
+  if coverage.check(state, id, closing, model, edit work) { entry } else { none }
 }
 
 // Such a file didn't belong where it was found, so it explains nothing.
@@ -161,10 +178,14 @@ fn finding_at(state: State, id: Str, visit: Visit, edit work: Int) -> Finding? {
   work += left.size + found.size + ranges.size * work_per_range
   if ranges.is_empty() { return none }
 
+  closure = closure_of(state, earlier_id, id, model, edit work)
+  status: Status = if closure is none { :open } else { :closed }
   seen = Sighting.of(id, visit, :before)
   Explanation { cause, matches } = explain(state, seen, visit, model, edit work)
   Finding {
     key: key_of(earlier_id, id, ranges),
+    status,
+    closure: closure.map(entry => EntryView.of(entry)),
     cause,
     left: Sighting.of(earlier_id, earlier, :after),
     found: seen,

@@ -5,11 +5,12 @@ import random
 import time
 import server/scenarios { TestClient, kill, start, wait }
 import ./compare { Region }
+import ./entries
 import ./findings
 import ./history { NewFile, NewVisit }
 import ./refresh
-import ./scene { Upload, with_city }
-import ./state { Author, Intersection, Model, State }
+import ./scene { Upload, send_closing, with_city }
+import ./state { Author, Decision, Intersection, Model, State, Verdict }
 import ./swaps
 
 const places: List<Text> = ["ash", "elm", "oak"]
@@ -27,9 +28,13 @@ data City {
   ignored: Map<Text, List<Int>>,
   // the kinds whose files haven't been read since `ignored` changed
   unrefreshed: Set<Text> = Set(),
+  // by visit, if its latest entry is a closing: that entry, and the finding as it was then
+  closed: Map<Text, (Closure, Report)> = Map(),
+  // the key that the server gave to each `Report.identity`
+  keys: Map<Text, Text> = Map(),
 }
 
-// These have every field that a client is sent.
+// These have every field that a client is sent, but for who made a closure.
 data Span is Json { start: Int, end: Int }
 
 data Seen is Json {
@@ -41,7 +46,19 @@ data Seen is Json {
   size: Int,
 }
 
-data Report is Json { cause: Text, left: Seen, found: Seen, matches: Seen?, ranges: List<Span> }
+data Closure is Json { action: Text, key: Text, verdict: Text, note: Text }
+
+data Report is Json {
+  key: Text = "",
+  status: Text = "",
+  closure: Closure? = none,
+  cause: Text,
+  left: Seen,
+  found: Seen,
+  matches: Seen?,
+  ranges: List<Span>,
+}
+
 data Reports is Json { items: List<Report>, next: Text? }
 
 fn noon_on(day: Int) -> Text { "2027-02-{day}T12:00:00.000Z" }
@@ -101,6 +118,28 @@ fn City.source(self, call: Call) -> Seen? {
   best
 }
 
+fn Report.bytes(self) -> List<Int> {
+  [0, 1, 2, 3].filter(at => @ranges.any(span => span.start <= at < span.end))
+}
+
+fn Report.identity(self) -> Text { "{@left.visit} {@found.visit} {@bytes()}" }
+
+// Keys are opaque, so the model takes the server's, if each stands for just one finding.
+fn City.learn_keys(edit self, served: [Report]) {
+  for report in served {
+    expect @keys.all((identity, key) => (identity == report.identity()) == (key == report.key))
+    @keys[report.identity()] = report.key
+  }
+}
+
+fn City.closure(self, call: Call) -> Closure? {
+  (closure, then) = try @closed.get(call.id)
+  last = try @call_before(call)
+  now = Report { ..then, ranges: @changes(last.files[1], call.files[0]) }
+  holds = last.id == then.left.visit and now.bytes().all(at => then.bytes().has(at))
+  if holds { closure } else { none }
+}
+
 // Returns the findings at one place or at all, in the order that they're listed.
 fn City.findings(self, place: Text?) -> List<Report> {
   var reports = List<Report>()
@@ -120,7 +159,11 @@ fn City.findings(self, place: Text?) -> List<Report> {
       some(_) => "other_intersection"
     }
 
-    reports.push(Report { cause, left: last.seen(1), found: call.seen(0), matches, ranges })
+    var report = Report { cause, left: last.seen(1), found: call.seen(0), matches, ranges }
+    report.key = @keys.get(report.identity()) else "never served"
+    report.closure = @closure(call)
+    report.status = if report.closure is none { "open" } else { "closed" }
+    reports.push(report)
   }
 
   reports
@@ -226,6 +269,46 @@ fn toggle_approval(edit city: City, edit rng: random.Rng, engineer: TestClient) 
   expect engineer.call(if file.is_approved { "PUT" } else { "DELETE" }, path, "").status() == 200
 }
 
+// Decides on some of the findings that were served, and returns each one's visit with its closing,
+// or with none to reopen it.
+fn decide_some(edit city: City, edit rng: random.Rng, served: [Report]) -> List<(Text, Closure?)> {
+  var decided = List<(Text, Closure?)>()
+  for report in served {
+    id = report.found.visit
+    match rng.below(10) {
+      0..=2 => {
+        verdict = if rng.below(4) == 0 { "unintended" } else { "intended" }
+        note = "order {rng.below(2)}"
+        closure = Closure { action: "closed", key: report.key, verdict, note }
+        city.closed[id] = (closure, report)
+        decided.push((id, closure))
+      }
+      3 => {
+        _ = city.closed.swap_remove(id)
+        decided.push((id, none))
+      }
+      else => {}
+    }
+  }
+
+  decided
+}
+
+fn close_or_reopen_some(edit city: City, edit rng: random.Rng, engineer: TestClient) {
+  for (id, closure) in decide_some(
+    edit city,
+    edit rng,
+    served_findings(engineer, "/findings", 50),
+  ) {
+    reply = match closure {
+      some(Closure { key, verdict, note, .. }) => send_closing(engineer, id, key, verdict, note)
+      none => engineer.delete("/visits/{id}/closure")
+    }
+
+    expect reply.status() == 200
+  }
+}
+
 test "the server agrees with a plain model" (seed: u64) with scenarios {
   set_time_limit(120s)
   with_city((eve, tom) => {
@@ -234,6 +317,7 @@ test "the server agrees with a plain model" (seed: u64) with scenarios {
     for _ in 0..8 {
       for _ in 0..3 { upload(edit city, any_call(edit rng), tom) }
       toggle_approval(edit city, edit rng, eve)
+      close_or_reopen_some(edit city, edit rng, eve)
       if rng.below(2) == 0 { set_ignored(edit city, edit rng, eve) }
       if rng.below(4) == 0 {
         at = rng.below(city.calls.size)
@@ -254,7 +338,9 @@ test "the server agrees with a plain model" (seed: u64) with scenarios {
 
       wait(2s)  // for the fingerprints to be refreshed
       limit = 1 + rng.below(5)
-      expect served_findings(tom, "/findings", limit) == city.findings(none)
+      served = served_findings(tom, "/findings", limit)
+      city.learn_keys(served)
+      expect served == city.findings(none)
       for place in places {
         path = "/intersections/{place}/findings"
         expect served_findings(tom, path, limit) == city.findings(place)
@@ -286,6 +372,15 @@ fn record_any(edit city: City, edit rng: random.Rng, edit state: State, id: Text
   // An engineer sends it, since it may be identical to a withdrawn one.
   expect history.record(edit state, id, place, new, author(), :engineer) == id
   city.calls.push(Call { id, place, day, files })
+}
+
+fn enter(edit state: State, id: Str, closure: Closure?) {
+  if closure is some(Closure { key, verdict: name, note, .. }) {
+    verdict = Verdict.from_name(name) else panic("it's one of the two")
+    _ = entries.close(edit state, id, Decision { key, verdict, note }, author())
+  } else {
+    _ = entries.reopen(edit state, id, author())
+  }
 }
 
 test "findings agree with the model while their causes are pending, and after" (seed: u64) {
@@ -321,6 +416,7 @@ test "findings agree with the model while their causes are pending, and after" (
     (limit, max_work) = (1 + rng.below(5), 1 + rng.below(5_000))
     place: Text? = places.get(rng.below(2 * places.size))
     listed = all_pages(from => findings.page_as_json(state, place, from, limit, max_work))
+    city.learn_keys(listed)
     expect listed == city.findings(place)
 
     // Every swap has its fingerprint, though the answers are the same without them.
@@ -328,5 +424,7 @@ test "findings agree with the model while their causes are pending, and after" (
     var without = copy state
     without.swaps.clear()
     expect all_pages(from => findings.page_as_json(without, place, from, limit, max_work)) == listed
+
+    for (id, closure) in decide_some(edit city, edit rng, listed) { enter(edit state, id, closure) }
   }
 }

@@ -1,6 +1,6 @@
 import json
 import server/scenarios { Reply, TestClient, becomes_true, kill, set_disk_fault, start, wait }
-import ./scene { Upload, in_march, visit_on, with_city, withdraw_visit }
+import ./scene { Upload, close_as, in_march, visit_on, with_city, withdraw_visit }
 
 with scenarios
 
@@ -169,5 +169,50 @@ test "a file explains again once new regions clear its finding, whichever model 
     _ = eve.put("/models/m60", `{"ignored":[{"start":0,"end":1}]}`)
     expect becomes_true(10s, () => cause_at_oak(tom) != "pending")
     expect causes_in_city(tom) == ["oak 3: older_settings, oak 2 before"]
+  })
+}
+
+fn statuses_in_city(client: TestClient) -> List<Text> {
+  page = json.parse(client.get("/findings").body)
+  page.at("items").items().map(finding => finding.at("status").text())
+}
+
+test "a file explains later findings while its own is closed as intended, but doesn't close them" {
+  with_city((eve, tom) => {
+    retimed = in_march("oak 2 B/C").record(tom)
+    record_all(tom, ["oak 1 A/A", "oak 3 B/C", "elm 1 E/E", "elm 4 B/E"])
+    unexplained: List<Text> = [
+      "elm 4: unknown_change",
+      "oak 3: unknown_change",
+      "oak 2: unknown_change",
+    ]
+    expect causes_in_city(tom) == unexplained
+
+    close_as(eve, retimed, "unintended")
+    expect causes_in_city(tom) == unexplained
+
+    close_as(eve, retimed, "intended")
+    expect causes_in_city(tom) == [
+      "elm 4: other_intersection, oak 2 before",
+      "oak 3: older_settings, oak 2 before",
+      "oak 2: unknown_change",
+    ]
+    expect statuses_in_city(tom) == ["open", "open", "closed"]
+
+    expect eve.delete("/visits/{retimed}/closure").status() == 200
+    expect causes_in_city(tom) == unexplained
+  })
+}
+
+test "a file stops explaining when a late upload opens its finding" {
+  with_city((eve, tom) => {
+    retimed = in_march("oak 3 B/C").record(tom)
+    record_all(tom, ["oak 1 A/A", "oak 4 B/C"])
+    close_as(eve, retimed, "intended")
+    expect causes_in_city(tom) == ["oak 4: older_settings, oak 3 before", "oak 3: unknown_change"]
+
+    _ = in_march("oak 2 A/D").record(tom)
+    expect causes_in_city(tom) == ["oak 4: unknown_change", "oak 3: unknown_change"]
+    expect statuses_in_city(tom) == ["open", "open"]
   })
 }

@@ -18,6 +18,12 @@ pub fn EntryView.of(entry: Entry) -> EntryView {
   EntryView { action: :closed, key, verdict, note, by: entry.by }
 }
 
+pub spec fn is_latest(state: State, id: Text, number: Int) -> Bool {
+  state.entries.row((id, number)) is not none and every other: Int {
+    if state.entries.row((id, other)) is not none { other <= number }
+  }
+}
+
 // Returns the number, if any, of the visit's latest entry.
 fn last_number(state: State, id: Text) -> Int? {
   state.entries.all().under(id).reversed().limit(1).keys().first()?.1

@@ -61,13 +61,37 @@ spec fn has_right_ranges(state: State, finding: Finding) -> Bool {
     }
 }
 
-// Says that this file was seen earlier, has the settings that were found, and raised no finding.
+// Says that this entry is the visit's latest, and a closing between the same two visits as now. The
+// regions of that time reported every byte that has changed under today's.
+spec fn closes(state: State, id: Text, number: Int) -> Bool {
+  entries.is_latest(state, id, number)
+    and state.entries.row((id, number))?.closing is some(closing)
+    and comes_just_before(state, closing.left, id)
+    and content_of(state, closing.left, :after) is some(left)
+    and content_of(state, id, :before) is some(found)
+    and every at: Int {
+      if changed_at(state, closing.left, id, at) {
+        compare.differs_at(left, found, closing.ignored, at)
+      }
+    }
+}
+
+// Says that this visit has a finding, which isn't closed as intended.
+spec fn has_stray_change(state: State, id: Text) -> Bool {
+  has_change(state, id) and not any number: Int {
+    closes(state, id, number)
+      and state.entries.row((id, number))?.closing?.decision.verdict == some(Verdict.intended)
+  }
+}
+
+// Says that this file was seen earlier, and has the settings that were found. If it raised a
+// finding, that's closed as intended.
 spec fn is_source(state: State, id: Text, side: Side, found: Sighting) -> Bool {
   state.visits.row(id) is some(visit)
     and visit.withdrawn is none
     and visit.happened_at < found.happened_at
     and validity.has_settings_found(state, id, side, found.visit)
-    and (side is :after or not has_change(state, id))
+    and (side is :after or not has_stray_change(state, id))
 }
 
 // The intersection's own past comes first, and then whatever was seen last. Ties go to a file that
@@ -108,15 +132,33 @@ spec fn has_right_cause(state: State, found: Sighting, cause: Cause, matches: Si
   }
 }
 
+// It's closed just when an entry closes it, and then it shows that entry.
+spec fn has_right_status(state: State, finding: Finding) -> Bool {
+  id = finding.found.visit
+  if finding.status is :closed {
+    any number: Int {
+      closes(state, id, number)
+        and state.entries.row((id, number)) is some(entry)
+        and finding.closure == some(EntryView.of(entry))
+    }
+  } else {
+    finding.closure is none and every number: Int { not closes(state, id, number) }
+  }
+}
+
 spec fn is_right(state: State, finding: Finding) -> Bool {
   has_right_ranges(state, finding)
+    and has_right_status(state, finding)
     and has_right_cause(state, finding.found, finding.cause, finding.matches)
 }
 
-// An engineer who follows one finding's `matches` never arrives at the file that raised another.
+// An engineer who follows one finding's `matches` never arrives at the file that raised another,
+// unless that one reads as closed and intended.
 pub proof fn no_finding_explains_another(state: State, one: Finding, other: Finding) {
   require is_right(state, one) and is_right(state, other)
-  claim one.matches != some(other.found)
+  claim if one.matches == some(other.found) {
+    other.status is :closed and other.closure?.verdict == some(Verdict.intended)
+  }
 
   // The other's first range has a byte that changed.
   prove compare.is_reported(other.ranges, other.ranges[0].start)

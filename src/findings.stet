@@ -14,7 +14,7 @@ import ./finding_keys { key_of }
 import ./history
 import ./paging { Page, Wanted }
 import ./roles { Technician }
-import ./state { database, Entry, Model, SettingsFile, Side, State, Visit }
+import ./state { database, Entry, Model, SettingsFile, Side, State, Verdict, Visit }
 import ./swaps
 import ./validity { content_of, is_sound }
 
@@ -66,12 +66,13 @@ fn closure_of(state: State, earlier_id: Str, id: Str, model: Model, edit work: I
   if coverage.check(state, id, closing, model, edit work) { entry } else { none }
 }
 
-// Such a file didn't belong where it was found, so it explains nothing.
-fn raised_finding(state: State, seen: Sighting, model: Model, edit work: Int) -> Bool {
+// Says whether a file raised a finding that isn't closed as intended. Such a file didn't belong
+// where it was found, so it explains nothing.
+fn was_out_of_place(state: State, seen: Sighting, model: Model, edit work: Int) -> Bool {
   proved require causes.shows(state, seen, seen.visit, seen.side)
   proved require state.models.row(seen.model) == some(model) and model.refresh_at is none
   claim if is_sound(state) {
-    result == (seen.side is :before and has_change(state, seen.visit))
+    result == (seen.side is :before and has_stray_change(state, seen.visit))
   }
 
   claim work >= old work
@@ -91,7 +92,10 @@ fn raised_finding(state: State, seen: Sighting, model: Model, edit work: Int) ->
   }
 
   proof if is_sound(state) { digests_tell_change(state, earlier_id, seen.visit) }
-  left.digest != visit.before.fingerprint.digest
+  if left.digest == visit.before.fingerprint.digest { return false }
+
+  closure = closure_of(state, earlier_id, seen.visit, model, edit work)
+  closure?.closing?.decision.verdict != some(Verdict.intended)
 }
 
 // Works out where the file that this visit found came from.
@@ -122,23 +126,26 @@ fn explain(
 
   work += same.size * work_per_visit
 
-  // Usually the first choice raised no finding, and then the others needn't be asked about.
+  // Usually the first choice was in its place, and then the others needn't be asked about.
   first_choice = causes.classify(found, same)
   blamed = first_choice.matches else return first_choice
-  if not raised_finding(state, blamed, model, edit work) { return first_choice }
+  if not was_out_of_place(state, blamed, model, edit work) { return first_choice }
 
   var sources = List<Sighting>()
   for done, seen in same {
     invariant every source in sources {
       same.has(source)
-        and if is_sound(state) { source.side is :after or not has_change(state, source.visit) }
+        and if is_sound(state) {
+          source.side is :after or not has_stray_change(state, source.visit)
+        }
     }
 
     invariant every other in same[..done] {
       if is_sound(state) and is_source(state, other.visit, other.side, found) { sources.has(other) }
     }
 
-    if seen.happened_at < found.happened_at and not raised_finding(state, seen, model, edit work) {
+    if seen.happened_at < found.happened_at
+        and not was_out_of_place(state, seen, model, edit work) {
       sources.push(seen)
     }
   }

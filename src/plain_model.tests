@@ -108,7 +108,8 @@ fn City.source(self, call: Call) -> Seen? {
       rank = (other.place == call.place, other.day, side, copy other.place)
       is_same = file.kind == found.kind and @changes(file, found).is_empty()
       if other.day < call.day and is_same and rank > best_rank {
-        if sides[side] == "before" and @has_finding(other) { continue }
+        is_intended = @closure(other)?.verdict == some("intended")
+        if sides[side] == "before" and @has_finding(other) and not is_intended { continue }
 
         (best, best_rank) = (other.seen(side), rank)
       }

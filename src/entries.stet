@@ -4,7 +4,7 @@ import json { Json }
 import ./compare
 import ./finding_keys { key_of }
 import ./history
-import ./state { Author, Closing, Decision, Entry, State, Verdict }
+import ./state { Author, Closing, Coverage, Decision, Entry, State, Verdict }
 
 pub type Action = closed | reopened
 
@@ -35,9 +35,11 @@ pub fn latest(state: State, id: Str) -> (Int, Entry)? {
   (number, state.entries.get((id, number)) else panic("a walk has only saved rows"))
 }
 
-fn add(edit state: State, id: Str, entry: Entry) {
+// Returns the new entry's number.
+fn add(edit state: State, id: Str, entry: Entry) -> Int {
   number = if last_number(state, id) is some(last) { last + 1 } else { 1 }
   state.entries.insert((id, number), entry)
+  number
 }
 
 // Returns the entry that closes the visit's finding.
@@ -64,7 +66,8 @@ pub fn close(edit state: State, id: Str, decision: Decision, by: Author) -> Entr
   }
 
   entry = Entry { closing: Closing { decision, left, ignored: Frozen.of(model.ignored) }, by }
-  add(edit state, id, entry)
+  number = add(edit state, id, entry)
+  state.coverage.put((id, number), Coverage { version: model.version, is_whole: true })
   entry
 }
 
@@ -75,6 +78,6 @@ pub fn reopen(edit state: State, id: Str, by: Author) -> Entry? {
   if last.closing is none { return last }
 
   entry = Entry { closing: none, by }
-  add(edit state, id, entry)
+  _ = add(edit state, id, entry)
   entry
 }

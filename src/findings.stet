@@ -57,13 +57,17 @@ fn is_known_to_match(left: SettingsFile, found: SettingsFile, model: Model) -> B
 
 // Returns the entry that closes any finding between the visits `earlier_id` and `id`.
 fn closure_of(state: State, earlier_id: Str, id: Str, model: Model, edit work: Int) -> Entry? {
-  (_, entry) = try entries.latest(state, id)
+  (number, entry) = try entries.latest(state, id)
   work += work_per_visit
   closing = try entry.closing
   if closing.left != earlier_id { return none }
 
-  work += (closing.ignored.size + model.ignored.size) * work_per_region
-  if coverage.check(state, id, closing, model, edit work) { entry } else { none }
+  is_whole = coverage.saved(state, id, number, model) else {
+    work += (closing.ignored.size + model.ignored.size) * work_per_region
+    coverage.check(state, id, closing, model, edit work)
+  }
+
+  if is_whole { entry } else { none }
 }
 
 // Says whether a file raised a finding that isn't closed as intended. Such a file didn't belong

@@ -2,7 +2,7 @@ import server/scenarios
 import ./compare { Region }
 import ./history { NewFile, NewVisit }
 import ./refresh
-import ./state { Author, Code, Intersection }
+import ./state { Author, Code, Decision, Intersection }
 import ./scene { visit_on, with_city }
 
 test "a change between two visits is a finding, unless it's only in the clock" with scenarios {
@@ -171,6 +171,33 @@ test "a page keeps to its work when thousands of visits found one file, whatever
   expect latest?.matches?.visit == some("v0")
   expect 3_990 * work_per_visit < work < work_per_page / 4
   expect page(state, none, Wanted {}, work_per_page).items.size == work_per_page.ceil_div(work)
+}
+
+// Closes the finding of each visit but the first, if all have just this range.
+fn close_all(edit state: State, range: Range, verdict: Verdict) {
+  eve = Author { id: "e", name: "eve", at: Moment.epoch() }
+  for i in 1..state.visits.size() {
+    key = key_of("v{i - 1}", "v{i}", [range])
+    _ = entries.close(edit state, "v{i}", Decision { key, verdict, note: "order 41" }, eve)
+  }
+}
+
+test "a cause reads no files when thousands of closings are unintended, or no longer hold" {
+  set_time_limit(120s)
+  (found, left) = ("1b".pad_end(10_000), "2a".pad_end(10_000))
+  var state = state_with_visits(List.filled(2_000, (found[..], left[..])))
+  verdict = each(Verdict.all)
+  close_all(edit state, Range { start: 1, end: 2 }, verdict)
+  if verdict is :intended {
+    ignore_counters(edit state, 1)  // This uncovers the first byte.
+    _ = refresh.finish(edit state)
+  }
+
+  // To read each closing's files would take more than a whole page's work.
+  var work = 0
+  latest = finding_at(state, "v1999", history.visit(state, "v1999"), edit work)
+  expect latest?.matches?.visit == some("v0")
+  expect 5_990 * work_per_visit < work < work_per_page / 4
 }
 
 // This is for the plain model, which reads what a client would.

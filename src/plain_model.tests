@@ -5,6 +5,7 @@ import random
 import time
 import server/scenarios { TestClient, kill, start, wait }
 import ./compare { Region }
+import ./coverage
 import ./entries
 import ./findings
 import ./history { NewFile, NewVisit }
@@ -420,10 +421,14 @@ test "findings agree with the model while their causes are pending, and after" (
     city.learn_keys(listed)
     expect listed == city.findings(place)
 
-    // Every swap has its fingerprint, though the answers are the same without them.
-    if city.unrefreshed.is_empty() { expect swaps.are_all_saved(state) }
+    // Each swap has its fingerprint and each closing its coverage, though no answer needs them.
+    if city.unrefreshed.is_empty() {
+      expect swaps.are_all_saved(state) and coverage.is_all_saved(state)
+    }
+
     var without = copy state
     without.swaps.clear()
+    without.coverage.clear()
     expect all_pages(from => findings.page_as_json(without, place, from, limit, max_work)) == listed
 
     for (id, closure) in decide_some(edit city, edit rng, listed) { enter(edit state, id, closure) }

@@ -3,6 +3,7 @@
 import server/http
 import server/jobs
 import server/saved_state { Tx }
+import ./coverage
 import ./history
 import ./state { database, Side, State }
 import ./swaps
@@ -55,6 +56,7 @@ fn step(edit state: State, edit _tx: Tx, code: Str) {
 
     state.visits.put(id, visit)
     bytes_read += swaps.save_before(edit state, visit)
+    bytes_read += coverage.refresh(edit state, id, visit)
   }
 
   is_done = stale_visits(state, code, model.version).is_empty()

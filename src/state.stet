@@ -147,6 +147,9 @@ pub data Closing { decision: Decision, left: Text, ignored: Frozen<List<Region>>
 // An entry with no closing is a reopening.
 pub data Entry { closing: Closing?, by: Author }
 
+// Whether a closing covers all the bytes that differ, at this version of the found file's model.
+pub data Coverage { version: Int, is_whole: Bool }
+
 pub type State {
   pub intersections: store.Table<Text, Intersection> = store.Table(),
   pub models: store.Table<Text, Model, store.InMemory, ModelIndexes> = store.Table(),
@@ -160,6 +163,9 @@ pub type State {
 
   // By the visit that found the change, and a number that rises with each of its entries.
   pub entries: store.Table<(Text, Int), Entry> = store.Table(),
+
+  // By the closing's key in `entries`.
+  pub coverage: store.Table<(Text, Int), Coverage> = store.Table(),
 }
 
 pub State is store.Tables
@@ -184,7 +190,7 @@ pub State is saved_state.Stored {
   // Each rule is proved for every route and job, and also guards each change as it's made.
   fn rules(before: State, after: State, edit tx: Tx) {
     // A new table won't compile until it's listed here.
-    State { intersections, models, visits, contents, swaps: _, entries } = after
+    State { intersections, models, visits, contents, swaps: _, entries, coverage: _ } = after
     is_engineer = tx.role >= Int(Role.engineer)
 
     intersections_ok = intersections.all_changes(

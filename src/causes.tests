@@ -1,6 +1,6 @@
 import json
 import server/scenarios { Reply, TestClient, becomes_true, kill, set_disk_fault, start, wait }
-import ./scene { Upload, close_as, in_march, visit_on, with_city, withdraw_visit }
+import ./scene { Upload, close_as, in_march, place_and_day, visit_on, with_city, withdraw_visit }
 
 with scenarios
 
@@ -92,11 +92,6 @@ test "a refresh that a full disk holds up ends once there's room" {
 fn record_all(client: TestClient, visits: [Str]) {
   in_order = if each(false, true) { visits.reversed() } else { copy visits }
   for visit in in_order { _ = in_march(visit).record(client) }
-}
-
-fn place_and_day(seen: json.Node) -> Text {
-  day = seen.at("happened_at").text()[8..10].to_int() else panic("it's an RFC 3339 time")
-  "{seen.at("intersection").text()} {day}"
 }
 
 // Returns a line for each of the city's findings, such as "oak 3: older_settings, oak 2 before".

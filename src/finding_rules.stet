@@ -184,16 +184,73 @@ spec fn is_between(visit: Visit, intersection: Str?, start: Visit?, end: Visit?)
     and (end is none or not is_listed_after(visit, intersection, end))
 }
 
-// Says that these are all the findings in that part of the list, and no others, latest first.
+spec fn status_at(state: State, id: Text) -> Status {
+  is_closed = any number: Int { closes(state, id, number) }
+  if is_closed { :closed } else { :open }
+}
+
+spec fn cause_of(state: State, found: Sighting) -> Cause {
+  seen_here = any id: Text, side: Side {
+    is_source(state, id, side, found)
+      and state.visits.row(id)?.intersection == some(found.intersection)
+  }
+
+  seen_anywhere = any id: Text, side: Side { is_source(state, id, side, found) }
+  if state.models.row(found.model)?.refresh_at is not none {
+    :pending
+  } else if seen_here {
+    :older_settings
+  } else if seen_anywhere {
+    :other_intersection
+  } else {
+    :unknown_change
+  }
+}
+
+spec fn passes(filter: Filter, status: Status, cause: Cause, at: Moment) -> Bool {
+  (if filter.status is some(asked) { status == asked })
+    and (if filter.cause is some(asked) { cause == asked or cause is :pending })
+    and (if filter.since is some(since) { since <= at })
+    and (if filter.until is some(until) { at < until })
+}
+
+// Says that this visit has a finding, which passes the filter.
+spec fn is_wanted(state: State, id: Text, filter: Filter) -> Bool {
+  has_change(state, id)
+    and state.visits.row(id) is some(visit)
+    and passes(
+      filter,
+      status_at(state, id),
+      cause_of(state, Sighting.of(id, visit, :before)),
+      visit.happened_at,
+    )
+}
+
+// The whole list has every finding.
+pub proof fn no_filter_wants_all(state: State, id: Text) {
+  claim is_wanted(state, id, Filter {}) == has_change(state, id)
+}
+
+// A filtered list has one of those just if the status, cause and time that it shows there pass.
+pub proof fn filters_go_by_what_is_shown(state: State, finding: Finding, filter: Filter) {
+  require is_right(state, finding)
+  claim is_wanted(state, finding.found.visit, filter)
+    == passes(filter, finding.status, finding.cause, finding.found.happened_at)
+}
+
+// Says that these are all the wanted findings in that part of the list, and no others, latest
+// first.
 spec fn lists_between(
   state: State,
   items: [Finding],
   intersection: Str?,
+  filter: Filter,
   start: Visit?,
   end: Visit?,
 ) -> Bool {
   are_right = every finding in items {
     is_right(state, finding)
+      and is_wanted(state, finding.found.visit, filter)
       and state.visits.row(finding.found.visit) is some(visit)
       and is_between(visit, intersection, start, end)
   }
@@ -201,7 +258,7 @@ spec fn lists_between(
   misses_none = every id: Text {
     if state.visits.row(id) is some(visit)
         and is_between(visit, intersection, start, end)
-        and has_change(state, id) {
+        and is_wanted(state, id, filter) {
       any finding in items { finding.found.visit == id }
     }
   }

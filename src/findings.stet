@@ -10,6 +10,7 @@ import ./causes { Cause, Explanation, Sighting }
 import ./compare { Range }
 import ./coverage
 import ./entries { EntryView }
+import ./filters { Filter, Status }
 import ./finding_keys { key_of }
 import ./history
 import ./paging { Page, Wanted }
@@ -24,8 +25,6 @@ pub fn add_routes(edit router: http.Router<Text>) {
     group.read("GET /intersections/:intersection/findings", list_at)
   })
 }
-
-type Status = open | closed
 
 data Finding {
   key: Text,
@@ -163,17 +162,21 @@ fn explain(
   causes.classify(found, sources)
 }
 
-// Compares what this visit found with what the one before it left.
-fn finding_at(state: State, id: Str, visit: Visit, edit work: Int) -> Finding? {
+// Compares what this visit found with what the one before it left. Each part of the filter is tried
+// as soon as it can be, to save the rest of the work.
+fn finding_at(state: State, id: Str, visit: Visit, filter: Filter, edit work: Int) -> Finding? {
   proved require state.visits.row(id) == some(visit) and visit.withdrawn is none
 
-  // There's a finding whenever a byte that isn't ignored has changed, and it's right.
-  claim if is_sound(state) and has_change(state, id) { result is not none }
+  // There's a finding whenever a byte that isn't ignored has changed and the filter lets it
+  // through, and it's right.
+  claim if is_sound(state) { (result is not none) == is_wanted(state, id, filter) }
   claim if is_sound(state) and result is some(finding) {
     finding.found.visit == id and is_right(state, finding)
   }
 
   claim work >= old work
+
+  if filter.is_too_early(visit.happened_at) or filter.is_too_late(visit.happened_at) { return none }
 
   (earlier_id, earlier) = try history.previous(state, visit)
   model = history.model_of(state, visit.before)
@@ -183,16 +186,20 @@ fn finding_at(state: State, id: Str, visit: Visit, edit work: Int) -> Finding? {
   proof if is_sound(state) { validity.fingerprints_tell(state, earlier_id, :after, id) }
   if is_known_to_match(earlier.after, visit.before, model) { return none }
 
+  closure = closure_of(state, earlier_id, id, model, edit work)
+  status: Status = if closure is none { :open } else { :closed }
+  if not filter.allows_status(status) { return none }
+
   left = history.content(state, earlier_id, :after)
   found = history.content(state, id, :before)
   ranges = compare.differences(left, found, model.ignored)
   work += left.size + found.size + ranges.size * work_per_range
   if ranges.is_empty() { return none }
 
-  closure = closure_of(state, earlier_id, id, model, edit work)
-  status: Status = if closure is none { :open } else { :closed }
   seen = Sighting.of(id, visit, :before)
   Explanation { cause, matches } = explain(state, seen, visit, model, edit work)
+  if not filter.allows_cause(cause) { return none }
+
   Finding {
     key: key_of(earlier_id, id, ranges),
     status,
@@ -234,7 +241,13 @@ fn next_visit(state: State, intersection: Str?, last: Visit?) -> (Text, Visit)? 
 }
 
 // A cursor is the id of the last visit that the page before looked at.
-fn page(state: State, intersection: Str?, wanted: Wanted, max_work: Int) -> Page<Finding> {
+fn page(
+  state: State,
+  intersection: Str?,
+  wanted: Wanted,
+  max_work: Int,
+  filter: Filter = Filter {},
+) -> Page<Finding> {
   require max_work > 0
   spec start = if wanted.from.is_empty() { none } else { state.visits.row(wanted.from) }
 
@@ -245,9 +258,9 @@ fn page(state: State, intersection: Str?, wanted: Wanted, max_work: Int) -> Page
   claim if succeeds and is_sound(state) {
     if result.next is some(next) {
       state.visits.row(next) is some(end)
-        and lists_between(state, result.items, intersection, start, end)
+        and lists_between(state, result.items, intersection, filter, start, end)
     } else {
-      lists_between(state, result.items, intersection, start, none)
+      lists_between(state, result.items, intersection, filter, start, none)
     }
   }
 
@@ -275,38 +288,47 @@ fn page(state: State, intersection: Str?, wanted: Wanted, max_work: Int) -> Page
 
     invariant work >= 0
     invariant if is_sound(state) and work > 0 {
-      lists_between(state, items, intersection, start, last?.1)
+      lists_between(state, items, intersection, filter, start, last?.1)
     }
 
+    if filter.is_too_early(visit.happened_at) { break }  // So are all the rest.
     if items.size == wanted.limit or work >= max_work { return Page { items, next: last?.0 } }
 
     work += work_per_visit
-    if finding_at(state, id, visit, edit work) is some(finding) { items.push(finding) }
+    if finding_at(state, id, visit, filter, edit work) is some(finding) { items.push(finding) }
     last = (id, visit)
   }
 
   Page { items, next: none }
 }
 
-fn list_all(_: Technician, request: Request, wanted: Wanted) -> Page<Finding> {
+fn list_all(_: Technician, request: Request, wanted: Wanted, filter: Filter) -> Page<Finding> {
   claim if succeeds {
-    any page(_, place, asked, _) returned listed {
-      place is none and asked == wanted and result == listed
+    any page(_, place, asked, _, used) returned listed {
+      place is none and asked == wanted and used == filter and result == listed
     }
   }
 
-  database.read(request, state => page(state, none, wanted, work_per_page))
+  filters.check_names(request)
+  database.read(request, state => page(state, none, wanted, work_per_page, filter))
 }
 
-fn list_at(_: Technician, request: Request, intersection: Str, wanted: Wanted) -> Page<Finding> {
+fn list_at(
+  _: Technician,
+  request: Request,
+  intersection: Str,
+  wanted: Wanted,
+  filter: Filter,
+) -> Page<Finding> {
   claim if succeeds {
-    any page(_, place, asked, _) returned listed {
-      place == some(intersection) and asked == wanted and result == listed
+    any page(_, place, asked, _, used) returned listed {
+      place == some(intersection) and asked == wanted and used == filter and result == listed
     }
   }
 
+  filters.check_names(request)
   database.read(request, state => {
     history.check_intersection(state, intersection)
-    page(state, intersection, wanted, work_per_page)
+    page(state, intersection, wanted, work_per_page, filter)
   })
 }

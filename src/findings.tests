@@ -167,7 +167,7 @@ test "a page keeps to its work when thousands of visits found one file, whatever
 
   // To read each file that was left would take more than a whole page's work.
   var work = 0
-  latest = finding_at(state, "v1999", history.visit(state, "v1999"), edit work)
+  latest = finding_at(state, "v1999", history.visit(state, "v1999"), Filter {}, edit work)
   expect latest?.matches?.visit == some("v0")
   expect 3_990 * work_per_visit < work < work_per_page / 4
   expect page(state, none, Wanted {}, work_per_page).items.size == work_per_page.ceil_div(work)
@@ -195,12 +195,42 @@ test "a cause reads no files when thousands of closings are unintended, or no lo
 
   // To read each closing's files would take more than a whole page's work.
   var work = 0
-  latest = finding_at(state, "v1999", history.visit(state, "v1999"), edit work)
+  latest = finding_at(state, "v1999", history.visit(state, "v1999"), Filter {}, edit work)
   expect latest?.matches?.visit == some("v0")
   expect 5_990 * work_per_visit < work < work_per_page / 4
 }
 
+test "a page keeps to its work however many findings are filtered out" {
+  (found, left) = ("0b".pad_end(9_000), "0a".pad_end(9_000))
+  var state = state_with_visits(List.filled(100, (found[..], left[..])))
+  close_all(edit state, Range { start: 1, end: 2 }, :unintended)
+
+  // Each has the least work that it takes to rule a visit out.
+  (filter, least_each) = each(
+    (Filter { until: Moment.epoch() }, work_per_visit),
+    (Filter { status: :open }, work_per_visit),
+    (Filter { cause: :other_intersection }, 18_000),
+  )
+
+  first = page(state, none, Wanted {}, 50_000, filter)
+  last = first.next?.strip_prefix("v")?.to_int() else panic("the page ends early")
+  expect first.items.is_empty() and (99 - last) * least_each < 50_000
+}
+
+test "a list ends at `since`, without going through the visits before that" {
+  state = state_with_visits(List.filled(100, ("0b", "0a")))
+  listed = page(state, none, Wanted {}, 1, Filter { since: Moment.epoch() + 99h })
+  expect listed.items.size == 1 and listed.next is none
+}
+
 // This is for the plain model, which reads what a client would.
-pub fn page_as_json(state: State, place: Str?, from: Str, limit: Int, max_work: Int) -> Text {
-  json.encode(page(state, place, Wanted { from, limit }, max_work))
+pub fn page_as_json(
+  state: State,
+  place: Str?,
+  from: Str,
+  limit: Int,
+  max_work: Int,
+  filter: Filter = Filter {},
+) -> Text {
+  json.encode(page(state, place, Wanted { from, limit }, max_work, filter))
 }

@@ -147,7 +147,13 @@ fn set_up_crew(name: Str) -> Customer {
 
 test "each route refuses strangers, and the roles that aren't meant to use it" {
   set_time_limit(5m)
-  access_test.run(with_server, set_up_crew, [:shared("/*")])
+
+  // Crews share their models, so one's new regions refresh the other's fingerprints and coverage.
+  access_test.run(with_server, set_up_crew, [
+    :shared("/*"),
+    :shared_table("visits"),
+    :shared_table("coverage"),
+  ])
 }
 
 test "no sequence of requests breaks a rule" (seed: request_search.Seed) {

@@ -4,9 +4,11 @@ import json { Json }
 import random
 import time
 import server/scenarios { TestClient, kill, start, wait }
+import ./causes { Cause }
 import ./compare { Region }
 import ./coverage
 import ./entries
+import ./filters { Filter, Status }
 import ./findings
 import ./history { NewFile, NewVisit }
 import ./refresh
@@ -17,6 +19,11 @@ import ./swaps
 const places: List<Text> = ["ash", "elm", "oak"]
 const kinds: List<Text> = ["asc3", "m60"]
 const sides: List<Text> = ["before", "after"]
+const statuses: List<Text> = ["open", "closed"]
+
+const cause_names: List<Text> = [
+  "older_settings", "other_intersection", "unknown_change", "pending",
+]
 
 data File { kind: Text, bytes: List<u8>, is_approved: Bool = false }
 
@@ -195,8 +202,49 @@ fn all_pages(get: fn(Str) -> Text) -> List<Report> {
   }
 }
 
-fn served_findings(client: TestClient, path: Str, limit: Int) -> List<Report> {
-  all_pages(from => client.get("{path}?limit={limit}&from={from}").body)
+fn served_findings(client: TestClient, path: Str, limit: Int, query: Str = "") -> List<Report> {
+  all_pages(from => client.get("{path}?limit={limit}&from={from}{query}").body)
+}
+
+// A filter, as a client writes it.
+data Sieve { status: Text?, cause: Text?, since: Text?, until: Text? }
+
+fn any_sieve(edit rng: random.Rng) -> Sieve {
+  times = List.filled_by(12, i => noon_on(10 + i))
+  Sieve {
+    status: statuses.get(rng.below(2 * statuses.size)),
+    cause: cause_names.get(rng.below(2 * cause_names.size)),
+    since: times.get(rng.below(3 * times.size)),
+    until: times.get(rng.below(3 * times.size)),
+  }
+}
+
+fn Sieve.sift(self, reports: [Report]) -> List<Report> {
+  reports.filter(report => {
+    if @status is some(status) and status != report.status { return false }
+    if @since is some(since) and report.found.happened_at < since { return false }
+    if @until is some(until) and report.found.happened_at >= until { return false }
+
+    report.cause == "pending" or report.cause == (@cause else report.cause)
+  })
+}
+
+fn Sieve.query(self) -> Text {
+  var query = ""
+  if @status is some(status) { query.add("&status={status}") }
+  if @cause is some(cause) { query.add("&cause={cause}") }
+  if @since is some(since) { query.add("&since={since}") }
+  if @until is some(until) { query.add("&until={until}") }
+  query
+}
+
+fn Sieve.as_filter(self) -> Filter {
+  Filter {
+    status: Status.from_name(@status else ""),
+    cause: Cause.from_name(@cause else ""),
+    since: time.parse(@since else ""),
+    until: time.parse(@until else ""),
+  }
 }
 
 fn served_replacement(client: TestClient, place: Str, kind: Str) -> (Text, Text, List<u8>)? {
@@ -343,9 +391,12 @@ test "the server agrees with a plain model" (seed: u64) with scenarios {
       served = served_findings(tom, "/findings", limit)
       city.learn_keys(served)
       expect served == city.findings(none)
+      sieve = any_sieve(edit rng)
+      expect served_findings(tom, "/findings", limit, sieve.query()) == sieve.sift(served)
       for place in places {
         path = "/intersections/{place}/findings"
         expect served_findings(tom, path, limit) == city.findings(place)
+        expect served_findings(tom, path, limit, sieve.query()) == sieve.sift(city.findings(place))
         for kind in kinds {
           expect served_replacement(tom, place, kind) == city.replacement(place, kind)
         }
@@ -420,6 +471,11 @@ test "findings agree with the model while their causes are pending, and after" (
     listed = all_pages(from => findings.page_as_json(state, place, from, limit, max_work))
     city.learn_keys(listed)
     expect listed == city.findings(place)
+
+    sieve = any_sieve(edit rng)
+    filter = sieve.as_filter()
+    expect all_pages(from => findings.page_as_json(state, place, from, limit, max_work, filter))
+      == sieve.sift(listed)
 
     // Each swap has its fingerprint and each closing its coverage, though no answer needs them.
     if city.unrefreshed.is_empty() {

@@ -90,6 +90,12 @@ pub fn in_march(visit: Str) -> Upload {
   Upload { intersection, happened_at, model: "m60", before, after }
 }
 
+// Names a finding's `left`, `found` or `matches`, as in "oak 3".
+pub fn place_and_day(seen: json.Node) -> Text {
+  day = seen.at("happened_at").text()[8..10].to_int() else panic("it's an RFC 3339 time")
+  "{seen.at("intersection").text()} {day}"
+}
+
 pub fn withdraw_visit(engineer: TestClient, id: Str) {
   expect engineer.post("/visits/{id}/withdrawal", "").status() == 200
 }

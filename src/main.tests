@@ -5,7 +5,10 @@ import server/access_test { Customer }
 import server/request_search
 import server/scenarios { Reply, TestClient, anonymous, becomes_true }
 import server/two_worlds
-import ./scene { Upload, add_member, close_as, hire, log_in, visit_on, with_city, with_server }
+import ./scene {
+  Upload, add_member, close_as, hire, key_at, log_in, send_closing, visit_on, with_city,
+  with_server,
+}
 
 with scenarios
 
@@ -107,6 +110,68 @@ test "an upload that races with new regions is classified by them" {
       10s,
       () => tom.get("/findings").text_at("items.0.cause") == "older_settings",
     )
+  })
+}
+
+// Returns the id of a visit that has a finding.
+fn raise_finding(client: TestClient) -> Text {
+  _ = visit_on(client, 1, "oak", "10aaaa", "11aaaa")
+  visit_on(client, 2, "oak", "20bbbb", "21bbbb")
+}
+
+test "whatever fails, an acknowledged entry is kept, and a retry doesn't add it twice" {
+  set_time_limit(5m)
+  with_city((eve, tom) => {
+    id = raise_finding(tom)
+    (key, is_reopening) = (key_at(tom, id), each(false, true))
+    first = send_closing(eve, id, key, "unintended")
+    closing = json.object().put("key", key).put("verdict", "intended").put("note", "a").finish()
+    (method, body) = if is_reopening { ("DELETE", "") } else { ("PUT", closing) }
+
+    reply = simulate(() => eve.call(method, "/visits/{id}/closure", body))
+    if reply.end is :status(200) {
+      expect tom.get("/visits/{id}/closures").json_at("items.0") == reply.body
+    }
+
+    retry = eve.call(method, "/visits/{id}/closure", body)
+    expect tom.get("/visits/{id}/closures").json_at("items") == "[{retry.body},{first.body}]"
+  })
+}
+
+test "engineers who close a finding at once each get an entry, unless they say the same" {
+  with_city((eve, tom) => {
+    id = raise_finding(tom)
+    (bo, key, verdict) = (hire("bo", :engineer), key_at(tom, id), each("intended", "unintended"))
+    (by_eve, by_bo) = simulate(only: [], () => {
+      tasks.all(
+        () => send_closing(eve, id, key, "intended"),
+        () => send_closing(bo, id, key, verdict),
+      )
+    })
+
+    listed = tom.get("/visits/{id}/closures")
+    expect listed.int_at("items.size") == if verdict == "intended" { 1 } else { 2 }
+    expect listed.body.contains(by_eve.body) and listed.body.contains(by_bo.body)
+    expect tom.get("/findings").json_at("items.0.closure") == listed.json_at("items.0")
+  })
+}
+
+test "a closing that races with new regions doesn't close the bytes that they uncover" {
+  set_time_limit(2m)
+  with_city((eve, tom) => {
+    id = raise_finding(tom)
+    key = key_at(tom, id)
+    (closed, uncovered) = simulate(only: [], () => {
+      tasks.all(
+        () => send_closing(eve, id, key).status(),
+        () => eve.put("/models/asc3", `{"ignored":[]}`).status(),
+      )
+    })
+
+    expect (closed == 200 or closed == 409) and uncovered == 200
+    expect tom.get("/findings").text_at("items.0.status") == "open"
+    expect becomes_true(10s, () => tom.get("/findings").text_at("items.0.cause") != "pending")
+    expect tom.get("/findings").text_at("items.0.status") == "open"
   })
 }
 

@@ -13,7 +13,7 @@ const max_file_bytes = 4 << 20
 
 data Session is Json { token: Text }
 data Range is Json { start: Int, end: Int }
-data Finding is Json { cause: Text, ranges: List<Range> }
+data Finding is Json { key: Text, status: Text, cause: Text, ranges: List<Range> }
 data Findings is Json { items: List<Finding> }
 
 fn check(holds: Bool, what: Str) {
@@ -65,6 +65,17 @@ fn findings(api: web.Client) -> List<Finding> {
   json.decode<Findings>(api.request("/findings", web.Request { max_body: 100 << 20 }).body).items
 }
 
+// Waits until no cause is pending.
+fn settled_findings(api: web.Client) -> List<Finding> {
+  for _ in 0..20 {
+    found = findings(api)
+    if found.all(finding => finding.cause != "pending") { return found }
+    _ = tasks.sleep(500ms)
+  }
+
+  panic("a cause stays pending")
+}
+
 fn main() {
   url = settings.url("URL") else panic("URL isn't set")
   var api = web.Client { site: web.site(url) }, server = start()
@@ -88,18 +99,21 @@ fn main() {
 
   _ = exec.stop(server, :kill, 0s)
   server = start()
-  var found = findings(api)
-  for _ in 0..20 {
-    if found.all(finding => finding.cause != "pending") { break }
-    _ = tasks.sleep(500ms)
-    found = findings(api)
-  }
-
+  found = settled_findings(api)
   check(found.size == 1 and found[0].cause == "older_settings", "the undone repair is found")
   expected = List.filled_by(max_file_bytes / 2 - 1, i => Range { start: 2 * i, end: 2 * i + 1 })
   check(found[0].ranges == expected, "every changed byte is reported, but the ignored one")
   offered = api.get("/intersections/oak/replacement?model=asc3").body
   check(offered == repaired, "the approved file is offered")
+
+  closing = json.object().put("key", found[0].key).put("verdict", "intended")
+  put(api, "/visits/{id}/closure", closing.put("note", "n".repeat(4_000)).finish())
+  wider = regions + [Range { start: 0, end: 1 }]
+  for (ignored, status) in [(wider, "closed"), (copy regions[1..], "open")] {
+    put(api, "/models/asc3", json.object().put("ignored", ignored).finish())
+    check(findings(api)[0].status == status, "new regions leave the finding {status} at once")
+    check(settled_findings(api)[0].status == status, "it's still {status} after the refresh")
+  }
 
   // This makes a swap with the visit before it and the one after, so it's the costliest upload.
   put(api, "/models/m60", json.object().put("ignored", regions).finish())

@@ -85,8 +85,16 @@ pub fn differences(left: [u8], found: [u8], regions: [Region]) -> List<Range> {
   ranges
 }
 
-// Says whether each byte that differs under the regions `now` also did under those of `then`.
+// Says that each byte that differs under the regions `now` also did under those of `then`.
+pub spec fn covers(left: [u8], found: [u8], then: [Region], now: [Region]) -> Bool {
+  every at: Int {
+    if differs_at(left, found, now, at) { differs_at(left, found, then, at) }
+  }
+}
+
 pub fn uncovers_nothing(left: [u8], found: [u8], then: [Region], now: [Region]) -> Bool {
+  claim result == covers(left, found, then, now)
+
   size = max(left.size, found.size)
   (mask_then, mask_now) = (ignored_mask(then, size), ignored_mask(now, size))
   for at in 0..size {

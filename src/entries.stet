@@ -3,8 +3,10 @@ import error
 import json { Json }
 import ./compare
 import ./finding_keys { key_of }
+import ./findings
 import ./history
 import ./state { Author, Closing, Coverage, Decision, Entry, State, Verdict }
+import ./validity { content_of }
 
 pub type Action = closed | reopened
 
@@ -26,7 +28,17 @@ pub spec fn is_latest(state: State, id: Text, number: Int) -> Bool {
 
 // Returns the number, if any, of the visit's latest entry.
 fn last_number(state: State, id: Text) -> Int? {
-  state.entries.all().under(id).reversed().limit(1).keys().first()?.1
+  claim if result is some(number) { state.entries.row((id, number)) is not none }
+  claim every other: Int {
+    if state.entries.row((id, other)) is not none { result is some(number) and other <= number }
+  }
+
+  keys = state.entries.all().under(id).reversed().limit(1).keys()
+  prove every other: Int {
+    if state.entries.row((id, other)) is not none { keys.has((id, other)) or keys.size == 1 }
+  }
+
+  keys.first()?.1
 }
 
 // Returns the visit's latest entry, and its number.
@@ -42,8 +54,52 @@ fn add(edit state: State, id: Str, entry: Entry) -> Int {
   number
 }
 
+// Says that this is the visit's latest entry.
+spec fn ends_with(state: State, id: Text, entry: Entry) -> Bool {
+  any number: Int {
+    is_latest(state, id, number) and state.entries.row((id, number)) == some(entry)
+  }
+}
+
 // Returns the entry that closes the visit's finding.
 pub fn close(edit state: State, id: Str, decision: Decision, by: Author) -> Entry {
+  spec is_repeat = any number: Int {
+    is_latest(old state, id, number)
+      and (old state.entries).row((id, number))?.closing?.decision == some(decision)
+  }
+
+  // It's accepted just if the visit has a finding, and this is its key.
+  claim if succeeds and validity.has_no_ties(old state) {
+    findings.has_change(old state, id) and (old state.visits).row(id)?.withdrawn is none
+  }
+
+  claim every left_id: Text {
+    if findings.comes_just_before(old state, left_id, id)
+        and (old state.visits).row(id) is some(finder)
+        and finder.withdrawn is none
+        and (old state.models).row(finder.before.model) is some(its_model)
+        and content_of(old state, left_id, :after) is some(left_file)
+        and content_of(old state, id, :before) is some(found_file) {
+      changed = compare.differences(left_file, found_file, its_model.ignored)
+      succeeds == (not changed.is_empty() and decision.key == key_of(left_id, id, changed))
+    }
+  }
+
+  claim if succeeds {
+    ends_with(state, id, result) and result.closing?.decision == some(decision)
+  }
+
+  claim if succeeds and not is_repeat and validity.has_no_ties(old state) {
+    result.by == by
+      and result.closing is some(closing)
+      and findings.was_made_in(old state, id, closing)
+  }
+
+  claim if fails or is_repeat { identical(state, old state) }
+
+  // It leaves alone all that ranges and replacements are worked out from.
+  claim identical(state, State { ..old state, entries: state.entries, coverage: state.coverage })
+
   visit = history.visit(state, id)
   no_finding = error.conflict("the visit has no finding", code: "no_finding")
   if visit.withdrawn is not none { fail no_finding }
@@ -73,6 +129,19 @@ pub fn close(edit state: State, id: Str, decision: Decision, by: Author) -> Entr
 
 // Returns the visit's latest entry, which is a reopening, or none if it was never closed.
 pub fn reopen(edit state: State, id: Str, by: Author) -> Entry? {
+  spec was_closed = any number: Int {
+    is_latest(old state, id, number) and (old state.entries).row((id, number))?.closing is not none
+  }
+
+  claim succeeds == (old state.visits).has(id)
+  claim if succeeds and was_closed {
+    ends_with(state, id, Entry { closing: none, by })
+  } else {
+    identical(state, old state)
+  }
+
+  claim identical(state, State { ..old state, entries: state.entries })
+
   _ = history.visit(state, id)
   (_, last) = try latest(state, id)
   if last.closing is none { return last }

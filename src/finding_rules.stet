@@ -3,7 +3,7 @@
 part of findings
 
 // Says that `earlier_id` is the last visit to happen at that intersection before `id` did.
-spec fn comes_just_before(state: State, earlier_id: Text, id: Text) -> Bool {
+pub spec fn comes_just_before(state: State, earlier_id: Text, id: Text) -> Bool {
   state.visits.row(earlier_id) is some(earlier)
     and state.visits.row(id) is some(visit)
     and history.leads_to(earlier, visit)
@@ -23,7 +23,7 @@ spec fn changed_at(state: State, earlier_id: Text, id: Text, at: Int) -> Bool {
     and compare.differs_at(left, found, model.ignored, at)
 }
 
-spec fn has_change(state: State, id: Text) -> Bool {
+pub spec fn has_change(state: State, id: Text) -> Bool {
   any earlier_id: Text, at: Int {
     comes_just_before(state, earlier_id, id) and changed_at(state, earlier_id, id, at)
   }
@@ -146,8 +146,13 @@ spec fn has_right_status(state: State, finding: Finding) -> Bool {
   }
 }
 
+spec fn has_right_key(finding: Finding) -> Bool {
+  finding.key == key_of(finding.left.visit, finding.found.visit, finding.ranges)
+}
+
 spec fn is_right(state: State, finding: Finding) -> Bool {
   has_right_ranges(state, finding)
+    and has_right_key(finding)
     and has_right_status(state, finding)
     and has_right_cause(state, finding.found, finding.cause, finding.matches)
 }
@@ -162,6 +167,52 @@ pub proof fn no_finding_explains_another(state: State, one: Finding, other: Find
 
   // The other's first range has a byte that changed.
   prove compare.is_reported(other.ranges, other.ranges[0].start)
+}
+
+// Says that a closing has this state's left visit and regions, as one that's made in it does.
+pub spec fn was_made_in(state: State, id: Text, closing: Closing) -> Bool {
+  comes_just_before(state, closing.left, id)
+    and state.visits.row(id) is some(visit)
+    and state.models.row(visit.before.model) is some(model)
+    and closing.ignored == Frozen.of(model.ignored)
+}
+
+// Whatever has happened since, a closed finding has no visit or byte that its engineer wasn't
+// shown.
+pub proof fn nothing_unseen_is_closed(
+  then: State,
+  shown: Finding,
+  now: State,
+  finding: Finding,
+  number: Int,
+) {
+  require is_right(then, shown) and is_right(now, finding) and finding.status is :closed
+  require finding.found.visit == shown.found.visit
+  require entries.is_latest(now, shown.found.visit, number)
+  require now.entries.row((shown.found.visit, number))?.closing is some(closing)
+    and was_made_in(then, shown.found.visit, closing)
+
+  // `State.rules` keeps every file.
+  require every id: Text, side: Side {
+    if content_of(then, id, side) is some(content) { content_of(now, id, side) == some(content) }
+  }
+
+  claim finding.left.visit == shown.left.visit
+  claim every at: Int {
+    if compare.is_reported(finding.ranges, at) { compare.is_reported(shown.ranges, at) }
+  }
+
+  (left_id, id) = (shown.left.visit, shown.found.visit)
+  prove closes(now, id, number)
+  prove finding.left.visit == left_id
+    and now.entries.row((id, number))?.closing?.left == some(left_id)
+  prove every at: Int {
+    if changed_at(now, left_id, id, at) { changed_at(then, left_id, id, at) }
+  } by {
+    // Both files were there, since a byte of them had changed.
+    prove compare.is_reported(shown.ranges, shown.ranges[0].start)
+    prove changed_at(then, left_id, id, shown.ranges[0].start)
+  }
 }
 
 // Says that a visit belongs in the list for this intersection or the city, at some point after
@@ -236,6 +287,11 @@ pub proof fn filters_go_by_what_is_shown(state: State, finding: Finding, filter:
   require is_right(state, finding)
   claim is_wanted(state, finding.found.visit, filter)
     == passes(filter, finding.status, finding.cause, finding.found.happened_at)
+
+  prove compare.is_reported(finding.ranges, finding.ranges[0].start)
+  prove has_change(state, finding.found.visit)
+  prove status_at(state, finding.found.visit) == finding.status
+  prove cause_of(state, finding.found) == finding.cause
 }
 
 // Says that these are all the wanted findings in that part of the list, and no others, latest

@@ -15,7 +15,7 @@ import ./finding_keys { key_of }
 import ./history
 import ./paging { Page, Wanted }
 import ./roles { Technician }
-import ./state { database, Entry, Model, SettingsFile, Side, State, Verdict, Visit }
+import ./state { database, Closing, Entry, Model, SettingsFile, Side, State, Verdict, Visit }
 import ./swaps
 import ./validity { content_of, is_sound }
 
@@ -56,6 +56,20 @@ fn is_known_to_match(left: SettingsFile, found: SettingsFile, model: Model) -> B
 
 // Returns the entry that closes any finding between the visits `earlier_id` and `id`.
 fn closure_of(state: State, earlier_id: Str, id: Str, model: Model, edit work: Int) -> Entry? {
+  proved require state.visits.row(id) is some(visit)
+    and state.models.row(visit.before.model) == some(model)
+  claim if is_sound(state) and comes_just_before(state, earlier_id, id) {
+    if result is none {
+      every number: Int { not closes(state, id, number) }
+    } else {
+      any number: Int {
+        closes(state, id, number) and state.entries.row((id, number)) == result
+      }
+    }
+  }
+
+  claim work >= old work
+
   (number, entry) = try entries.latest(state, id)
   work += work_per_visit
   closing = try entry.closing

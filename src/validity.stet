@@ -12,6 +12,7 @@ pub spec fn is_valid(state: State) -> Bool {
     and has_all_files(state)
     and has_true_fingerprints(state)
     and has_true_swaps(state)
+    and has_true_coverage(state)
     and has_refreshed_fingerprints(state)
 }
 
@@ -76,6 +77,22 @@ pub spec fn has_true_swaps(state: State) -> Bool {
         and (fingerprint.version < model.version
           or (fingerprint.version == model.version
             and fingerprint.digest == compare.digest(content, model.ignored)))
+    }
+  }
+}
+
+// And for whether a closing covers the bytes where its two files differ.
+pub spec fn has_true_coverage(state: State) -> Bool {
+  every id: Text, number: Int {
+    if state.coverage.row((id, number)) is some(coverage) {
+      state.entries.row((id, number))?.closing is some(closing)
+        and state.visits.row(id) is some(visit)
+        and state.models.row(visit.before.model) is some(model)
+        and content_of(state, closing.left, :after) is some(left)
+        and content_of(state, id, :before) is some(found)
+        and (coverage.version < model.version
+          or (coverage.version == model.version
+            and coverage.is_whole == compare.covers(left, found, closing.ignored, model.ignored)))
     }
   }
 }

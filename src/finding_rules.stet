@@ -203,15 +203,11 @@ pub proof fn nothing_unseen_is_closed(
   }
 
   (left_id, id) = (shown.left.visit, shown.found.visit)
-  prove closes(now, id, number)
-  prove finding.left.visit == left_id
-    and now.entries.row((id, number))?.closing?.left == some(left_id)
   prove every at: Int {
     if changed_at(now, left_id, id, at) { changed_at(then, left_id, id, at) }
   } by {
     // Both files were there, since a byte of them had changed.
     prove compare.is_reported(shown.ranges, shown.ranges[0].start)
-    prove changed_at(then, left_id, id, shown.ranges[0].start)
   }
 }
 
@@ -288,10 +284,8 @@ pub proof fn filters_go_by_what_is_shown(state: State, finding: Finding, filter:
   claim is_wanted(state, finding.found.visit, filter)
     == passes(filter, finding.status, finding.cause, finding.found.happened_at)
 
+  // Its first range has a byte that changed.
   prove compare.is_reported(finding.ranges, finding.ranges[0].start)
-  prove has_change(state, finding.found.visit)
-  prove status_at(state, finding.found.visit) == finding.status
-  prove cause_of(state, finding.found) == finding.cause
 }
 
 // Says that these are all the wanted findings in that part of the list, and no others, latest

@@ -41,6 +41,7 @@ None.
   then does it count as a repeat, if it has the key, verdict and note of the visit's latest entry. A
   repeat adds nothing and gets that entry, even if another engineer sends it.
 - Reopening adds an entry just when the visit's latest is a closing, even if it has no finding now.
+- A closing or a reopening that repeats an `idempotency-key` gets its first reply, and adds nothing.
 - Settings count as the same if they're of one model, and differ only in its ignored regions.
 - Any "after" file can explain a finding, and so can a "before" file whose own visit has none, or
   has one that's closed as `intended`. That goes by the visits, regions and entries as they stand

@@ -1,8 +1,9 @@
 # Signal Cabinet File History
 
 An HTTP service that keeps traffic signal settings files from repair visits, and finds unexplained
-changes between what one technician left and the next one found. It also gives a technician who
-replaces a controller the latest approved file for that intersection.
+changes between what one technician left and the next one found. Engineers close each one once
+they've looked into it. It also gives a technician who replaces a controller the latest approved file
+for that intersection.
 
 ## Running it
 
@@ -29,6 +30,12 @@ call /intersections/oak-5th/visits -F model=asc3 -F happened_at=2026-12-14T14:00
 call /findings | jq -c '.items[] | {cause, ranges}'
 # {"cause":"older_settings","ranges":[{"start":10,"end":12}]}
 
+# An engineer records what happened, which leaves nothing open.
+read found key <<< "$(call /findings | jq -r '.items[0] | "\(.found.visit) \(.key)"')"
+call /visits/$found/closure -X PUT --json '{"key":"'$key'","verdict":"unintended","note":"Old card"}'
+call '/findings?status=open'
+# {"items":[],"next":null}
+
 call /visits/$visit/files/after/approval -X PUT
 call '/intersections/oak-5th/replacement?model=asc3'
 # 0930green=35
@@ -51,7 +58,7 @@ place, and start the server:
     cp -a backup-2027-01-07 data
 
 All that happened after the backup is undone. So upload those visits again, and repeat any
-withdrawals, and any changes to approvals, regions and accounts.
+withdrawals, closings and reopenings, and any changes to approvals, regions and accounts.
 
 Take a backup before an upgrade too, since an earlier release may refuse the data afterward.
 
@@ -59,7 +66,8 @@ Take a backup before an upgrade too, since an earlier release may refuse the dat
 - Admins are trusted with each other's accounts. One can demote another, reset their password, and
   sign in as them.
 - There are no quotas, and nothing is ever removed. So one account can fill the disk or memory,
-  which stops everyone's uploads.
+  which stops everyone's uploads. Each closing keeps a copy of its model's regions in memory, which
+  is about 110 KB if there are as many as a request can hold.
 
 ## Routes
 An engineer may do all that a technician may, and an admin all that an engineer may.
@@ -72,13 +80,16 @@ An engineer may do all that a technician may, and an admin all that an engineer 
 | `GET /intersections`, `GET /models` | technician | Lists them |
 | `POST /intersections/:code/visits` | technician | Uploads a visit (below) |
 | `GET /intersections/:code/visits`, `GET /visits/:id` | technician | Shows visits, latest first |
-| `GET /findings`, `GET /intersections/:code/findings` | technician | Lists findings, latest first |
+| `GET /findings`, `GET /intersections/:code/findings` | technician | Lists findings, latest first, with any filters (below) |
+| `GET /visits/:id/closures` | technician | Lists the visit's entries, latest first, even if it's withdrawn |
 | `GET /intersections/:code/replacement?model=` | technician | Downloads the latest approved file. `x-visit`, `x-side` and `x-sha256` say which it is |
 | `PUT /intersections/:code` | engineer | `{name}` registers or renames one |
 | `PUT /models/:code` | engineer | `{ignored: [{start, end, label}]}` defines a model, or replaces its regions |
 | `GET /visits/:id/files/:side` | engineer | Downloads the `before` or `after` file |
 | `PUT` or `DELETE /visits/:id/files/:side/approval` | engineer | Approves that file, or revokes that |
 | `POST /visits/:id/withdrawal` | engineer | Sets aside a visit that was uploaded by mistake |
+| `PUT /visits/:id/closure` | engineer | `{key, verdict, note}` closes what that visit found, and gives the entry |
+| `DELETE /visits/:id/closure` | engineer | Reopens it, and gives the latest entry, or null if it was never closed |
 | `GET /members`, `POST /members` | admin | The second takes `{name, password, role}` |
 | `PUT /members/:id/access`, `PUT /members/:id/password` | admin | `{role, disabled}` and `{password}` |
 
@@ -92,7 +103,21 @@ gets 409 `withdrawn`. To undo a mistaken withdrawal, an engineer sends it, which
 differ. Bytes count from 0, and a range or region doesn't include its `end`. Its `cause` is
 `older_settings` or `other_intersection`, with the file that it `matches`, or `unknown_change`. It's
 `pending` while the model's files are read again after a change to its regions. A "before" file that
-raised a finding is never the `matches` of another.
+raised a finding is never the `matches` of another, unless its own is now closed as `intended`. Its
+`status` is `open` or `closed`, and its `closure` is the entry that closes it, or null. Its `key` is
+opaque, and is the same just when its two visits and its ranges are.
+
+**A closing** has the finding's present `key`, a `verdict` of `intended` or `unintended`, and a `note`
+of up to 4,000 bytes that isn't blank. It gets 409 `no_finding` if the visit has none, and 409
+`changed` for any other key. It approves no file. Ignoring more bytes leaves the finding closed.
+Uncovering another changed byte opens it, as does a new `left` visit, until things go back.
+
+**An entry** has an `action` of `closed` or `reopened`, the closing's `key`, `verdict` and `note`
+(null for a reopening), and who it's `by`. Only a visit's latest entry counts.
+
+**The filters** are `status`, `cause`, `since` and `until`, in any combination. A `pending` finding
+passes every `cause`. The times are RFC 3339, with a `+` written as `%2B`, and go by when the `found`
+visit happened. `since` is included, and `until` isn't. A bad value or an unknown parameter gets 400.
 
 **A list** is `{items, next}`. Pass `next` as `?from=`, with a `limit` of up to 200, until it's null.
 A page of findings may be short or empty before that.
@@ -105,12 +130,14 @@ NOTES.md has the rules, and `stet prove --list-claims` lists the claims.
 - Only engineers register intersections, set regions, approve, revoke or withdraw. No intersection
   or model is removed. New regions always call for new fingerprints.
 - Only an engineer or admin adds a visit that's identical to a withdrawn one.
+- Only an engineer or admin adds an entry, under their own id, and none is rewritten or removed.
 - Each visit has both of its files, of the size and hash that it shows.
 - No two visits to one intersection have the same time, unless one is withdrawn.
 - A fingerprint at its model's version is the digest of that file's bytes under that model's
   regions. Once a refresh has ended, only a withdrawn visit has an older one for its own model.
+- Where it's saved whether a closing covers all that differs under today's regions, that's right.
 
-The first three points are also checked on every change. The rest (src/validity.stet) are proved of a
+The first four points are also checked on every change. The rest (src/validity.stet) are proved of a
 new server and of each change to it, and aren't checked at run time or when data is loaded.
 
 **Proved of findings,** from the files' bytes and today's regions (src/finding_rules.stet):
@@ -119,12 +146,17 @@ new server and of each change to it, and aren't checked at run time or when data
 - A finding names those two files, and has exactly those bytes, as ordered ranges that can't be
   joined. That holds while its cause is `pending` too.
 - The cause is `pending` just while the model's refresh is under way. Otherwise `matches` is an
-  earlier file with the same settings, and never a "before" file whose own visit has a finding. Of
-  the rest, it's the latest at that intersection, or else the latest elsewhere. The cause says
-  which, and is `unknown_change` only if there's no such file. The order of the uploads has no say
-  in which file that is, even in a tie.
-- A page has every finding between its cursors and no other, latest first, and its cursor moves on.
-  Both routes return such a page, for the intersection and the query that were asked for.
+  earlier file with the same settings, and never a "before" file whose own visit has a finding,
+  unless that's closed as `intended`. Of the rest, it's the latest at that intersection, or else the
+  latest elsewhere. The cause says which, and is `unknown_change` only if there's no such file. The
+  order of the uploads has no say in which file that is, even in a tie.
+- A finding is `closed` just when its visit's latest entry is a closing, with the same `left` visit,
+  whose regions reported every byte that's reported now. Its `closure` is then that entry. So it has
+  no visit or byte that it didn't have when it was closed.
+- Two findings have the same key just when they have the same visits and ranges.
+- A page has every finding between its cursors that passes its filters, and no other, latest first,
+  and its cursor moves on. Filters go by the status, cause and time that the whole list shows. Both
+  routes return such a page, for the intersection and the query that were asked for.
 
 **Also proved:**
 - Recording an upload saves the bytes, time, note, models and author that it's given, and approves
@@ -135,6 +167,10 @@ new server and of each change to it, and aren't checked at run time or when data
 - Replacing a model's regions leaves it with just the new ones.
 - Approving or revoking a file does so to that file and no other. It's refused only if there's no
   such visit, or it would approve a withdrawn one.
+- Closing is accepted just if the visit has a finding with that key. It saves the decision and its
+  author, with that moment's `left` visit and regions, unless it repeats the latest entry.
+- Reopening saves a reopening just when the latest entry is a closing. Neither it nor closing changes
+  any visit, file, region or approval, which is all that ranges and replacements depend on.
 - The bytes that a replacement's download is made from are those of a file that's approved for the
   intersection and model that were asked for, from a visit that isn't withdrawn. If there's any such
   file, the latest is chosen, along with its hash.
@@ -143,21 +179,23 @@ new server and of each change to it, and aren't checked at run time or when data
 **Where the proofs stop.** They're about calls that return, so they don't rule out a panic or a time
 limit. They take the store's word for its tables and indexes, and the server library's for who a
 caller is. Those about findings suppose that no two stored files, with their ignored bytes blanked,
-are a collision of SHA-256. A repeated upload is also recognized by its files' hashes. If a file
-is damaged on disk, the store fails each request that needs it with 500.
+are a collision of SHA-256. Keys rest on that hash too, and a repeated upload is recognized by its
+files' hashes. If a file is damaged on disk, the store fails each request that needs it with 500.
 
 **Only tested:**
 - Reading requests, and writing replies and their headers. Also that a route saves the regions,
-  approval or withdrawal that was asked for, and lists or downloads the right visit. Generated
-  histories are compared with a plain model of the spec: every field of each finding, in order, for
-  the city and for each intersection, while causes are `pending` and after, and each replacement.
+  approval, withdrawal, closing or reopening that was asked for, and lists or downloads the right
+  visit or entries. Generated histories are compared with a plain model of the spec: every field of
+  each finding but its closure's `by`, in order, for the city and for each intersection, with and
+  without filters, while causes are `pending` and after, and each replacement.
 - That a refresh ends, even after a crash or a full disk, so that a cause doesn't stay `pending`.
 - That a page of findings keeps to its limit on work, by stopping at the visit that uses it up. Also
   that working out a cause reads no files, even if thousands of visits found the same one. Where a
   visit finds another model than was left, that takes a saved fingerprint (src/swaps.stet). Older
   data gets those as the server starts. If the disk is full then, causes are right but may be slow.
-- That an acknowledged upload survives crashes and disk faults, and a retry after one isn't saved
-  twice. Also that a file can be taken off offer when the disk is full.
+  Whether a closing still covers its finding is saved too (src/coverage.stet).
+- That an acknowledged upload or entry survives crashes and disk faults, and a retry after one isn't
+  saved twice. Also that a file can be taken off offer, or a finding reopened, when the disk is full.
 - Accounts, and that only engineers download any file and only admins manage members. Also that
   nothing a stranger is told depends on the data, and that racing requests keep the rules.
-- That the largest files work, on the built program.
+- That the largest files work, and that their finding can be closed, on the built program.

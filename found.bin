@@ -1,0 +1,1 @@
+0900green=20

@@ -1,0 +1,1 @@
+1400green=20

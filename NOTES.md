@@ -1,7 +1,10 @@
 # Notes
 
 ## Open questions
-None.
+- How should a real second visit be told from a resend, if both say `now` and have the same
+  intersection, note, models and files? Nothing in them differs, and dating each by the clock would
+  break rules 6 and 9. So it counts as a resend, however much later it comes, and a technician who
+  means a new visit has to type its time or change its note.
 
 ## Rules that must always hold
 1. A difference that lies only in ignored regions never raises a finding.
@@ -60,6 +63,13 @@ None.
 - If only withdrawn visits have that place and time, an upload that's identical to one of them (in
   note, models and files too) gets 409 `withdrawn` from a technician, and saves nothing. From an
   engineer or admin it makes a new visit with no approvals, which undoes a mistaken withdrawal.
+- An upload's `happened_at` may be exactly `now`. A new visit is then dated by the server's clock, at
+  its `uploaded.at`, and counts just as if that time had been typed.
+- A `now` upload is identical to a visit there that has its note, models and files, and is dated at
+  its own `uploaded.at`, or to one that an engineer brought back at that visit's time. So it gets 200
+  or 409 `withdrawn` as above. It's never identical to any other visit whose time was typed.
+- An engineer who sends a withdrawn visit with `now` makes one that's dated at that moment. To bring
+  it back in its old place, they type the time that it shows.
 - A visit needs both files, and neither may be empty, even if the controller was dead on arrival.
 - A visit may be any time in the past, but no more than five minutes ahead of the server's clock.
 - An upload's intersection and models have to be registered first. Their codes are 1 to 64 of a-z,

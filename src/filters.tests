@@ -56,6 +56,8 @@ test "a bad value or an unknown parameter is refused" {
       "cause",
       "since=2026-03-03",
       "since=",
+      "since=now",
+      "until=now",
       "until=2026-03-03T12:00:00",
       "until=1772539200",
       "staus=open",

@@ -11,19 +11,21 @@ import ./validity
 const clock_slack = 5m
 
 pub data NewFile { model: Code, content: List<u8> }
-pub data NewVisit { happened_at: Moment, note: Note, before: NewFile, after: NewFile }
+
+// `happened_at` is none if the upload says `now`.
+pub data NewVisit { happened_at: Moment?, note: Note, before: NewFile, after: NewFile }
 
 spec fn describes_upload(file: SettingsFile, new: NewFile) -> Bool {
   file.model == new.model and validity.describes(file, new.content)
 }
 
-spec fn is_record_of(visit: Visit, intersection: Text, new: NewVisit) -> Bool {
-  visit.withdrawn is none and has_facts_of(visit, intersection, new)
+spec fn is_record_of(visit: Visit, intersection: Text, new: NewVisit, at: Moment) -> Bool {
+  visit.withdrawn is none and has_facts_of(visit, intersection, new, at)
 }
 
-spec fn has_facts_of(visit: Visit, intersection: Text, new: NewVisit) -> Bool {
+spec fn has_facts_of(visit: Visit, intersection: Text, new: NewVisit, at: Moment) -> Bool {
   visit.intersection == intersection
-    and visit.happened_at == new.happened_at
+    and visit.happened_at == at
     and visit.note == new.note
     and describes_upload(visit.before, new.before)
     and describes_upload(visit.after, new.after)
@@ -43,23 +45,24 @@ pub fn record(
   uploaded: Author,
   role: Role,
 ) -> Text {
+  spec at = new.happened_at else uploaded.at
   spec is_taken = any id: Text {
-    (old state.visits).row(id) is some(other) and is_at(other, intersection, new.happened_at)
+    (old state.visits).row(id) is some(other) and is_at(other, intersection, at)
   }
 
   spec is_repeat = any id: Text {
-    (old state.visits).row(id) is some(other) and is_record_of(other, intersection, new)
+    (old state.visits).row(id) is some(other) and is_record_of(other, intersection, new, at)
   }
 
   spec was_withdrawn = any id: Text {
     (old state.visits).row(id) is some(other)
       and other.withdrawn is not none
-      and has_facts_of(other, intersection, new)
+      and has_facts_of(other, intersection, new, at)
   }
 
   // The visit that's acknowledged says what was sent.
   claim if succeeds {
-    state.visits.row(result) is some(saved) and is_record_of(saved, intersection, new)
+    state.visits.row(result) is some(saved) and is_record_of(saved, intersection, new, at)
   }
 
   // A new one has the very bytes that were sent, and is the only visit that changes.
@@ -89,31 +92,32 @@ pub fn record(
   claim if (old state.intersections).has(intersection)
       and (old state.models).has(new.before.model)
       and (old state.models).has(new.after.model)
-      and new.happened_at <= uploaded.at + 5m
+      and at <= uploaded.at + 5m
       and (is_repeat or (not is_taken and not (was_withdrawn and role is :technician))) {
     succeeds
   }
 
   // A typo can't start a new history, or date a visit after all the repairs that are still to come.
   claim if succeeds {
-    (old state.intersections).has(intersection) and new.happened_at <= uploaded.at + 5m
+    (old state.intersections).has(intersection) and at <= uploaded.at + 5m
   }
 
   check_intersection(state, intersection)
-  if new.happened_at > uploaded.at + clock_slack {
+  happened_at = new.happened_at else uploaded.at
+  if happened_at > uploaded.at + clock_slack {
     fail error.bad_request("the visit is dated in the future", code: "in_future")
   }
 
   visit = Visit {
     intersection,
-    happened_at: new.happened_at,
+    happened_at,
     uploaded,
     note: new.note,
     before: describe(state, new.before),
     after: describe(state, new.after),
   }
 
-  if state.visits.find(it => it.chain, (intersection, new.happened_at)) is some((id, recorded)) {
+  if state.visits.find(it => it.chain, (intersection, happened_at)) is some((id, recorded)) {
     if recorded.has_same_facts(visit) { return id }
 
     // Nothing could say which of the two came first.

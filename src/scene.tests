@@ -90,6 +90,13 @@ pub fn in_march(visit: Str) -> Upload {
   Upload { intersection, happened_at, model: "m60", before, after }
 }
 
+// The same for "oak E/A", as an upload that says `now`.
+pub fn just_now(visit: Str) -> Upload {
+  [intersection, files] = visit.words().list() else panic("a visit has two words")
+  (before, some(after)) = files.cut('/') else panic("a visit has two files")
+  Upload { intersection, happened_at: "now", model: "m60", before, after }
+}
+
 // Names a finding's `left`, `found` or `matches`, as in "oak 3".
 pub fn place_and_day(seen: json.Node) -> Text {
   day = seen.at("happened_at").text()[8..10].to_int() else panic("it's an RFC 3339 time")

@@ -82,6 +82,13 @@ fn check_names(form: multipart.Form) {
   }
 }
 
+// Returns none for `now`, which has no time until the visit is saved.
+fn read_time(when: Str) -> Moment? {
+  if when == "now" { return none }
+
+  error.check_field("happened_at", time.parse(when), "must be an RFC 3339 time")
+}
+
 fn read_visit(form: multipart.Form) -> NewVisit {
   check_names(form)
   when = error.check_field("happened_at", form.fields.get("happened_at"), "is needed")
@@ -89,7 +96,7 @@ fn read_visit(form: multipart.Form) -> NewVisit {
   after_model = parse_code("after_model", form.fields.get("after_model") else model)
   note = form.fields.get("note") else ""
   NewVisit {
-    happened_at: error.check_field("happened_at", time.parse(when), "must be an RFC 3339 time"),
+    happened_at: read_time(when),
     note: error.check_field("note", Note.of(note), "must have at most 4,000 bytes"),
     before: read_file(form, :before, model),
     after: read_file(form, :after, after_model),

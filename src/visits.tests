@@ -1,7 +1,8 @@
 import tasks
+import time
 import server/scenarios { Reply, TestClient, power_loss, start, wait }
 import ./scene {
-  Upload, add_member, in_march, is_conflict, log_in, visit_on, with_city, withdraw_visit,
+  Upload, add_member, in_march, is_conflict, just_now, log_in, visit_on, with_city, withdraw_visit,
 }
 
 with scenarios
@@ -259,5 +260,101 @@ test "an engineer who's demoted during an upload doesn't bring back a withdrawn 
     expect statuses == (401, 200)
     expect is_conflict(Upload {}.send(bo), "withdrawn")
     expect tom.get("/intersections/oak/visits").int_at("items.size") == 1
+  })
+}
+
+test "a visit that says `now` is dated by the server's clock, and keeps that time" {
+  with_city((eve, tom) => {
+    sent_at = Clock.now()
+    reply = just_now("oak A/B").send(each(tom, eve))
+    expect reply.status() == 201
+    shown = reply.text_at("happened_at")
+    expect shown == reply.text_at("uploaded.at")
+    expect time.parse(shown) is some(at) and sent_at.ms() <= at.ms() <= Clock.now().ms()
+
+    wait(1m)
+    power_loss()
+    start([])
+    expect tom.get("/visits/{reply.text_at("id")}").text_at("happened_at") == shown
+    expect tom.get("/intersections/oak/visits").text_at("items.0.happened_at") == shown
+  })
+}
+
+// Records a visit that says `now`, lets a second pass, and returns its id.
+fn record_now(client: TestClient, visit: Str) -> Text {
+  id = just_now(visit).record(client)
+  wait(1s)
+  id
+}
+
+fn time_of(client: TestClient, id: Str) -> Text {
+  client.get("/visits/{id}").text_at("happened_at")
+}
+
+test "visits that say `now` are compared, matched and filtered by their times" {
+  with_city((_, tom) => {
+    first = in_march("oak 1 A/B").record(tom)
+    second = record_now(tom, "oak B/C")
+    third = record_now(tom, "oak A/D")
+    at_oak = tom.get("/findings")
+    expect at_oak.int_at("items.size") == 1 and at_oak.text_at("items.0.cause") == "older_settings"
+    expect at_oak.text_at("items.0.left.visit") == second
+    expect at_oak.text_at("items.0.found.visit") == third
+    expect at_oak.json_at("items.0.ranges") == `[{"start":0,"end":1}]`
+    expect at_oak.text_at("items.0.matches.visit") == first
+    expect at_oak.text_at("items.0.matches.side") == "before"
+
+    _ = in_march("elm 1 E/E").record(tom)
+    last = record_now(tom, "elm D/E")
+    since = tom.get("/findings?since={time_of(tom, last)}")
+    expect since.int_at("items.size") == 1 and since.text_at("items.0.found.visit") == last
+    expect since.text_at("items.0.cause") == "other_intersection"
+    expect since.text_at("items.0.matches.visit") == third
+    expect since.text_at("items.0.matches.side") == "after"
+    expect tom.get("/findings?until={time_of(tom, last)}").body == at_oak.body
+  })
+}
+
+test "a visit that says `now` stays the latest when an earlier one is uploaded late" {
+  with_city((eve, tom) => {
+    for id in [record_now(tom, "oak B/C"), in_march("oak 1 A/B").record(tom)] {
+      expect eve.put("/visits/{id}/files/after/approval", "").status() == 200
+    }
+
+    expect tom.get("/findings").int_at("items.size") == 0
+    expect tom.get("/intersections/oak/replacement?model=m60").body == "C"
+  })
+}
+
+test "a visit that says `now` comes before one that was dated ahead" {
+  with_city((_, tom) => {
+    happened_at = time.format(Clock.now() + 4m)
+    ahead = Upload { ..just_now("oak C/D"), happened_at }.record(tom)
+    id = record_now(tom, "oak A/B")
+    expect tom.get("/intersections/oak/visits").text_at("items.0.id") == ahead
+    findings = tom.get("/findings")
+    expect findings.int_at("items.size") == 1
+    expect findings.text_at("items.0.left.visit") == id
+    expect findings.text_at("items.0.found.visit") == ahead
+  })
+}
+
+test "only the very word `now` counts, and the rest of its upload is still checked" {
+  with_city((_, tom) => {
+    now = just_now("oak A/B")
+    for happened_at in ["NOW", "Now", "now ", " now", "now\n", "today", ""] {
+      expect Upload { ..now, happened_at }.send(tom).status() == 400
+    }
+
+    undated = scene.send_form(tom, "oak", [
+      :field("model", "m60"),
+      :file("before", "before.bin", "", "A"),
+      :file("after", "after.bin", "", "B"),
+    ])
+
+    expect undated.status() == 400 and undated.text_at("field") == "happened_at"
+    expect Upload { ..now, model: "unheard-of" }.send(tom).status() == 400
+    expect just_now("nowhere A/B").send(tom).status() == 404
+    expect tom.get("/intersections/oak/visits").int_at("items.size") == 0
   })
 }

@@ -117,14 +117,17 @@ pub fn record(
     after: describe(state, new.after),
   }
 
-  if state.visits.find(it => it.chain, (intersection, happened_at)) is some((id, recorded)) {
-    if recorded.has_same_facts(visit) { return id }
+  // The clock has moved on by the time a `now` is sent again, so look at the times it got before.
+  says_now = new.happened_at is none
+  times: List<Moment> = if says_now { times_given_to(state, visit) } else { [happened_at] }
+  if find_repeated(state, visit, times) is some(id) { return id }
 
+  if state.visits.find(it => it.chain, (intersection, happened_at)) is not none {
     // Nothing could say which of the two came first.
     fail error.conflict("another visit there has the same time", code: "same_time")
   }
 
-  if role is :technician and state.has_withdrawn(visit) {
+  if role is :technician and (state.has_withdrawn(visit) or (says_now and not times.is_empty())) {
     fail error.conflict("an engineer withdrew that visit", code: "withdrawn")
   }
 
@@ -134,6 +137,25 @@ pub fn record(
   _ = swaps.save_before(edit state, visit)
   swaps.save_after(edit state, visit)
   new_id
+}
+
+// Returns the times that the clock gave to earlier uploads of this visit, even withdrawn ones.
+fn times_given_to(state: State, visit: Visit) -> List<Moment> {
+  state.visits
+    .all_with_key(it => it.dated_now, visit.resend_key())
+    .to_list()
+    .filter(((_, other)) => other.is_same_but_for_time(visit))
+    .map(((_, other)) => other.happened_at)
+}
+
+// Returns this visit's id, if it's recorded at one of these times and isn't withdrawn.
+fn find_repeated(state: State, visit: Visit, times: [Moment]) -> Text? {
+  for at in times {
+    (id, recorded) = state.visits.find(it => it.chain, (visit.intersection, at)) else continue
+    if recorded.is_same_but_for_time(visit) { return id }
+  }
+
+  none
 }
 
 // A visit that's withdrawn twice keeps its first author.

@@ -95,8 +95,11 @@ pub fn Visit.file(self, side: Side) -> edit SettingsFile {
 
 // Compares all that the technician reported.
 pub fn Visit.has_same_facts(self, other: Visit) -> Bool {
+  @happened_at == other.happened_at and @is_same_but_for_time(other)
+}
+
+pub fn Visit.is_same_but_for_time(self, other: Visit) -> Bool {
   @intersection == other.intersection
-    and @happened_at == other.happened_at
     and @note == other.note
     and @before.is_same_file(other.before)
     and @after.is_same_file(other.after)
@@ -106,7 +109,12 @@ fn SettingsFile.is_same_file(self, other: SettingsFile) -> Bool {
   @model == other.model and @size == other.size and @sha256 == other.sha256
 }
 
-// Only `listed` has the withdrawn visits.
+// Visits that are the same but for their times have the same key.
+pub fn Visit.resend_key(self) -> (Text, Text, Text, Text) {
+  (@intersection, @before.sha256, @after.sha256, @note)
+}
+
+// Only `listed` and `dated_now` have the withdrawn visits.
 pub data VisitIndexes {
   listed: store.Index<(Text, Moment)>,
   chain: store.Index<(Text, Moment)>,  // each intersection's visits, in the order they happened
@@ -114,11 +122,13 @@ pub data VisitIndexes {
   version: store.Index<(Text, Int)>,  // by each file's model, and its fingerprint's version
   settings: store.Index<(Text, [u8; 32])>,  // by each file's `settings`
   approved: store.Index<(Text, Text)>,  // by intersection, and each approved file's model
+  dated_now: store.Index<(Text, Text, Text, Text)>,  // those dated at their upload, by `resend_key`
 }
 
 pub VisitIndexes is store.Indexes<Text, Visit> {
   fn add_keys(edit self, _id: Text, visit: Visit) {
     @listed.add((visit.intersection, visit.happened_at))
+    if visit.happened_at == visit.uploaded.at { @dated_now.add(visit.resend_key()) }
     if visit.withdrawn is not none { return }
 
     @chain.add_unique((visit.intersection, visit.happened_at))

@@ -1,6 +1,6 @@
 import tasks
 import time
-import server/scenarios { Reply, TestClient, power_loss, start, wait }
+import server/scenarios { Reply, TestClient, move_clock, power_loss, start, wait }
 import ./scene {
   Upload, add_member, in_march, is_conflict, just_now, log_in, visit_on, with_city, withdraw_visit,
 }
@@ -356,5 +356,90 @@ test "only the very word `now` counts, and the rest of its upload is still check
     expect Upload { ..now, model: "unheard-of" }.send(tom).status() == 400
     expect just_now("nowhere A/B").send(tom).status() == 404
     expect tom.get("/intersections/oak/visits").int_at("items.size") == 0
+  })
+}
+
+fn is_repeat_of(reply: Reply, id: Str) -> Bool {
+  reply.status() == 200 and reply.text_at("id") == id
+}
+
+test "a `now` that's sent again is the same visit, whenever it comes and whoever sends it" {
+  with_city((_, tom) => {
+    first = just_now("oak A/B").send(tom)
+    wait(1s)
+    _ = record_now(tom, "oak B/C")
+    power_loss()
+    start([])
+    move_clock(each(0s, -1h, 24h * 400))
+    for name in ["tom", "eve"] {
+      client = log_in(name)
+      again = just_now("oak A/B").send(client)
+      expect again.status() == 200 and again.body == first.body
+      expect client.get("/intersections/oak/visits").int_at("items.size") == 2
+      expect client.get("/findings").int_at("items.size") == 0
+    }
+  })
+}
+
+test "a `now` that differs from an earlier one in any fact is a new visit" {
+  with_city((eve, tom) => {
+    now = just_now("oak A/B")
+    first = record_now(tom, "oak A/B")
+    if each(false, true) { withdraw_visit(eve, first) }
+    for other in [
+      just_now("elm A/B"),
+      just_now("oak X/B"),
+      just_now("oak A/X"),
+      just_now("oak B/A"),
+      Upload { ..now, extra: [("note", "it went back again")] },
+      Upload { ..now, model: "asc3", extra: [("after_model", "m60")] },
+      Upload { ..now, extra: [("after_model", "asc3")] },
+      in_march("oak 1 A/B"),
+    ] {
+      expect other.record(tom) != first
+      wait(1s)
+    }
+  })
+}
+
+test "a `now` doesn't repeat a visit whose time was typed, so it can mend a wrong year" {
+  with_city((eve, tom) => {
+    misdated = in_march("oak 1 A/B").record(tom)
+    if each(false, true) { withdraw_visit(eve, misdated) }
+    expect record_now(tom, "oak A/B") != misdated
+  })
+}
+
+test "a technician's `now` doesn't undo a withdrawal, but an engineer can, at either time" {
+  with_city((eve, tom) => {
+    now = just_now("oak A/B")
+    id = record_now(tom, "oak A/B")
+    typed = Upload { ..now, happened_at: time_of(tom, id) }
+    expect is_repeat_of(typed.send(tom), id)
+
+    withdraw_visit(eve, id)
+    power_loss()
+    start([])
+    for again in [now, typed] { expect is_conflict(again.send(tom), "withdrawn") }
+
+    keeps_place = each(false, true)
+    back = if keeps_place { typed.send(eve) } else { now.send(eve) }
+    expect back.status() == 201
+    expect back.text_at("happened_at")
+      == if keeps_place { typed.happened_at } else { back.text_at("uploaded.at") }
+
+    wait(1s)
+    for client in [tom, eve] { expect is_repeat_of(now.send(client), back.text_at("id")) }
+    expect tom.get("/intersections/oak/visits").int_at("items.size") == 2
+  })
+}
+
+test "a `now` isn't taken for a different visit that has its withdrawn one's time" {
+  with_city((eve, tom) => {
+    id = record_now(tom, "oak A/B")
+    withdraw_visit(eve, id)
+    right = Upload { ..just_now("oak A/C"), happened_at: time_of(tom, id) }.record(tom)
+    expect is_conflict(just_now("oak A/B").send(tom), "withdrawn")
+    expect record_now(eve, "oak A/B") != right
   })
 }

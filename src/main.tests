@@ -3,10 +3,10 @@ import json
 import tasks
 import server/access_test { Customer }
 import server/request_search
-import server/scenarios { Reply, TestClient, anonymous, becomes_true }
+import server/scenarios { Reply, TestClient, anonymous, becomes_true, wait }
 import server/two_worlds
 import ./scene {
-  Upload, add_member, close_as, hire, key_at, log_in, send_closing, visit_on, with_city,
+  Upload, add_member, close_as, hire, just_now, key_at, log_in, send_closing, visit_on, with_city,
   with_server,
 }
 
@@ -35,6 +35,26 @@ test "whatever fails, an acknowledged visit keeps its files, and a retry doesn't
 
     expect tom.get("/intersections/oak/visits").int_at("items.size") == 3
     expect tom.get("/findings").int_at("items.size") == 0
+  })
+}
+
+test "whatever fails, a `now` keeps the time that was acknowledged, and isn't saved twice" {
+  set_time_limit(5m)
+  with_city((_, tom) => {
+    reply = simulate(() => just_now("oak A/B").send(tom))
+    wait(1s)
+    retry = just_now("oak A/B").send(tom)
+    if reply.end is :status(201) { expect retry.status() == 200 and retry.body == reply.body }
+    expect tom.get("/intersections/oak/visits").json_at("items") == "[{retry.body}]"
+  })
+}
+
+test "a `now` that's sent twice at once is saved once" {
+  with_city((eve, tom) => {
+    now = just_now("oak A/B")
+    (one, two) = simulate(only: [], () => tasks.all(() => now.send(tom), () => now.send(eve)))
+    expect (one.status(), two.status()) is (201, 200) | (200, 201)
+    expect one.body == two.body
   })
 }
 
@@ -69,11 +89,13 @@ test "a visit that's approved and withdrawn at once isn't offered" {
 
 test "a visit that's sent again while it's being withdrawn stays withdrawn" {
   with_city((eve, tom) => {
-    id = Upload {}.record(tom)
+    upload = each(Upload {}, Upload { happened_at: "now" })
+    id = upload.record(tom)
+    wait(1s)
     (resent, withdrawn) = simulate(
       only: [],
       () => tasks.all(
-        () => Upload {}.send(tom).status(),
+        () => upload.send(tom).status(),
         () => eve.post("/visits/{id}/withdrawal", "").status(),
       ),
     )

@@ -27,12 +27,14 @@ const cause_names: List<Text> = [
 
 data File { kind: Text, bytes: List<u8>, is_approved: Bool = false }
 
-// what it found, then what it left
-data Call { id: Text, place: Text, day: Int, files: List<File> }
+// `at` is a time as the server writes it, which sorts in order, or "now" until it's recorded.
+// `files` has what it found, then what it left.
+data Call { id: Text, place: Text, at: Text, files: List<File> }
 
 data City {
   calls: List<Call>,  // in the order that they were uploaded
   withdrawn: List<Call> = [],
+  dated_now: List<Call> = [],  // as they were sent, but with the times that they were given
   ignored: Map<Text, List<Int>>,
   // the kinds whose files haven't been read since `ignored` changed
   unrefreshed: Set<Text> = Set(),
@@ -76,7 +78,7 @@ fn Call.seen(self, side: Int) -> Seen {
     visit: @id,
     side: sides[side],
     intersection: @place,
-    happened_at: noon_on(@day),
+    happened_at: @at,
     model: @files[side].kind,
     size: @files[side].bytes.size,
   }
@@ -99,8 +101,8 @@ fn City.changes(self, left: File, found: File) -> List<Span> {
 }
 
 fn City.call_before(self, call: Call) -> Call? {
-  earlier = @calls.filter(other => other.place == call.place and other.day < call.day)
-  earlier.max_by(other => other.day)
+  earlier = @calls.filter(other => other.place == call.place and other.at < call.at)
+  earlier.max_by(other => other.at[..])
 }
 
 fn City.has_finding(self, call: Call) -> Bool {
@@ -110,12 +112,12 @@ fn City.has_finding(self, call: Call) -> Bool {
 // Returns the earlier file that best explains what this call found.
 fn City.source(self, call: Call) -> Seen? {
   found = call.files[0]
-  var best: Seen? = none, best_rank: (Bool, Int, Int, Text) = (false, 0, 0, "")
+  var best: Seen? = none, best_rank: (Bool, Text, Int, Text) = (false, "", 0, "")
   for other in @calls {
     for side, file in other.files {
-      rank = (other.place == call.place, other.day, side, copy other.place)
+      rank = (other.place == call.place, copy other.at, side, copy other.place)
       is_same = file.kind == found.kind and @changes(file, found).is_empty()
-      if other.day < call.day and is_same and rank > best_rank {
+      if other.at < call.at and is_same and rank > best_rank {
         is_intended = @closure(other)?.verdict == some("intended")
         if sides[side] == "before" and @has_finding(other) and not is_intended { continue }
 
@@ -152,7 +154,7 @@ fn City.closure(self, call: Call) -> Closure? {
 // Returns the findings at one place or at all, in the order that they're listed.
 fn City.findings(self, place: Text?) -> List<Report> {
   var reports = List<Report>()
-  for call in @calls.sorted_by(call => (call.day, call.place[..])).reversed() {
+  for call in @calls.sorted_by(call => (call.at[..], call.place[..])).reversed() {
     if place is some(wanted) and wanted != call.place { continue }
 
     last = @call_before(call) else continue
@@ -181,7 +183,7 @@ fn City.findings(self, place: Text?) -> List<Report> {
 // Returns the file's visit, its side and its bytes.
 fn City.replacement(self, place: Str, kind: Str) -> (Text, Text, List<u8>)? {
   var latest: (Text, Text, List<u8>)? = none
-  for call in @calls.sorted_by(call => call.day) {
+  for call in @calls.sorted_by(call => call.at[..]) {
     for side, file in call.files {
       if call.place == place and file.kind == kind and file.is_approved {
         latest = (call.id, sides[side], file.bytes)
@@ -264,7 +266,8 @@ fn any_file(edit rng: random.Rng) -> File {
 
 fn any_call(edit rng: random.Rng) -> Call {
   (place, day) = (places[rng.below(places.size)], 10 + rng.below(12))
-  Call { id: "", place, day, files: [any_file(edit rng), any_file(edit rng)] }
+  at: Text = if rng.below(4) == 0 { "now" } else { noon_on(day) }
+  Call { id: "", place, at, files: [any_file(edit rng), any_file(edit rng)] }
 }
 
 // Leaves out what the server and the engineers have added.
@@ -272,29 +275,42 @@ fn Call.as_sent(self) -> Call {
   Call { ..self, id: "", files: @files.map(file => File { ..file, is_approved: false }) }
 }
 
+// A "now" that's sent again stands for the times that it was given before.
+fn City.is_repeat(self, sent: Call, call: Call) -> Bool {
+  was = call.as_sent()
+  was == sent or (@dated_now.has(was) and Call { ..was, at: "now" } == sent)
+}
+
 fn upload(edit city: City, sent: Call, client: TestClient, is_engineer: Bool = false) {
-  (place, day, before, after) = (sent.place, sent.day, sent.files[0], sent.files[1])
-  happened_at = noon_on(day)
+  (place, before, after) = (sent.place, sent.files[0], sent.files[1])
+  wait(1ms)  // so that the clock gives no two the same time
+  sent_at = time.format_ms(Clock.now())
   reply = Upload {
     intersection: place,
-    happened_at,
+    happened_at: sent.at,
     model: before.kind,
     before: before.bytes,
     after: after.bytes,
     extra: [("after_model", after.kind)],
   }.send(client)
 
-  if city.calls.first_where(call => call.place == place and call.day == day) is some(taken) {
-    if taken.as_sent() == sent {
-      expect reply.status() == 200 and reply.text_at("id") == taken.id
-    } else {
-      expect reply.status() == 409 and reply.text_at("error") == "same_time"
-    }
-  } else if not is_engineer and city.withdrawn.any(call => call.as_sent() == sent) {
+  // There's more than one only if an engineer brought a visit back both with "now" and at its time.
+  repeated = city.calls.filter(call => city.is_repeat(sent, call))
+  if not repeated.is_empty() {
+    expect reply.status() == 200 and repeated.any(call => call.id == reply.text_at("id"))
+  } else if city.calls.any(call => call.place == place and call.at == sent.at) {
+    expect reply.status() == 409 and reply.text_at("error") == "same_time"
+  } else if not is_engineer and city.withdrawn.any(call => city.is_repeat(sent, call)) {
     expect reply.status() == 409 and reply.text_at("error") == "withdrawn"
   } else {
     expect reply.status() == 201
-    city.calls.push(Call { ..sent, id: reply.text_at("id") })
+    at = if sent.at == "now" { reply.text_at("uploaded.at") } else { sent.at }
+    if sent.at == "now" {
+      expect sent_at <= at <= time.format_ms(Clock.now())
+      city.dated_now.push(Call { ..sent, at })
+    }
+
+    city.calls.push(Call { ..sent, id: reply.text_at("id"), at })
   }
 }
 
@@ -381,6 +397,12 @@ test "the server agrees with a plain model" (seed: u64) with scenarios {
         upload(edit city, again, if is_engineer { eve } else { tom }, is_engineer)
       }
 
+      if not city.dated_now.is_empty() {
+        again = Call { ..city.dated_now[rng.below(city.dated_now.size)], at: "now" }
+        is_engineer = rng.below(3) == 0
+        upload(edit city, again, if is_engineer { eve } else { tom }, is_engineer)
+      }
+
       if rng.below(8) == 0 {
         kill()
         start([])
@@ -411,12 +433,12 @@ test "the server agrees with a plain model" (seed: u64) with scenarios {
 fn author() -> Author { Author { id: "t", name: "tom", at: Clock.now() } }
 
 fn record_any(edit city: City, edit rng: random.Rng, edit state: State, id: Text) {
-  (place, day) = (places[rng.below(places.size)], 10 + rng.below(12))
-  if city.calls.any(call => call.place == place and call.day == day) { return }
+  (place, at) = (places[rng.below(places.size)], noon_on(10 + rng.below(12)))
+  if city.calls.any(call => call.place == place and call.at == at) { return }
 
   files = [any_file(edit rng), any_file(edit rng)]
   new = NewVisit {
-    happened_at: time.parse(noon_on(day)) else panic("it's a day of February"),
+    happened_at: time.parse(at) else panic("it's a day of February"),
     note: "",
     before: NewFile { model: files[0].kind, content: files[0].bytes },
     after: NewFile { model: files[1].kind, content: files[1].bytes },
@@ -424,7 +446,7 @@ fn record_any(edit city: City, edit rng: random.Rng, edit state: State, id: Text
 
   // An engineer sends it, since it may be identical to a withdrawn one.
   expect history.record(edit state, id, place, new, author(), :engineer) == id
-  city.calls.push(Call { id, place, day, files })
+  city.calls.push(Call { id, place, at, files })
 }
 
 fn enter(edit state: State, id: Str, closure: Closure?) {

@@ -42,14 +42,15 @@ fn put(api: web.Client, path: Url, body: Str) {
   _ = api.request(path, web.Request { method: "PUT", body: :bytes("application/json", body) })
 }
 
+// With no day, it says `now`.
 fn upload(
   api: web.Client,
-  day: Int,
+  day: Int?,
   before: [u8],
   after: [u8],
   model: Str = "asc3",
 ) -> web.SendResult {
-  happened_at = "2020-01-0{day}T12:00:00Z"
+  happened_at: Text = if day is some(number) { "2020-01-0{number}T12:00:00Z" } else { "now" }
   form = multipart.encode([
     :field("happened_at", happened_at),
     :field("model", model),
@@ -119,5 +120,9 @@ fn main() {
   put(api, "/models/m60", json.object().put("ignored", regions).finish())
   check(upload(api, 4, original, repaired).status() == some(201), "a later visit is saved")
   check(upload(api, 3, original, repaired, "m60").status() == some(201), "another model is saved")
+  for (status, what) in [(u16(201), "a `now` is saved"), (u16(200), "its repeat is recognized")] {
+    check(upload(api, none, original, repaired, "m60").status() == some(status), what)
+  }
+
   check(exec.stop(server, :term, 10s) is :exited(0), "the server stops cleanly")
 }

@@ -19,16 +19,32 @@ spec fn describes_upload(file: SettingsFile, new: NewFile) -> Bool {
   file.model == new.model and validity.describes(file, new.content)
 }
 
-spec fn is_record_of(visit: Visit, intersection: Text, new: NewVisit, at: Moment) -> Bool {
-  visit.withdrawn is none and has_facts_of(visit, intersection, new, at)
-}
-
-spec fn has_facts_of(visit: Visit, intersection: Text, new: NewVisit, at: Moment) -> Bool {
+// Leaves out the time.
+spec fn has_facts_of(visit: Visit, intersection: Text, new: NewVisit) -> Bool {
   visit.intersection == intersection
-    and visit.happened_at == at
     and visit.note == new.note
     and describes_upload(visit.before, new.before)
     and describes_upload(visit.after, new.after)
+}
+
+spec fn is_dated_now(visit: Visit) -> Bool { visit.happened_at == visit.uploaded.at }
+
+// A `now` stands for each time that the clock has given to such an upload.
+spec fn stands_for(state: State, intersection: Text, new: NewVisit, at: Moment) -> Bool {
+  if new.happened_at is some(typed) { return at == typed }
+
+  any id: Text {
+    state.visits.row(id) is some(first)
+      and has_facts_of(first, intersection, new)
+      and is_dated_now(first)
+      and first.happened_at == at
+  }
+}
+
+spec fn is_record_of(state: State, visit: Visit, intersection: Text, new: NewVisit) -> Bool {
+  visit.withdrawn is none
+    and has_facts_of(visit, intersection, new)
+    and stands_for(state, intersection, new, visit.happened_at)
 }
 
 spec fn is_at(visit: Visit, intersection: Text, at: Moment) -> Bool {
@@ -51,30 +67,36 @@ pub fn record(
   }
 
   spec is_repeat = any id: Text {
-    (old state.visits).row(id) is some(other) and is_record_of(other, intersection, new, at)
+    (old state.visits).row(id) is some(other) and is_record_of(old state, other, intersection, new)
   }
 
   spec was_withdrawn = any id: Text {
     (old state.visits).row(id) is some(other)
       and other.withdrawn is not none
-      and has_facts_of(other, intersection, new, at)
+      and has_facts_of(other, intersection, new)
+      and (other.happened_at == at or (new.happened_at is none and is_dated_now(other)))
   }
 
-  // The visit that's acknowledged says what was sent.
+  // The visit that's acknowledged says what was sent, so sending that again is a repeat.
   claim if succeeds {
-    state.visits.row(result) is some(saved) and is_record_of(saved, intersection, new, at)
+    state.visits.row(result) is some(saved) and is_record_of(state, saved, intersection, new)
   }
 
   // A new one has the very bytes that were sent, and is the only visit that changes.
-  claim if succeeds and not is_taken {
+  claim if succeeds and not is_repeat {
     result == new_id
       and state.visits.differs_only_at(old state.visits, new_id)
       and validity.content_of(state, new_id, :before) == some(new.before.content)
       and validity.content_of(state, new_id, :after) == some(new.after.content)
   }
 
+  // It has the time that was typed, or else the upload's own, and no other visit there had that.
+  claim if succeeds and not is_repeat {
+    state.visits.row(new_id)?.happened_at == some(at) and not is_taken
+  }
+
   // It names whoever sent it, and nothing in it is approved, even if they're an engineer.
-  claim if succeeds and not is_taken {
+  claim if succeeds and not is_repeat {
     state.visits.row(new_id) is some(saved)
       and saved.uploaded == uploaded
       and saved.before.approval is none
@@ -82,7 +104,7 @@ pub fn record(
   }
 
   // Sending it again adds no visit and changes none, and nor does a refusal.
-  claim if is_taken or fails { identical(state.visits, old state.visits) }
+  claim if is_repeat or is_taken or fails { identical(state.visits, old state.visits) }
 
   // A technician can't bring back a withdrawn visit.
   claim if was_withdrawn and role is :technician { identical(state.visits, old state.visits) }
@@ -127,6 +149,10 @@ pub fn record(
     fail error.conflict("another visit there has the same time", code: "same_time")
   }
 
+  // A `now` that was given a time, and isn't recorded there any more, was withdrawn.
+  prove if says_now and not times.is_empty() { times.has(times[0]) }
+  prove if says_now and not times.is_empty() { was_withdrawn }
+  prove not is_repeat
   if role is :technician and (state.has_withdrawn(visit) or (says_now and not times.is_empty())) {
     fail error.conflict("an engineer withdrew that visit", code: "withdrawn")
   }
@@ -141,6 +167,15 @@ pub fn record(
 
 // Returns the times that the clock gave to earlier uploads of this visit, even withdrawn ones.
 fn times_given_to(state: State, visit: Visit) -> List<Moment> {
+  claim every at: Moment {
+    result.has(at) == any id: Text {
+      state.visits.row(id) is some(other)
+        and other.is_same_but_for_time(visit)
+        and is_dated_now(other)
+        and other.happened_at == at
+    }
+  }
+
   state.visits
     .all_with_key(it => it.dated_now, visit.resend_key())
     .to_list()
@@ -148,8 +183,22 @@ fn times_given_to(state: State, visit: Visit) -> List<Moment> {
     .map(((_, other)) => other.happened_at)
 }
 
+spec fn is_repeated(other: Visit, visit: Visit, times: [Moment]) -> Bool {
+  other.withdrawn is none and other.is_same_but_for_time(visit) and times.has(other.happened_at)
+}
+
 // Returns this visit's id, if it's recorded at one of these times and isn't withdrawn.
 fn find_repeated(state: State, visit: Visit, times: [Moment]) -> Text? {
+  claim if result is some(id) {
+    state.visits.row(id) is some(other) and is_repeated(other, visit, times)
+  }
+
+  claim every id: Text {
+    if state.visits.row(id) is some(other) and is_repeated(other, visit, times) {
+      result is not none
+    }
+  }
+
   for at in times {
     (id, recorded) = state.visits.find(it => it.chain, (visit.intersection, at)) else continue
     if recorded.is_same_but_for_time(visit) { return id }

@@ -94,10 +94,22 @@ An engineer may do all that a technician may, and an admin all that an engineer 
 | `PUT /members/:id/access`, `PUT /members/:id/password` | admin | `{role, disabled}` and `{password}` |
 
 **An upload** is a multipart form with the files `before` and `after`, of up to 4 MiB each, the
-controller's `model`, and `happened_at`, an RFC 3339 time with its offset. It may have a `note`, and
-an `after_model` if the controller was replaced with another kind. All but the two files are text
-fields, and a form with any other part is refused. A technician who sends a withdrawn visit again
-gets 409 `withdrawn`. To undo a mistaken withdrawal, an engineer sends it, which makes a new visit.
+controller's `model`, and `happened_at`, an RFC 3339 time with its offset or the word `now`. It may
+have a `note`, and an `after_model` if the controller was replaced with another kind. All but the two
+files are text fields, and a form with any other part is refused. A technician who sends a withdrawn
+visit again gets 409 `withdrawn`. To undo a mistaken withdrawal, an engineer sends it with the time
+that it shows, which makes a new visit.
+
+**Technicians: use `happened_at=now`** when you upload from the cabinet, straight after the repair.
+The visit is then dated by the server's clock, at its `uploaded.at`. If you upload later, type the
+time of the repair, or the visit may land after ones that really followed it.
+- If you get no reply, it's safe to send it again. A `now` with the intersection, note, models and
+  files of an earlier `now` gets 200 and that visit, with its first time, or 409 `withdrawn`.
+- That holds however much later it's sent. So if a new visit really has the very same files, and you
+  get 200 with an old date, type its time or give it a different note.
+- Don't switch between `now` and a typed time when you retry, since another time makes another
+  visit. If the retry is late, look at the intersection's visits first, and type the time only if
+  yours isn't there.
 
 **A finding** has the file that was `left`, the one that was `found`, and the `ranges` where they
 differ. Bytes count from 0, and a range or region doesn't include its `end`. Its `cause` is
@@ -116,8 +128,9 @@ Uncovering another changed byte opens it, as does a new `left` visit, until thin
 (null for a reopening), and who it's `by`. Only a visit's latest entry counts.
 
 **The filters** are `status`, `cause`, `since` and `until`, in any combination. A `pending` finding
-passes every `cause`. The times are RFC 3339, with a `+` written as `%2B`, and go by when the `found`
-visit happened. `since` is included, and `until` isn't. A bad value or an unknown parameter gets 400.
+passes every `cause`. The times are RFC 3339 (never `now`), with a `+` written as `%2B`, and go by
+when the `found` visit happened. `since` is included, and `until` isn't. A bad value or an unknown
+parameter gets 400.
 
 **A list** is `{items, next}`. Pass `next` as `?from=`, with a `limit` of up to 200, until it's null.
 A page of findings may be short or empty before that.
@@ -129,7 +142,7 @@ NOTES.md has the rules, and `stet prove --list-claims` lists the claims.
 - A recorded visit's facts and files are never rewritten or removed, and a withdrawal is final.
 - Only engineers register intersections, set regions, approve, revoke or withdraw. No intersection
   or model is removed. New regions always call for new fingerprints.
-- Only an engineer or admin adds a visit that's identical to a withdrawn one.
+- Only an engineer or admin adds a visit that's identical to a withdrawn one, time and all.
 - Only an engineer or admin adds an entry, under their own id, and none is rewritten or removed.
 - Each visit has both of its files, of the size and hash that it shows.
 - No two visits to one intersection have the same time, unless one is withdrawn.
@@ -164,6 +177,9 @@ new server and of each change to it, and aren't checked at run time or when data
   It's refused if its intersection isn't registered, or its time is over five minutes ahead.
   Otherwise it's accepted, if its models are defined, no different visit there has that time, and
   it wouldn't be a technician bringing back a withdrawn visit.
+- A new visit that's recorded with `now` is dated at its `uploaded.at`. Recording the same `now`
+  again is a repeat, whatever the clock says by then, and a technician's adds no visit even if the
+  first was withdrawn. That just the word `now` is read this way is only tested.
 - Replacing a model's regions leaves it with just the new ones.
 - Approving or revoking a file does so to that file and no other. It's refused only if there's no
   such visit, or it would approve a withdrawn one.

@@ -136,19 +136,22 @@ parameter gets 400.
 A page of findings may be short or empty before that.
 
 ## What's proved, and what isn't
-NOTES.md has the rules, and `stet prove --list-claims` lists the claims.
+NOTES.md has the rules, and `stet prove --list-claims` lists the claims. Here "engineer" includes
+admins. Two files have the "same settings" if they're of one model, and differ only in its ignored
+regions. To find those, the server saves each file's "fingerprint", a hash of the bytes that aren't
+ignored. When a model's regions change, a background "refresh" takes its fingerprints again.
 
 **Proved of the saved data,** for every route and job (`State.rules` in src/state.stet):
 - A recorded visit's facts and files are never rewritten or removed, and a withdrawal is final.
 - Only engineers register intersections, set regions, approve, revoke or withdraw. No intersection
-  or model is removed. New regions always call for new fingerprints.
-- Only an engineer or admin adds a visit that's identical to a withdrawn one, time and all.
-- Only an engineer or admin adds an entry, under their own id, and none is rewritten or removed.
+  or model is removed. New regions always call for a refresh.
+- Only an engineer adds a visit that's identical to a withdrawn one, time and all.
+- Only an engineer adds an entry, under their own id, and none is rewritten or removed.
 - Each visit has both of its files, of the size and hash that it shows.
 - No two visits to one intersection have the same time, unless one is withdrawn.
-- A fingerprint at its model's version is the digest of that file's bytes under that model's
-  regions. Once a refresh has ended, only a withdrawn visit has an older one for its own model.
-- Where it's saved whether a closing covers all that differs under today's regions, that's right.
+- Once a refresh has ended, each file's fingerprint is up to date, unless its visit is withdrawn.
+- What's saved to avoid reading files is right whenever it's marked as up to date. That means the
+  fingerprints, and whether each closing still covers its finding.
 
 The first four points are also checked on every change. The rest (src/validity.stet) are proved of a
 new server and of each change to it, and aren't checked at run time or when data is loaded.
@@ -158,28 +161,27 @@ new server and of each change to it, and aren't checked at run time or when data
   the visit that happened last before it there. Withdrawn visits don't count.
 - A finding names those two files, and has exactly those bytes, as ordered ranges that can't be
   joined. That holds while its cause is `pending` too.
-- The cause is `pending` just while the model's refresh is under way. Otherwise `matches` is an
-  earlier file with the same settings, and never a "before" file whose own visit has a finding,
-  unless that's closed as `intended`. Of the rest, it's the latest at that intersection, or else the
-  latest elsewhere. The cause says which, and is `unknown_change` only if there's no such file. The
-  order of the uploads has no say in which file that is, even in a tie.
-- A finding is `closed` just when its visit's latest entry is a closing, with the same `left` visit,
-  whose regions reported every byte that's reported now. Its `closure` is then that entry. So it has
-  no visit or byte that it didn't have when it was closed.
+- The cause is `pending` just while the model's refresh is under way.
+- Otherwise `matches` is the latest earlier file with the same settings at that intersection, or
+  else the latest elsewhere. The cause says which, or is `unknown_change` if there's none. A "before"
+  file that raised a finding doesn't count, unless that's closed as `intended`. The order of the
+  uploads has no say, even in a tie.
+- A finding is `closed` just when its visit's latest entry is a closing, and it has the same `left`
+  visit as it had then, and no byte that it didn't have then. Its `closure` is that entry.
 - Two findings have the same key just when they have the same visits and ranges.
 - A page has every finding between its cursors that passes its filters, and no other, latest first,
-  and its cursor moves on. Filters go by the status, cause and time that the whole list shows. Both
-  routes return such a page, for the intersection and the query that were asked for.
+  and its cursor moves on. Filters go by the status, cause and time that the whole list shows. A
+  page that either route returns is for the intersection and the query that were asked for.
 
 **Also proved:**
 - Recording an upload saves the bytes, time, note, models and author that it's given, and approves
-  nothing. A repeat adds no visit, unless the first was withdrawn and an engineer or admin sends it.
-  It's refused if its intersection isn't registered, or its time is over five minutes ahead.
+  nothing. A repeat adds no visit, unless the first was withdrawn and an engineer sends it.
+- An upload is refused if its intersection isn't registered, or its time is over five minutes ahead.
   Otherwise it's accepted, if its models are defined, no different visit there has that time, and
   it wouldn't be a technician bringing back a withdrawn visit.
-- A new visit that's recorded with `now` is dated at its `uploaded.at`. Recording the same `now`
-  again is a repeat, whatever the clock says by then, and a technician's adds no visit even if the
-  first was withdrawn. That just the word `now` is read this way is only tested.
+- A new visit that's recorded with `now` is dated at its `uploaded.at`. A later `now` there with the
+  same note, models and files counts as a repeat, whoever sends it and whenever. So a real second
+  visit like that isn't saved, and raises no finding.
 - Replacing a model's regions leaves it with just the new ones.
 - Approving or revoking a file does so to that file and no other. It's refused only if there's no
   such visit, or it would approve a withdrawn one.
@@ -187,23 +189,28 @@ new server and of each change to it, and aren't checked at run time or when data
   author, with that moment's `left` visit and regions, unless it repeats the latest entry.
 - Reopening saves a reopening just when the latest entry is a closing. Neither it nor closing changes
   any visit, file, region or approval, which is all that ranges and replacements depend on.
-- The bytes that a replacement's download is made from are those of a file that's approved for the
-  intersection and model that were asked for, from a visit that isn't withdrawn. If there's any such
-  file, the latest is chosen, along with its hash.
+- A replacement has the bytes of a file that's approved for the intersection and model that were
+  asked for, from a visit that isn't withdrawn. If there's any such file, the one whose visit
+  happened last is chosen, along with its hash.
 - Every route but `POST /login` and `GET /healthz` requires a caller who's signed in.
 
 **Where the proofs stop.** They're about calls that return, so they don't rule out a panic or a time
 limit. They take the store's word for its tables and indexes, and the server library's for who a
 caller is. Those about findings suppose that no two stored files, with their ignored bytes blanked,
 are a collision of SHA-256. Keys rest on that hash too, and a repeated upload is recognized by its
-files' hashes. If a file is damaged on disk, the store fails each request that needs it with 500.
+files' hashes. If the data is damaged on disk, the server refuses to start, or fails each request
+that needs the damaged file with 500.
 
 **Only tested:**
-- Reading requests, and writing replies and their headers. Also that a route saves the regions,
-  approval, withdrawal, closing or reopening that was asked for, and lists or downloads the right
-  visit or entries. Generated histories are compared with a plain model of the spec: every field of
-  each finding but its closure's `by`, in order, for the city and for each intersection, with and
-  without filters, while causes are `pending` and after, and each replacement.
+- Reading requests, including the word `now`, and writing replies and their headers. That includes
+  showing an entry's key, note and author as they were saved, even in a finding's `closure`.
+- That an author's name is the caller's, and that their `at` is the server's clock. The date of a
+  `now` and the five-minute limit both rest on that.
+- That a route saves the upload, regions, approval, withdrawal, closing or reopening that was asked
+  for, in the place that was asked for, and lists or downloads the right visit or entries.
+- That the routes for findings and replacements answer a good request, and from the data that's
+  saved now. On generated histories, their replies are compared with a plain model of the spec, in
+  all but a closure's `by`, with and without filters, while causes are `pending` and after.
 - That a refresh ends, even after a crash or a full disk, so that a cause doesn't stay `pending`.
 - That a page of findings keeps to its limit on work, by stopping at the visit that uses it up. Also
   that working out a cause reads no files, even if thousands of visits found the same one. Where a

@@ -67,3 +67,48 @@ README.md or NOTES.md names each of these. I tried them, and each could hurt a u
   regions each.
 
 I didn't try a full disk, or a clock that steps back.
+
+## 2027-01-07, a second review, at 514cd7c
+I found no new bug. I looked where the review above didn't. The code hasn't changed since then, so
+its bug and its six gaps are still open.
+
+### For the owner to decide
+Each follows from a rule or a gap that README.md or NOTES.md names. I tried them, and each could
+hurt a user.
+1. **If the server's clock steps back between two `now` visits, they can change places.** Upload oak
+   now A/B, set the clock back an hour, and upload oak now B/C. Both get 201, but there's a false
+   `unknown_change`. With both "after" files approved, the replacement is the older one, B. The
+   ticket does ask for the server's clock, and only the log warns that it went back.
+2. **A step back also stalls a refresh.** I changed the regions of a model with 80 files of 4 MiB,
+   and at once set the clock back an hour. Its finding was still `pending` 85 s later, after a
+   restart and after sending the same regions again. Sending different ones ended that in seconds.
+3. **One damaged file affects other intersections too.** Among 600 visits at ten intersections, I
+   flipped one bit of a saved "after" file. No wrong bytes were sent, but `/healthz` still said `ok`.
+   - `GET /findings` got 500 partway through, with no cursor for the older findings.
+   - After new regions, the findings at an undamaged intersection were all still `pending` 70 s
+     later. README.md says only that requests which need the damaged file fail.
+   - Withdrawing the damaged visit cured both, but the 500 doesn't say which visit that is. The log
+     also warns that writes will stop, though they hadn't by the time the data reached 19 GB.
+4. **A withdrawal can be undone by accident.** If an engineer's own upload is retried after it was
+   withdrawn, it gets 201 and counts again. So does a technician's, if its note gains just a space.
+
+### What I tried, on the built program
+- A full disk, simulated by failing the server's writes past 300 MB, with a kill while it was full.
+  Uploads got 507. Signing in, findings, replacements, revoking, reopening, withdrawing and disabling
+  all worked. Once there was room, uploads and the refresh went on without a restart. Just the 3,628
+  acknowledged visits were there, and each had the right "after" file.
+- Upgrades from bbcd653, 27bac1c and d722510, each stopped or killed straight after new regions. For
+  600 random visits, the findings and replacements were the same as on a new server.
+- 4 GB of files, with a kill during their refresh, and 200 uploads of 8 MiB from 100 callers at once.
+  A page of findings of 70 MB. With 100,000 visits, 14,000 closings and 2,000 regions, the refresh
+  took 13 s, each filtered list under 2 s, and a restart under 1 s.
+- Paging the other lists, with withdrawn visits that share a time, 300 entries, codes that begin
+  alike, and another intersection's cursor.
+- A form cut off at every byte, chunked bodies, transfer encodings, and notes that have NULs or
+  aren't UTF-8. Downloads with `HEAD`, `Range` and `If-None-Match`.
+- Odd names and passwords, sessions after a logout or a new password, and two admins who demote each
+  other at once, of whom just one succeeded in each of 100 tries.
+- Losing a role while a body is arriving, which saved nothing. A demoted engineer's small
+  `PUT /models/:code` got 403, where NOTES.md says 503. That does no harm.
+
+I didn't try a power failure, or a proxy in front of the server.

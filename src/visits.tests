@@ -443,3 +443,48 @@ test "a `now` isn't taken for a different visit that has its withdrawn one's tim
     expect record_now(eve, "oak A/B") != right
   })
 }
+
+// Says that a `now` was refused, and that its sender was told this visit's time and what to do.
+fn is_in_doubt(reply: Reply, happened_at: Str) -> Bool {
+  is_conflict(reply, "same_files")
+    and reply.text_at("message").contains(happened_at)
+    and reply.text_at("message").contains("type its time")
+}
+
+test "a second reset with the same files is refused as `now`, and saved once its time is typed" {
+  with_city((_, _) => {
+    var ids = List<Text>()
+    for visit in ["oak A/B", "oak F/B", "oak B/C"] {
+      ids.push(record_now(log_in("tom"), visit))
+      move_clock(24h * 7)
+    }
+
+    (tom, reset) = (log_in("tom"), just_now("oak F/B"))
+    expect is_in_doubt(reset.send(tom), time_of(tom, ids[1]))
+    expect tom.get("/intersections/oak/visits").int_at("items.size") == 3
+    typed = Upload { ..reset, happened_at: time.format(Clock.now()) }.record(tom)
+
+    move_clock(24h * 7)
+    _ = record_now(log_in("tom"), "oak B/D")
+    findings = log_in("tom").get("/findings")
+    expect findings.int_at("items.size") == 2
+    for i, (left, found) in [(ids[2], typed), (ids[0], ids[1])] {
+      expect findings.text_at("items.{i}.left.visit") == left
+      expect findings.text_at("items.{i}.found.visit") == found
+      expect findings.text_at("items.{i}.cause") == "unknown_change"
+    }
+  })
+}
+
+test "a visit whose time was typed isn't saved again as `now`, even once it's withdrawn" {
+  with_city((eve, tom) => {
+    id = in_march("oak 1 A/B").record(tom)
+    now = just_now("oak A/B")
+    expect is_in_doubt(now.send(tom), time_of(tom, id))
+    expect tom.get("/findings").int_at("items.size") == 0
+
+    withdraw_visit(eve, id)
+    for client in [tom, eve] { expect is_in_doubt(now.send(client), time_of(tom, id)) }
+    expect tom.get("/intersections/oak/visits").int_at("items.size") == 1
+  })
+}

@@ -106,6 +106,27 @@ pub fn record(
   // Sending it again adds no visit and changes none, and nor does a refusal.
   claim if is_repeat or is_taken or fails { identical(state.visits, old state.visits) }
 
+  // Whoever is told that their `now` is saved can rely on its date. The clock gave that to an
+  // upload of their own, no more than an hour ago.
+  claim if succeeds and new.happened_at is none {
+    any id: Text {
+      state.visits.row(id) is some(first)
+        and has_facts_of(first, intersection, new)
+        and first.uploaded.id == uploaded.id
+        and uploaded.at - first.uploaded.at <= 1h
+        and state.visits.row(result)?.happened_at == some(first.uploaded.at)
+    }
+  }
+
+  // However a visit was first sent, sending it again with `now` never records another.
+  claim every id: Text {
+    if new.happened_at is none
+        and (old state.visits).row(id) is some(other)
+        and has_facts_of(other, intersection, new) {
+      identical(state.visits, old state.visits)
+    }
+  }
+
   // A technician can't bring back a withdrawn visit.
   claim if was_withdrawn and role is :technician { identical(state.visits, old state.visits) }
 

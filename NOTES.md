@@ -1,10 +1,7 @@
 # Notes
 
 ## Open questions
-- How should a real second visit be told from a resend, if both say `now` and have the same
-  intersection, note, models and files? Nothing in them differs, and dating each by the clock would
-  break rules 6 and 9. So it counts as a resend, however much later it comes, and a technician who
-  means a new visit has to type its time or change its note.
+None.
 
 ## Rules that must always hold
 1. A difference that lies only in ignored regions never raises a finding.
@@ -28,6 +25,8 @@
 11. Closing never changes which visits have findings, their ranges, or which replacement is offered.
 12. A filtered list has exactly the findings of the whole list that pass its filters.
 13. A closing or a reopening that was acknowledged is never lost or altered.
+14. A `now` upload is never acknowledged as a resend of another account's upload, or of one that's
+    over an hour old.
 
 ## Other rules
 - A byte that only one of two files has is a difference, unless it's in an ignored region.
@@ -65,11 +64,11 @@
   engineer or admin it makes a new visit with no approvals, which undoes a mistaken withdrawal.
 - An upload's `happened_at` may be exactly `now`. A new visit is then dated by the server's clock, at
   its `uploaded.at`, and counts just as if that time had been typed.
-- A `now` upload is identical to a visit there that has its note, models and files, and is dated at
-  its own `uploaded.at`, or to one that an engineer brought back at that visit's time. So it gets 200
-  or 409 `withdrawn` as above. It's never identical to any other visit whose time was typed.
-- An engineer who sends a withdrawn visit with `now` makes one that's dated at that moment. To bring
-  it back in its old place, they type the time that it shows.
+- A `now` upload saves nothing if any visit there has its note, models and files, typed or not,
+  withdrawn or not. It's a resend if its account sent such a visit with `now`, and the server's clock
+  is no more than an hour past that. It then gets 200 with that visit, or with the one that was
+  brought back at its time, or else 409 `withdrawn`. Any other gets 409 `same_files`, with the latest
+  `happened_at` of those visits.
 - A visit needs both files, and neither may be empty, even if the controller was dead on arrival.
 - A visit may be any time in the past, but no more than five minutes ahead of the server's clock.
 - An upload's intersection and models have to be registered first. Their codes are 1 to 64 of a-z,

@@ -68,6 +68,10 @@ Take a backup before an upgrade too, since an earlier release may refuse the dat
 - There are no quotas, and nothing is ever removed. So one account can fill the disk or memory,
   which stops everyone's uploads. Each closing keeps a copy of its model's regions in memory, which
   is about 110 KB if there are as many as a request can hold.
+- An upload that says `now` is known as a resend for only an hour, by the server's clock, and only
+  from the same account. Otherwise it gets 409 `same_files`.
+- A typed time that differs from a visit's makes another visit, even if all else is the same. So a
+  `now` that's retried with a typed time is saved twice, unless that's the very time that it shows.
 
 ## Routes
 An engineer may do all that a technician may, and an admin all that an engineer may.
@@ -103,13 +107,13 @@ that it shows, which makes a new visit.
 **Technicians: use `happened_at=now`** when you upload from the cabinet, straight after the repair.
 The visit is then dated by the server's clock, at its `uploaded.at`. If you upload later, type the
 time of the repair, or the visit may land after ones that really followed it.
-- If you get no reply, it's safe to send it again. A `now` with the intersection, note, models and
-  files of an earlier `now` gets 200 and that visit, with its first time, or 409 `withdrawn`.
-- That holds however much later it's sent. So if a new visit really has the very same files, and you
-  get 200 with an old date, type its time or give it a different note.
-- Don't switch between `now` and a typed time when you retry, since another time makes another
-  visit. If the retry is late, look at the intersection's visits first, and type the time only if
-  yours isn't there.
+- If you get no reply, send it again from the same account within the hour. That gets 200 and the
+  visit, with its first time, or 409 `withdrawn`.
+- Any other `now` with the note, models and files of a visit there gets 409 `same_files`, and saves
+  nothing, even if that visit's time was typed or it was withdrawn. The message gives the time of the
+  latest such visit. If yours is a new one, type its time.
+- Don't switch to a typed time when you retry, since another time makes another visit. If the retry
+  is late, look at the intersection's visits first, and type the time only if yours isn't there.
 
 **A finding** has the file that was `left`, the one that was `found`, and the `ranges` where they
 differ. Bytes count from 0, and a range or region doesn't include its `end`. Its `cause` is
@@ -177,11 +181,11 @@ new server and of each change to it, and aren't checked at run time or when data
 - Recording an upload saves the bytes, time, note, models and author that it's given, and approves
   nothing. A repeat adds no visit, unless the first was withdrawn and an engineer sends it.
 - An upload is refused if its intersection isn't registered, or its time is over five minutes ahead.
-  Otherwise it's accepted, if its models are defined, no different visit there has that time, and
-  it wouldn't be a technician bringing back a withdrawn visit.
-- A new visit that's recorded with `now` is dated at its `uploaded.at`. A later `now` there with the
-  same note, models and files counts as a repeat, whoever sends it and whenever. So a real second
-  visit like that isn't saved, and raises no finding.
+  Otherwise it's accepted, if its models are defined, no different visit there has that time, it
+  wouldn't be a technician bringing back a withdrawn visit, and the next point doesn't refuse it.
+- A `now` saves nothing if any visit there has its note, models and files. It's then accepted just
+  if the same account sent such a visit with `now` no more than an hour ago, and one that isn't
+  withdrawn has that time. A new visit that's recorded with `now` is dated at its `uploaded.at`.
 - Replacing a model's regions leaves it with just the new ones.
 - Approving or revoking a file does so to that file and no other. It's refused only if there's no
   such visit, or it would approve a withdrawn one.

@@ -10,6 +10,9 @@ import ./validity
 // How far a technician's laptop may be ahead of the server's clock.
 const clock_slack = 5m
 
+// How long an upload that says `now` can be sent again. Any later, it may be a new visit.
+const resend_window = 1h
+
 pub data NewFile { model: Code, content: List<u8> }
 
 // `happened_at` is none if the upload says `now`.
@@ -27,24 +30,42 @@ spec fn has_facts_of(visit: Visit, intersection: Text, new: NewVisit) -> Bool {
     and describes_upload(visit.after, new.after)
 }
 
-spec fn is_dated_now(visit: Visit) -> Bool { visit.happened_at == visit.uploaded.at }
+// Says that whoever is `uploading` sent this visit with `now`, no more than an hour ago.
+spec fn was_just_sent(visit: Visit, uploading: Author) -> Bool {
+  not visit.has_typed_time
+    and visit.happened_at == visit.uploaded.at
+    and visit.uploaded.id == uploading.id
+    and uploading.at - visit.uploaded.at <= 1h
+}
 
-// A `now` stands for each time that the clock has given to such an upload.
-spec fn stands_for(state: State, intersection: Text, new: NewVisit, at: Moment) -> Bool {
+// A `now` stands for each time that the clock has just given to such an upload of its sender's.
+spec fn stands_for(
+  state: State,
+  intersection: Text,
+  new: NewVisit,
+  by: Author,
+  at: Moment,
+) -> Bool {
   if new.happened_at is some(typed) { return at == typed }
 
   any id: Text {
     state.visits.row(id) is some(first)
       and has_facts_of(first, intersection, new)
-      and is_dated_now(first)
+      and was_just_sent(first, by)
       and first.happened_at == at
   }
 }
 
-spec fn is_record_of(state: State, visit: Visit, intersection: Text, new: NewVisit) -> Bool {
+spec fn is_record_of(
+  state: State,
+  visit: Visit,
+  intersection: Text,
+  new: NewVisit,
+  by: Author,
+) -> Bool {
   visit.withdrawn is none
     and has_facts_of(visit, intersection, new)
-    and stands_for(state, intersection, new, visit.happened_at)
+    and stands_for(state, intersection, new, by, visit.happened_at)
 }
 
 spec fn is_at(visit: Visit, intersection: Text, at: Moment) -> Bool {
@@ -67,19 +88,25 @@ pub fn record(
   }
 
   spec is_repeat = any id: Text {
-    (old state.visits).row(id) is some(other) and is_record_of(old state, other, intersection, new)
+    (old state.visits).row(id) is some(other)
+      and is_record_of(old state, other, intersection, new, uploaded)
+  }
+
+  spec has_same_files = any id: Text {
+    (old state.visits).row(id) is some(other) and has_facts_of(other, intersection, new)
   }
 
   spec was_withdrawn = any id: Text {
     (old state.visits).row(id) is some(other)
       and other.withdrawn is not none
       and has_facts_of(other, intersection, new)
-      and (other.happened_at == at or (new.happened_at is none and is_dated_now(other)))
+      and other.happened_at == at
   }
 
   // The visit that's acknowledged says what was sent, so sending that again is a repeat.
   claim if succeeds {
-    state.visits.row(result) is some(saved) and is_record_of(state, saved, intersection, new)
+    state.visits.row(result) is some(saved)
+      and is_record_of(state, saved, intersection, new, uploaded)
   }
 
   // A new one has the very bytes that were sent, and is the only visit that changes.
@@ -119,13 +146,7 @@ pub fn record(
   }
 
   // However a visit was first sent, sending it again with `now` never records another.
-  claim every id: Text {
-    if new.happened_at is none
-        and (old state.visits).row(id) is some(other)
-        and has_facts_of(other, intersection, new) {
-      identical(state.visits, old state.visits)
-    }
-  }
+  claim if new.happened_at is none and has_same_files { identical(state.visits, old state.visits) }
 
   // A technician can't bring back a withdrawn visit.
   claim if was_withdrawn and role is :technician { identical(state.visits, old state.visits) }
@@ -136,7 +157,10 @@ pub fn record(
       and (old state.models).has(new.before.model)
       and (old state.models).has(new.after.model)
       and at <= uploaded.at + 5m
-      and (is_repeat or (not is_taken and not (was_withdrawn and role is :technician))) {
+      and (is_repeat
+        or not (is_taken
+          or (new.happened_at is none and has_same_files)
+          or (was_withdrawn and role is :technician))) {
     succeeds
   }
 
@@ -158,25 +182,19 @@ pub fn record(
     note: new.note,
     before: describe(state, new.before),
     after: describe(state, new.after),
+    has_typed_time: new.happened_at is not none,
   }
 
-  // The clock has moved on by the time a `now` is sent again, so look at the times it got before.
-  says_now = new.happened_at is none
-  times: List<Moment> = if says_now { times_given_to(state, visit) } else { [happened_at] }
-  if find_repeated(state, visit, times) is some(id) { return id }
+  if new.happened_at is none and find_resent(state, visit) is some(id) { return id }
 
-  if state.visits.find(it => it.chain, (intersection, happened_at)) is not none {
+  if state.visits.find(it => it.chain, (intersection, happened_at)) is some((id, recorded)) {
+    if recorded.has_same_facts(visit) { return id }
+
     // Nothing could say which of the two came first.
     fail error.conflict("another visit there has the same time", code: "same_time")
   }
 
-  // A `now` that was given a time, and isn't recorded there any more, was withdrawn.
-  prove if says_now and not times.is_empty() { times.has(times[0]) }
-  prove if says_now and not times.is_empty() { was_withdrawn }
-  prove not is_repeat
-  if role is :technician and (state.has_withdrawn(visit) or (says_now and not times.is_empty())) {
-    fail error.conflict("an engineer withdrew that visit", code: "withdrawn")
-  }
+  if role is :technician and state.has_withdrawn(visit) { fail withdrawn_error() }
 
   state.visits.insert(new_id, visit)
   state.contents.insert((new_id, Side.before.name), new.before.content)
@@ -186,46 +204,82 @@ pub fn record(
   new_id
 }
 
-// Returns the times that the clock gave to earlier uploads of this visit, even withdrawn ones.
-fn times_given_to(state: State, visit: Visit) -> List<Moment> {
-  claim every at: Moment {
-    result.has(at) == any id: Text {
-      state.visits.row(id) is some(other)
-        and other.is_same_but_for_time(visit)
-        and is_dated_now(other)
-        and other.happened_at == at
+fn withdrawn_error() -> error.Error {
+  error.conflict("an engineer withdrew that visit", code: "withdrawn")
+}
+
+spec fn is_resent(state: State, recorded: Visit, visit: Visit) -> Bool {
+  recorded.withdrawn is none and recorded.is_same_but_for_time(visit) and any id: Text {
+    state.visits.row(id) is some(first)
+      and first.is_same_but_for_time(visit)
+      and was_just_sent(first, visit.uploaded)
+      and first.happened_at == recorded.happened_at
+  }
+}
+
+// Returns the id of the visit that this `now` is a resend of, or none if its files are new there.
+// Otherwise it fails, since a controller that resets twice gives two visits the same files.
+fn find_resent(state: State, visit: Visit) -> Text? {
+  claim if succeeds and result is some(id) {
+    state.visits.row(id) is some(recorded) and is_resent(state, recorded, visit)
+  }
+
+  claim every id: Text {
+    if state.visits.row(id) is some(recorded) and is_resent(state, recorded, visit) { succeeds }
+  }
+
+  claim (succeeds and result is none) == not any id: Text {
+    state.visits.row(id) is some(other) and other.is_same_but_for_time(visit)
+  }
+
+  same = with_same_files(state, visit)
+  latest = try same.max_by(other => other.happened_at)
+  just_sent = same.filter(other => {
+    other.said_now()
+      and other.uploaded.id == visit.uploaded.id
+      and visit.uploaded.at - other.uploaded.at <= resend_window
+  })
+
+  if just_sent.is_empty() {
+    at = latest.happened_at
+    fail error.conflict(
+      "the visit there at {at} has the same files, so if this is a new one, type its time",
+      code: "same_files",
+    )
+  }
+
+  // If it was withdrawn and brought back, another visit has its place.
+  for done, first in just_sent {
+    invariant every id: Text {
+      if state.visits.row(id) is some(other) and is_resent(state, other, visit) {
+        every tried in just_sent[..done] { tried.happened_at != other.happened_at }
+      }
+    }
+
+    place = (visit.intersection, first.happened_at)
+    (id, recorded) = state.visits.find(it => it.chain, place) else continue
+    if recorded.is_same_but_for_time(visit) { return id }
+  }
+
+  fail withdrawn_error()
+}
+
+// Returns the visits that are the same as this one but for their times, even withdrawn ones.
+fn with_same_files(state: State, visit: Visit) -> List<Visit> {
+  claim every other in result {
+    other.is_same_but_for_time(visit) and any id: Text { state.visits.row(id) == some(other) }
+  }
+
+  claim every id: Text {
+    if state.visits.row(id) is some(other) and other.is_same_but_for_time(visit) {
+      result.has(other)
     }
   }
 
   state.visits
-    .all_with_key(it => it.dated_now, visit.resend_key())
-    .to_list()
-    .filter(((_, other)) => other.is_same_but_for_time(visit))
-    .map(((_, other)) => other.happened_at)
-}
-
-spec fn is_repeated(other: Visit, visit: Visit, times: [Moment]) -> Bool {
-  other.withdrawn is none and other.is_same_but_for_time(visit) and times.has(other.happened_at)
-}
-
-// Returns this visit's id, if it's recorded at one of these times and isn't withdrawn.
-fn find_repeated(state: State, visit: Visit, times: [Moment]) -> Text? {
-  claim if result is some(id) {
-    state.visits.row(id) is some(other) and is_repeated(other, visit, times)
-  }
-
-  claim every id: Text {
-    if state.visits.row(id) is some(other) and is_repeated(other, visit, times) {
-      result is not none
-    }
-  }
-
-  for at in times {
-    (id, recorded) = state.visits.find(it => it.chain, (visit.intersection, at)) else continue
-    if recorded.is_same_but_for_time(visit) { return id }
-  }
-
-  none
+    .all_with_key(it => it.resend, visit.resend_key())
+    .values()
+    .filter(other => other.is_same_but_for_time(visit))
 }
 
 // A visit that's withdrawn twice keeps its first author.

@@ -20,9 +20,8 @@ test "a `now` is refused if a visit was dated ahead to that very time" {
   var state = with_oak()
   at = Moment.epoch() + 4m
   _ = send(edit state, at, "A", Moment.epoch())
-
-  // Even with the same files. If that were acknowledged, sending it again would add a visit.
-  expect send(edit state, none, each("A", "B"), at) fails error.Error { code: "same_time", .. }
+  expect send(edit state, none, "B", at) fails error.Error { code: "same_time", .. }
+  expect send(edit state, none, "A", at) fails error.Error { code: "same_files", .. }
 }
 
 test "a second `now` at the very same time is refused, unless it's a repeat" {
@@ -32,4 +31,31 @@ test "a second `now` at the very same time is refused, unless it's a repeat" {
   expect send(edit state, none, "A", at) == id
   expect send(edit state, none, "B", at) fails error.Error { code: "same_time", .. }
   expect send(edit state, none, "B", at + 1ms) != id
+}
+
+test "a `now` can be sent again for exactly an hour" {
+  var state = with_oak()
+  at = Moment.epoch()
+  id = send(edit state, none, "A", at)
+  expect send(edit state, none, "A", at + 1h) == id
+  expect send(edit state, none, "A", at + 1h + 1ms) fails error.Error { code: "same_files", .. }
+}
+
+test "a typed time isn't taken for a `now`, even if it's just what the clock read" {
+  var state = with_oak()
+  at = Moment.epoch()
+  _ = send(edit state, at, "A", at)
+  expect send(edit state, none, "A", at + 1s) fails error.Error { code: "same_files", .. }
+}
+
+test "an earlier release's visit said `now` if it's dated at its upload" {
+  var state = with_oak()
+  at = Moment.epoch()
+  ids = [send(edit state, none, "A", at), send(edit state, at - 1s, "B", at)]
+  for id in ids {
+    _ = state.visits.update(id, visit => { visit.has_typed_time = false })
+  }
+
+  expect send(edit state, none, "A", at + 1s) == ids[0]
+  expect send(edit state, none, "B", at + 1s) fails error.Error { code: "same_files", .. }
 }

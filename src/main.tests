@@ -50,11 +50,20 @@ test "whatever fails, a `now` keeps the time that was acknowledged, and isn't sa
 }
 
 test "a `now` that's sent twice at once is saved once" {
+  with_city((_, tom) => {
+    now = just_now("oak A/B")
+    (one, two) = simulate(only: [], () => tasks.all(() => now.send(tom), () => now.send(tom)))
+    expect (one.status(), two.status()) is (201, 200) | (200, 201)
+    expect one.body == two.body
+  })
+}
+
+test "of two people who send the same `now` at once, only one is told that it's saved" {
   with_city((eve, tom) => {
     now = just_now("oak A/B")
     (one, two) = simulate(only: [], () => tasks.all(() => now.send(tom), () => now.send(eve)))
-    expect (one.status(), two.status()) is (201, 200) | (200, 201)
-    expect one.body == two.body
+    expect (one.status(), two.status()) is (201, 409) | (409, 201)
+    expect tom.get("/intersections/oak/visits").int_at("items.size") == 1
   })
 }
 

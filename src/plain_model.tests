@@ -3,7 +3,7 @@
 import json { Json }
 import random
 import time
-import server/scenarios { TestClient, kill, start, wait }
+import server/scenarios { TestClient, kill, move_clock, start, wait }
 import ./causes { Cause }
 import ./compare { Region }
 import ./coverage
@@ -12,7 +12,7 @@ import ./filters { Filter, Status }
 import ./findings
 import ./history { NewFile, NewVisit }
 import ./refresh
-import ./scene { Upload, send_closing, with_city }
+import ./scene { Upload, is_conflict, send_closing, with_city }
 import ./state { Author, Decision, Intersection, Model, State, Verdict }
 import ./swaps
 
@@ -31,10 +31,13 @@ data File { kind: Text, bytes: List<u8>, is_approved: Bool = false }
 // `files` has what it found, then what it left.
 data Call { id: Text, place: Text, at: Text, files: List<File> }
 
+type Sender = technician | engineer
+
 data City {
   calls: List<Call>,  // in the order that they were uploaded
   withdrawn: List<Call> = [],
-  dated_now: List<Call> = [],  // as they were sent, but with the times that they were given
+  // who sent each "now", and what they sent, but with the time that it was given
+  dated_now: List<(Sender, Call)> = [],
   ignored: Map<Text, List<Int>>,
   // the kinds whose files haven't been read since `ignored` changed
   unrefreshed: Set<Text> = Set(),
@@ -270,18 +273,23 @@ fn any_call(edit rng: random.Rng) -> Call {
   Call { id: "", place, at, files: [any_file(edit rng), any_file(edit rng)] }
 }
 
+fn any_sender(edit rng: random.Rng) -> Sender {
+  if rng.below(3) == 0 { :engineer } else { :technician }
+}
+
 // Leaves out what the server and the engineers have added.
 fn Call.as_sent(self) -> Call {
   Call { ..self, id: "", files: @files.map(file => File { ..file, is_approved: false }) }
 }
 
-// A "now" that's sent again stands for the times that it was given before.
-fn City.is_repeat(self, sent: Call, call: Call) -> Bool {
+// A "now" that's sent again stands for the time that its sender was given in the last hour.
+fn City.is_repeat(self, sent: Call, sender: Sender, call: Call) -> Bool {
   was = call.as_sent()
-  was == sent or (@dated_now.has(was) and Call { ..was, at: "now" } == sent)
+  is_recent = @dated_now.has((sender, was)) and was.at >= time.format_ms(Clock.now() - 1h)
+  was == sent or (is_recent and Call { ..was, at: "now" } == sent)
 }
 
-fn upload(edit city: City, sent: Call, client: TestClient, is_engineer: Bool = false) {
+fn upload(edit city: City, sent: Call, client: TestClient, sender: Sender = :technician) {
   (place, before, after) = (sent.place, sent.files[0], sent.files[1])
   wait(1ms)  // so that the clock gives no two the same time
   sent_at = time.format_ms(Clock.now())
@@ -294,20 +302,23 @@ fn upload(edit city: City, sent: Call, client: TestClient, is_engineer: Bool = f
     extra: [("after_model", after.kind)],
   }.send(client)
 
-  // There's more than one only if an engineer brought a visit back both with "now" and at its time.
-  repeated = city.calls.filter(call => city.is_repeat(sent, call))
-  if not repeated.is_empty() {
-    expect reply.status() == 200 and repeated.any(call => call.id == reply.text_at("id"))
+  same_files =
+    (city.calls + city.withdrawn).filter(call => Call { ..call.as_sent(), at: "now" } == sent)
+  was_withdrawn = city.withdrawn.any(call => city.is_repeat(sent, sender, call))
+  if city.calls.first_where(call => city.is_repeat(sent, sender, call)) is some(repeated) {
+    expect reply.status() == 200 and reply.text_at("id") == repeated.id
   } else if city.calls.any(call => call.place == place and call.at == sent.at) {
-    expect reply.status() == 409 and reply.text_at("error") == "same_time"
-  } else if not is_engineer and city.withdrawn.any(call => city.is_repeat(sent, call)) {
-    expect reply.status() == 409 and reply.text_at("error") == "withdrawn"
+    expect is_conflict(reply, "same_time")
+  } else if was_withdrawn and (sender is :technician or sent.at == "now") {
+    expect is_conflict(reply, "withdrawn")
+  } else if same_files.max_by(call => call.at[..]) is some(latest) {
+    expect is_conflict(reply, "same_files") and reply.text_at("message").contains(latest.at)
   } else {
     expect reply.status() == 201
     at = if sent.at == "now" { reply.text_at("uploaded.at") } else { sent.at }
     if sent.at == "now" {
       expect sent_at <= at <= time.format_ms(Clock.now())
-      city.dated_now.push(Call { ..sent, at })
+      city.dated_now.push((sender, Call { ..sent, at }))
     }
 
     city.calls.push(Call { ..sent, id: reply.text_at("id"), at })
@@ -393,14 +404,15 @@ test "the server agrees with a plain model" (seed: u64) with scenarios {
 
       if rng.below(2) == 0 and not city.withdrawn.is_empty() {
         again = city.withdrawn[rng.below(city.withdrawn.size)].as_sent()
-        is_engineer = rng.below(3) == 0
-        upload(edit city, again, if is_engineer { eve } else { tom }, is_engineer)
+        sender = any_sender(edit rng)
+        upload(edit city, again, if sender is :engineer { eve } else { tom }, sender)
       }
 
-      if not city.dated_now.is_empty() {
-        again = Call { ..city.dated_now[rng.below(city.dated_now.size)], at: "now" }
-        is_engineer = rng.below(3) == 0
-        upload(edit city, again, if is_engineer { eve } else { tom }, is_engineer)
+      if rng.below(3) == 0 { move_clock(35m) }
+      for calls in [city.dated_now.map(((_, call)) => call), city.calls + city.withdrawn] {
+        again = Call { ..(rng.choice(calls) else continue).as_sent(), at: "now" }
+        sender = any_sender(edit rng)
+        upload(edit city, again, if sender is :engineer { eve } else { tom }, sender)
       }
 
       if rng.below(8) == 0 {

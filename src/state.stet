@@ -84,7 +84,12 @@ pub data Visit {
 
   // Set if an engineer found that it was uploaded by mistake. It's kept, but counts for nothing.
   withdrawn: Author? = none,
+
+  // Earlier releases didn't save this, so ask `said_now`.
+  has_typed_time: Bool = false,
 }
+
+pub fn Visit.said_now(self) -> Bool { not @has_typed_time and @happened_at == @uploaded.at }
 
 pub fn Visit.file(self, side: Side) -> edit SettingsFile {
   match side {
@@ -114,7 +119,7 @@ pub fn Visit.resend_key(self) -> (Text, Text, Text, Text) {
   (@intersection, @before.sha256, @after.sha256, @note)
 }
 
-// Only `listed` and `dated_now` have the withdrawn visits.
+// Only `listed` and `resend` have the withdrawn visits.
 pub data VisitIndexes {
   listed: store.Index<(Text, Moment)>,
   chain: store.Index<(Text, Moment)>,  // each intersection's visits, in the order they happened
@@ -122,13 +127,13 @@ pub data VisitIndexes {
   version: store.Index<(Text, Int)>,  // by each file's model, and its fingerprint's version
   settings: store.Index<(Text, [u8; 32])>,  // by each file's `settings`
   approved: store.Index<(Text, Text)>,  // by intersection, and each approved file's model
-  dated_now: store.Index<(Text, Text, Text, Text)>,  // those dated at their upload, by `resend_key`
+  resend: store.Index<(Text, Text, Text, Text)>,  // by `resend_key`
 }
 
 pub VisitIndexes is store.Indexes<Text, Visit> {
   fn add_keys(edit self, _id: Text, visit: Visit) {
     @listed.add((visit.intersection, visit.happened_at))
-    if visit.happened_at == visit.uploaded.at { @dated_now.add(visit.resend_key()) }
+    @resend.add(visit.resend_key())
     if visit.withdrawn is not none { return }
 
     @chain.add_unique((visit.intersection, visit.happened_at))
@@ -232,7 +237,10 @@ pub State is saved_state.Stored {
 
     visits_fixed = visits.all_changes(before.visits, (_, was, now) => {
       earlier = was else return true
-      now is some(visit) and visit.has_same_facts(earlier) and visit.uploaded == earlier.uploaded
+      now is some(visit)
+        and visit.has_same_facts(earlier)
+        and visit.uploaded == earlier.uploaded
+        and visit.has_typed_time == earlier.has_typed_time
     })
 
     kept_visits = tx.keeps_rule("a visit is never rewritten or removed", visits_fixed)

@@ -61,6 +61,7 @@ test "a visit is never rewritten or removed" {
   expect not is_allowed(:admin, state => state.visits.remove("v1"))
   expect not may_edit_visit(:admin, visit => { visit.intersection = "elm" })
   expect not may_edit_visit(:admin, visit => { visit.happened_at += 1s })
+  expect not may_edit_visit(:admin, visit => { visit.has_typed_time = true })
   expect not may_edit_visit(:admin, visit => { visit.note = "oops" })
   expect not may_edit_visit(:admin, visit => { visit.uploaded.name = "bo" })
   expect not may_edit_visit(:admin, visit => { visit.before.sha256 = "b" })

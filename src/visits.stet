@@ -86,7 +86,7 @@ fn check_names(form: multipart.Form) {
 fn read_time(when: Str) -> Moment? {
   if when == "now" { return none }
 
-  error.check_field("happened_at", time.parse(when), "must be an RFC 3339 time")
+  error.check_field("happened_at", time.parse(when), "must be an RFC 3339 time, or the word now")
 }
 
 fn read_visit(form: multipart.Form) -> NewVisit {

@@ -343,7 +343,8 @@ test "only the very word `now` counts, and the rest of its upload is still check
   with_city((_, tom) => {
     now = just_now("oak A/B")
     for happened_at in ["NOW", "Now", "now ", " now", "now\n", "today", ""] {
-      expect Upload { ..now, happened_at }.send(tom).status() == 400
+      reply = Upload { ..now, happened_at }.send(tom)
+      expect reply.status() == 400 and reply.text_at("message").contains("the word now")
     }
 
     undated = scene.send_form(tom, "oak", [
@@ -363,21 +364,30 @@ fn is_repeat_of(reply: Reply, id: Str) -> Bool {
   reply.status() == 200 and reply.text_at("id") == id
 }
 
-test "a `now` that's sent again is the same visit, whenever it comes and whoever sends it" {
-  with_city((_, tom) => {
-    first = just_now("oak A/B").send(tom)
+test "a `now` that's sent again is the same visit, but only from its sender, and for an hour" {
+  with_city((eve, tom) => {
+    now = just_now("oak A/B")
+    first = now.send(tom)
     wait(1s)
     _ = record_now(tom, "oak B/C")
+    for other in [scene.hire("bo", :technician), eve] {
+      expect is_in_doubt(now.send(other), first.text_at("happened_at"))
+    }
+
     power_loss()
     start([])
-    move_clock(each(0s, -1h, 24h * 400))
-    for name in ["tom", "eve"] {
-      client = log_in(name)
-      again = just_now("oak A/B").send(client)
+    later = each(0s, -1h, 59m, 1h, 24h * 400)
+    move_clock(later)
+    client = log_in("tom")
+    again = now.send(client)
+    if later < 1h {
       expect again.status() == 200 and again.body == first.body
-      expect client.get("/intersections/oak/visits").int_at("items.size") == 2
-      expect client.get("/findings").int_at("items.size") == 0
+    } else {
+      expect is_in_doubt(again, first.text_at("happened_at"))
     }
+
+    expect client.get("/intersections/oak/visits").int_at("items.size") == 2
+    expect client.get("/findings").int_at("items.size") == 0
   })
 }
 
@@ -402,15 +412,7 @@ test "a `now` that differs from an earlier one in any fact is a new visit" {
   })
 }
 
-test "a `now` doesn't repeat a visit whose time was typed, so it can mend a wrong year" {
-  with_city((eve, tom) => {
-    misdated = in_march("oak 1 A/B").record(tom)
-    if each(false, true) { withdraw_visit(eve, misdated) }
-    expect record_now(tom, "oak A/B") != misdated
-  })
-}
-
-test "a technician's `now` doesn't undo a withdrawal, but an engineer can, at either time" {
+test "a `now` doesn't undo a withdrawal, but repeats a visit that's brought back at its time" {
   with_city((eve, tom) => {
     now = just_now("oak A/B")
     id = record_now(tom, "oak A/B")
@@ -421,15 +423,12 @@ test "a technician's `now` doesn't undo a withdrawal, but an engineer can, at ei
     power_loss()
     start([])
     for again in [now, typed] { expect is_conflict(again.send(tom), "withdrawn") }
+    expect is_in_doubt(now.send(eve), typed.happened_at)
 
-    keeps_place = each(false, true)
-    back = if keeps_place { typed.send(eve) } else { now.send(eve) }
-    expect back.status() == 201
-    expect back.text_at("happened_at")
-      == if keeps_place { typed.happened_at } else { back.text_at("uploaded.at") }
-
+    back = typed.record(eve)
     wait(1s)
-    for client in [tom, eve] { expect is_repeat_of(now.send(client), back.text_at("id")) }
+    expect is_repeat_of(now.send(tom), back)
+    expect is_in_doubt(now.send(eve), typed.happened_at)
     expect tom.get("/intersections/oak/visits").int_at("items.size") == 2
   })
 }
@@ -438,9 +437,16 @@ test "a `now` isn't taken for a different visit that has its withdrawn one's tim
   with_city((eve, tom) => {
     id = record_now(tom, "oak A/B")
     withdraw_visit(eve, id)
-    right = Upload { ..just_now("oak A/C"), happened_at: time_of(tom, id) }.record(tom)
+    _ = Upload { ..just_now("oak A/C"), happened_at: time_of(tom, id) }.record(tom)
     expect is_conflict(just_now("oak A/B").send(tom), "withdrawn")
-    expect record_now(eve, "oak A/B") != right
+    expect is_in_doubt(just_now("oak A/B").send(eve), time_of(tom, id))
+  })
+}
+
+test "an engineer's own `now` stays withdrawn when they send it again" {
+  with_city((eve, _) => {
+    withdraw_visit(eve, record_now(eve, "elm A/B"))
+    expect is_conflict(just_now("elm A/B").send(eve), "withdrawn")
   })
 }
 

@@ -120,8 +120,9 @@ fn main() {
   put(api, "/models/m60", json.object().put("ignored", regions).finish())
   check(upload(api, 4, original, repaired).status() == some(201), "a later visit is saved")
   check(upload(api, 3, original, repaired, "m60").status() == some(201), "another model is saved")
+  check(upload(api, none, original, repaired).status() == some(409), "a `now` in doubt is refused")
   for (status, what) in [(u16(201), "a `now` is saved"), (u16(200), "its repeat is recognized")] {
-    check(upload(api, none, original, repaired, "m60").status() == some(status), what)
+    check(upload(api, none, repaired, original, "m60").status() == some(status), what)
   }
 
   check(exec.stop(server, :term, 10s) is :exited(0), "the server stops cleanly")

@@ -494,3 +494,15 @@ test "a visit whose time was typed isn't saved again as `now`, even once it's wi
     expect tom.get("/intersections/oak/visits").int_at("items.size") == 1
   })
 }
+
+test "an import that's run twice doesn't undo a withdrawal, whoever runs it" {
+  with_city((eve, tom) => {
+    misfiled = in_march("elm 1 A/B")
+    withdraw_visit(eve, misfiled.record(eve))
+    for client in [eve, log_in("root"), tom] {
+      expect is_conflict(misfiled.send(client), "withdrawn")
+    }
+
+    expect tom.get("/intersections/elm/visits").int_at("items.size") == 1
+  })
+}

@@ -15,8 +15,14 @@ const resend_window = 1h
 
 pub data NewFile { model: Code, content: List<u8> }
 
-// `happened_at` is none if the upload says `now`.
-pub data NewVisit { happened_at: Moment?, note: Note, before: NewFile, after: NewFile }
+// `happened_at` is none if the upload says `now`, and `restores` is its `restore=yes`.
+pub data NewVisit {
+  happened_at: Moment?,
+  note: Note,
+  before: NewFile,
+  after: NewFile,
+  restores: Bool = false,
+}
 
 spec fn describes_upload(file: SettingsFile, new: NewFile) -> Bool {
   file.model == new.model and validity.describes(file, new.content)
@@ -148,8 +154,9 @@ pub fn record(
   // However a visit was first sent, sending it again with `now` never records another.
   claim if new.happened_at is none and has_same_files { identical(state.visits, old state.visits) }
 
-  // A technician can't bring back a withdrawn visit.
-  claim if was_withdrawn and role is :technician { identical(state.visits, old state.visits) }
+  // A withdrawn visit comes back only if an engineer asks for that.
+  spec stays_withdrawn = was_withdrawn and (role is :technician or not new.restores)
+  claim if stays_withdrawn { identical(state.visits, old state.visits) }
 
   // Otherwise it's accepted if its names are registered and its time is possible, unless another
   // has that time.

@@ -12,14 +12,14 @@ None.
    file really was seen there earlier.
 5. A replacement file is offered only if an engineer approved it for that intersection and that
    controller model, and it's the latest such file.
-6. An upload that was acknowledged is never lost or altered, and sending it again doesn't record a
-   second visit, unless it was withdrawn and an engineer sends it. Each visit has both of its files,
-   of the size and hash that it shows.
+6. An upload that was acknowledged is never lost or altered. Each visit has both of its files, of the
+   size and hash that it shows.
 7. Only engineers decide what's ignored and what's approved, and nobody who isn't signed in sees
    anything.
 8. A finding's `matches` is never a "before" file that raised a finding itself, unless that finding
    is now closed as `intended`, whatever order the visits were uploaded in.
-9. A technician who sends the same visit again never undoes an engineer's withdrawal.
+9. Sending the same upload again never records a second visit or undoes a withdrawal, unless an
+   engineer says `restore=yes`.
 10. A finding never reads `closed` unless an engineer closed it, between those same two visits, with
     every byte that it now reports.
 11. Closing never changes which visits have findings, their ranges, or which replacement is offered.
@@ -60,8 +60,10 @@ None.
 - Two visits to one intersection can't have the same time. An identical upload gets 200 and the
   visit that's there, and any other gets 409. An upload's `idempotency-key` header is ignored.
 - If only withdrawn visits have that place and time, an upload that's identical to one of them (in
-  note, models and files too) gets 409 `withdrawn` from a technician, and saves nothing. From an
-  engineer or admin it makes a new visit with no approvals, which undoes a mistaken withdrawal.
+  note, models and files too) gets 409 `withdrawn`, and saves nothing. With a typed time and an
+  engineer's or admin's `restore=yes`, it makes a new visit with no approvals.
+- A form is read (400) before its `restore=yes` is refused to a technician (403), and that comes
+  before every other answer.
 - An upload's `happened_at` may be exactly `now`. A new visit is then dated by the server's clock, at
   its `uploaded.at`, and counts just as if that time had been typed.
 - A `now` upload saves nothing if any visit there has its note, models and files, typed or not,

@@ -72,6 +72,8 @@ Take a backup before an upgrade too, since an earlier release may refuse the dat
   from the same account. Otherwise it gets 409 `same_files`.
 - A typed time that differs from a visit's makes another visit, even if all else is the same. So a
   `now` that's retried with a typed time is saved twice, unless that's the very time that it shows.
+- A different note makes a different visit, even if it differs by a space. So a withdrawn visit
+  that's sent with another note is saved, and counts.
 
 ## Routes
 An engineer may do all that a technician may, and an admin all that an engineer may.
@@ -100,9 +102,12 @@ An engineer may do all that a technician may, and an admin all that an engineer 
 **An upload** is a multipart form with the files `before` and `after`, of up to 4 MiB each, the
 controller's `model`, and `happened_at`, an RFC 3339 time with its offset or the word `now`. It may
 have a `note`, and an `after_model` if the controller was replaced with another kind. All but the two
-files are text fields, and a form with any other part is refused. A technician who sends a withdrawn
-visit again gets 409 `withdrawn`. To undo a mistaken withdrawal, an engineer sends it with the time
-that it shows, which makes a new visit.
+files are text fields, and a form with any other part is refused.
+
+**A withdrawn visit** that's sent again gets 409 `withdrawn`, whoever sends it. To bring it back, an
+engineer types the time that it shows and adds the text field `restore=yes`, which makes a new visit
+with no approvals. The field changes no other answer, except that any other value gets 400, and a
+technician's `restore=yes` gets 403.
 
 **Technicians: use `happened_at=now`** when you upload from the cabinet, straight after the repair.
 The visit is then dated by the server's clock, at its `uploaded.at`. If you upload later, type the
@@ -179,10 +184,11 @@ new server and of each change to it, and aren't checked at run time or when data
 
 **Also proved:**
 - Recording an upload saves the bytes, time, note, models and author that it's given, and approves
-  nothing. A repeat adds no visit, unless the first was withdrawn and an engineer sends it.
+  nothing. A repeat adds no visit, unless the first was withdrawn and an engineer says
+  `restore=yes`. A technician who says that is refused.
 - An upload is refused if its intersection isn't registered, or its time is over five minutes ahead.
-  Otherwise it's accepted, if its models are defined, no different visit there has that time, it
-  wouldn't be a technician bringing back a withdrawn visit, and the next point doesn't refuse it.
+  Otherwise it's accepted, if its models are defined, no different visit there has that time, and
+  no other point here refuses it.
 - A `now` saves nothing if any visit there has its note, models and files. It's then accepted just
   if the same account sent such a visit with `now` no more than an hour ago, and one that isn't
   withdrawn has that time. A new visit that's recorded with `now` is dated at its `uploaded.at`.
@@ -206,8 +212,9 @@ files' hashes. If the data is damaged on disk, the server refuses to start, or f
 that needs the damaged file with 500.
 
 **Only tested:**
-- Reading requests, including the word `now`, and writing replies and their headers. That includes
-  showing an entry's key, note and author as they were saved, even in a finding's `closure`.
+- Reading requests, including `now` and `restore`, and writing replies and their headers. That
+  includes which code and message a refusal has, and showing an entry's key, note and author as they
+  were saved, even in a finding's `closure`.
 - That an author's name is the caller's, and that their `at` is the server's clock. The date of a
   `now` and the five-minute limit both rest on that.
 - That a route saves the upload, regions, approval, withdrawal, closing or reopening that was asked

@@ -20,7 +20,7 @@ test "a key is the same just when the two visits and the ranges are" with scenar
       "left" => { _ = in_march("oak 2 AAA/AAA").record(tom) }
       else => {
         withdraw_visit(eve, first.text_at("items.0.found.visit"))
-        _ = in_march("oak 3 BBA/BBA").record(eve)
+        _ = in_march("oak 3 BBA/BBA").restoring().record(eve)
       }
     }
 

@@ -158,22 +158,29 @@ pub fn record(
   spec stays_withdrawn = was_withdrawn and (role is :technician or not new.restores)
   claim if stays_withdrawn { identical(state.visits, old state.visits) }
 
+  // Nor may anyone else ask, even where it would make no difference.
+  spec is_forbidden = new.restores and role is :technician
+  claim if is_forbidden { fails }
+
   // Otherwise it's accepted if its names are registered and its time is possible, unless another
   // has that time.
   claim if (old state.intersections).has(intersection)
       and (old state.models).has(new.before.model)
       and (old state.models).has(new.after.model)
       and at <= uploaded.at + 5m
+      and not is_forbidden
       and (is_repeat
-        or not (is_taken
-          or (new.happened_at is none and has_same_files)
-          or (was_withdrawn and role is :technician))) {
+        or not (is_taken or stays_withdrawn or (new.happened_at is none and has_same_files))) {
     succeeds
   }
 
   // A typo can't start a new history, or date a visit after all the repairs that are still to come.
   claim if succeeds {
     (old state.intersections).has(intersection) and at <= uploaded.at + 5m
+  }
+
+  if new.restores and role is :technician {
+    fail error.forbidden("only an engineer may restore a visit")
   }
 
   check_intersection(state, intersection)
@@ -201,7 +208,7 @@ pub fn record(
     fail error.conflict("another visit there has the same time", code: "same_time")
   }
 
-  if role is :technician and state.has_withdrawn(visit) { fail withdrawn_error() }
+  if not new.restores and state.has_withdrawn(visit) { fail withdrawn_error() }
 
   state.visits.insert(new_id, visit)
   state.contents.insert((new_id, Side.before.name), new.before.content)

@@ -99,12 +99,13 @@ test "a visit that's approved and withdrawn at once isn't offered" {
 test "a visit that's sent again while it's being withdrawn stays withdrawn" {
   with_city((eve, tom) => {
     upload = each(Upload {}, Upload { happened_at: "now" })
-    id = upload.record(tom)
+    sender = each(tom, eve)
+    id = upload.record(sender)
     wait(1s)
     (resent, withdrawn) = simulate(
       only: [],
       () => tasks.all(
-        () => upload.send(tom).status(),
+        () => upload.send(sender).status(),
         () => eve.post("/visits/{id}/withdrawal", "").status(),
       ),
     )

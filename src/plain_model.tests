@@ -273,10 +273,6 @@ fn any_call(edit rng: random.Rng) -> Call {
   Call { id: "", place, at, files: [any_file(edit rng), any_file(edit rng)] }
 }
 
-fn any_sender(edit rng: random.Rng) -> Sender {
-  if rng.below(3) == 0 { :engineer } else { :technician }
-}
-
 // Leaves out what the server and the engineers have added.
 fn Call.as_sent(self) -> Call {
   Call { ..self, id: "", files: @files.map(file => File { ..file, is_approved: false }) }
@@ -289,27 +285,36 @@ fn City.is_repeat(self, sent: Call, sender: Sender, call: Call) -> Bool {
   was == sent or (is_recent and Call { ..was, at: "now" } == sent)
 }
 
-fn upload(edit city: City, sent: Call, client: TestClient, sender: Sender = :technician) {
+fn upload(
+  edit city: City,
+  sent: Call,
+  client: TestClient,
+  sender: Sender = :technician,
+  restores: Bool = false,
+) {
   (place, before, after) = (sent.place, sent.files[0], sent.files[1])
   wait(1ms)  // so that the clock gives no two the same time
   sent_at = time.format_ms(Clock.now())
-  reply = Upload {
+  form = Upload {
     intersection: place,
     happened_at: sent.at,
     model: before.kind,
     before: before.bytes,
     after: after.bytes,
     extra: [("after_model", after.kind)],
-  }.send(client)
+  }
 
+  reply = if restores { form.restoring().send(client) } else { form.send(client) }
   same_files =
     (city.calls + city.withdrawn).filter(call => Call { ..call.as_sent(), at: "now" } == sent)
   was_withdrawn = city.withdrawn.any(call => city.is_repeat(sent, sender, call))
-  if city.calls.first_where(call => city.is_repeat(sent, sender, call)) is some(repeated) {
+  if restores and sender is :technician {
+    expect reply.status() == 403
+  } else if city.calls.first_where(call => city.is_repeat(sent, sender, call)) is some(repeated) {
     expect reply.status() == 200 and reply.text_at("id") == repeated.id
   } else if city.calls.any(call => call.place == place and call.at == sent.at) {
     expect is_conflict(reply, "same_time")
-  } else if was_withdrawn and (sender is :technician or sent.at == "now") {
+  } else if was_withdrawn and (not restores or sent.at == "now") {
     expect is_conflict(reply, "withdrawn")
   } else if same_files.max_by(call => call.at[..]) is some(latest) {
     expect is_conflict(reply, "same_files") and reply.text_at("message").contains(latest.at)
@@ -322,6 +327,20 @@ fn upload(edit city: City, sent: Call, client: TestClient, sender: Sender = :tec
     }
 
     city.calls.push(Call { ..sent, id: reply.text_at("id"), at })
+  }
+}
+
+fn upload_as_anyone(
+  edit city: City,
+  edit rng: random.Rng,
+  sent: Call,
+  engineer: TestClient,
+  technician: TestClient,
+) {
+  if rng.below(2) == 0 {
+    upload(edit city, sent, engineer, :engineer, restores: rng.below(3) > 0)
+  } else {
+    upload(edit city, sent, technician, restores: rng.below(8) == 0)
   }
 }
 
@@ -404,15 +423,13 @@ test "the server agrees with a plain model" (seed: u64) with scenarios {
 
       if rng.below(2) == 0 and not city.withdrawn.is_empty() {
         again = city.withdrawn[rng.below(city.withdrawn.size)].as_sent()
-        sender = any_sender(edit rng)
-        upload(edit city, again, if sender is :engineer { eve } else { tom }, sender)
+        upload_as_anyone(edit city, edit rng, again, eve, tom)
       }
 
       if rng.below(3) == 0 { move_clock(35m) }
       for calls in [city.dated_now.map(((_, call)) => call), city.calls + city.withdrawn] {
         again = Call { ..(rng.choice(calls) else continue).as_sent(), at: "now" }
-        sender = any_sender(edit rng)
-        upload(edit city, again, if sender is :engineer { eve } else { tom }, sender)
+        upload_as_anyone(edit city, edit rng, again, eve, tom)
       }
 
       if rng.below(8) == 0 {
@@ -454,9 +471,10 @@ fn record_any(edit city: City, edit rng: random.Rng, edit state: State, id: Text
     note: "",
     before: NewFile { model: files[0].kind, content: files[0].bytes },
     after: NewFile { model: files[1].kind, content: files[1].bytes },
+    restores: true,
   }
 
-  // An engineer sends it, since it may be identical to a withdrawn one.
+  // An engineer restores it, since it may be identical to a withdrawn one.
   expect history.record(edit state, id, place, new, author(), :engineer) == id
   city.calls.push(Call { id, place, at, files })
 }

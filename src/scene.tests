@@ -62,6 +62,10 @@ pub fn Upload.send(self, client: TestClient) -> Reply {
   send_form(client, @intersection, parts)
 }
 
+pub fn Upload.restoring(self, answer: Str = "yes") -> Upload {
+  Upload { ..self, extra: @extra + [("restore", answer)] }
+}
+
 pub fn send_form(client: TestClient, intersection: Str, parts: [multipart.Part]) -> Reply {
   form = multipart.encode(parts) catch e { panic("the form is well formed: {e}") }
   client.with_header("content-type", form.content_type)

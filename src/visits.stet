@@ -69,7 +69,7 @@ fn read_file(form: multipart.Form, side: Side, model: Code) -> NewFile {
 // An after_model that's misspelled or sent as a file would put the settings under the wrong model.
 fn check_names(form: multipart.Form) {
   for (name, _) in form.fields.all {
-    if not ["happened_at", "model", "after_model", "note"].has(name) {
+    if not ["happened_at", "model", "after_model", "note", "restore"].has(name) {
       fail error.with_field(error.bad_request("isn't known as a text field"), name)
     }
   }
@@ -89,6 +89,15 @@ fn read_time(when: Str) -> Moment? {
   error.check_field("happened_at", time.parse(when), "must be an RFC 3339 time, or the word now")
 }
 
+fn read_restore(form: multipart.Form) -> Bool {
+  answer = form.fields.get("restore") else return false
+  if answer != "yes" {
+    fail error.with_field(error.bad_request("must be yes, or left out"), "restore")
+  }
+
+  true
+}
+
 fn read_visit(form: multipart.Form) -> NewVisit {
   check_names(form)
   when = error.check_field("happened_at", form.fields.get("happened_at"), "is needed")
@@ -100,6 +109,7 @@ fn read_visit(form: multipart.Form) -> NewVisit {
     note: error.check_field("note", Note.of(note), "must have at most 4,000 bytes"),
     before: read_file(form, :before, model),
     after: read_file(form, :after, after_model),
+    restores: read_restore(form),
   }
 }
 

@@ -186,7 +186,7 @@ test "an upload is known by what it says, even if it has an idempotency key" {
   })
 }
 
-test "a technician's resend doesn't undo a withdrawal, but an engineer's or an admin's does" {
+test "a resend doesn't undo a withdrawal, but an engineer's or an admin's `restore=yes` does" {
   with_city((eve, tom) => {
     for visit in ["oak 1 A/A", "oak 3 A/A"] { _ = in_march(visit).record(tom) }
     misfiled = in_march("oak 2 E/E")
@@ -201,11 +201,12 @@ test "a technician's resend doesn't undo a withdrawal, but an engineer's or an a
     expect tom.get("/intersections/oak/visits").int_at("items.size") == 3
     expect tom.get("/intersections/oak/findings").int_at("items.size") == 0
 
-    new_id = misfiled.record(log_in(each("eve", "root")))
+    new_id = misfiled.restoring().record(log_in(each("eve", "root")))
     expect new_id != id and not tom.get("/visits/{new_id}").contains("approval")
     expect tom.get("/intersections/oak/findings").int_at("items.size") == 2
-    again = misfiled.send(tom)
-    expect again.status() == 200 and again.text_at("id") == new_id
+    for again in [misfiled.send(tom), misfiled.send(eve), misfiled.restoring().send(eve)] {
+      expect is_repeat_of(again, new_id)
+    }
   })
 }
 
@@ -249,7 +250,7 @@ test "an engineer who's demoted during an upload doesn't bring back a withdrawn 
     access = "/members/{add_member("bo", :engineer)}/access"
     (root, bo) = (log_in("root"), log_in("bo"))
     statuses = tasks.all(
-      () => Upload {}.send(bo.with_slow_body(10s)).status(),
+      () => Upload {}.restoring().send(bo.with_slow_body(10s)).status(),
       () => {
         wait(5s)
         root.put(access, `{"role":"technician","disabled":false}`).status()
@@ -425,7 +426,7 @@ test "a `now` doesn't undo a withdrawal, but repeats a visit that's brought back
     for again in [now, typed] { expect is_conflict(again.send(tom), "withdrawn") }
     expect is_in_doubt(now.send(eve), typed.happened_at)
 
-    back = typed.record(eve)
+    back = typed.restoring().record(eve)
     wait(1s)
     expect is_repeat_of(now.send(tom), back)
     expect is_in_doubt(now.send(eve), typed.happened_at)
@@ -504,5 +505,41 @@ test "an import that's run twice doesn't undo a withdrawal, whoever runs it" {
     }
 
     expect tom.get("/intersections/elm/visits").int_at("items.size") == 1
+  })
+}
+
+test "`restore` has to be yes, and from an engineer, whether or not its visit was withdrawn" {
+  with_city((eve, tom) => {
+    (misfiled, saved) = (in_march("elm 1 A/B"), in_march("elm 2 A/B"))
+    withdraw_visit(eve, misfiled.record(eve))
+    _ = saved.record(tom)
+    for upload in [misfiled, saved, in_march("elm 3 A/B"), just_now("elm C/D")] {
+      expect upload.restoring().send(tom).status() == 403
+      expect upload.restoring().restoring().send(eve).status() == 400
+      for answer in ["no", "", "YES", "yes ", "true"] {
+        for client in [eve, tom] {
+          reply = upload.restoring(answer).send(client)
+          expect reply.status() == 400 and reply.text_at("field") == "restore"
+        }
+      }
+    }
+
+    expect tom.get("/intersections/elm/visits").int_at("items.size") == 2
+  })
+}
+
+test "`restore=yes` changes no other answer" {
+  with_city((eve, _) => {
+    typed = in_march("oak 1 A/B").restoring()
+    id = typed.record(eve)
+    withdraw_visit(eve, id)
+    expect is_in_doubt(just_now("oak A/B").restoring().send(eve), time_of(eve, id))
+
+    _ = in_march("oak 1 A/C").record(eve)
+    expect is_conflict(typed.send(eve), "same_time")
+
+    now = just_now("elm A/B").restoring()
+    withdraw_visit(eve, now.record(eve))
+    expect is_conflict(now.send(eve), "withdrawn")
   })
 }

@@ -543,3 +543,26 @@ test "`restore=yes` changes no other answer" {
     expect is_conflict(now.send(eve), "withdrawn")
   })
 }
+
+test "a `now` is refused while the clock is behind a visit there, so no older file is offered" {
+  with_city((eve, tom) => {
+    first = record_now(tom, "oak A/B")
+    move_clock(-1h)
+    expect is_conflict(just_now("oak B/C").send(tom), "clock_behind")
+
+    power_loss()
+    start([])
+    expect is_conflict(just_now("oak B/C").send(tom), "clock_behind")
+    expect is_repeat_of(just_now("oak A/B").send(tom), first)
+    expect is_in_doubt(just_now("oak A/B").send(eve), time_of(tom, first))
+    _ = record_now(tom, "elm A/B")
+
+    wait(1h)
+    for id in [record_now(tom, "oak B/C"), first] {
+      expect eve.put("/visits/{id}/files/after/approval", "").status() == 200
+    }
+
+    expect tom.get("/findings").int_at("items.size") == 0
+    expect tom.get("/intersections/oak/replacement?model=m60").body == "C"
+  })
+}

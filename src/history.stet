@@ -154,6 +154,19 @@ pub fn record(
   // However a visit was first sent, sending it again with `now` never records another.
   claim if new.happened_at is none and has_same_files { identical(state.visits, old state.visits) }
 
+  // Whatever the clock reads, a new `now` comes after each visit there that was already over when
+  // it was uploaded.
+  claim every id: Text {
+    if succeeds
+        and new.happened_at is none
+        and not is_repeat
+        and (old state.visits).row(id) is some(other)
+        and is_there(other, intersection)
+        and other.happened_at <= other.uploaded.at {
+      state.visits.row(result) is some(saved) and leads_to(other, saved)
+    }
+  }
+
   // A withdrawn visit comes back only if an engineer asks for that.
   spec stays_withdrawn = was_withdrawn and (role is :technician or not new.restores)
   claim if stays_withdrawn { identical(state.visits, old state.visits) }

@@ -71,6 +71,8 @@ None.
   is no more than an hour past that. It then gets 200 with that visit, or with the one that was
   brought back at its time, or else 409 `withdrawn`. Any other gets 409 `same_files`, with the latest
   `happened_at` of those visits.
+- Failing those, a `now` upload gets 409 `clock_behind`, and saves nothing, if a visit there that
+  isn't withdrawn has both its `happened_at` and its `uploaded.at` later than the clock.
 - A visit needs both files, and neither may be empty, even if the controller was dead on arrival.
 - A visit may be any time in the past, but no more than five minutes ahead of the server's clock.
 - An upload's intersection and models have to be registered first. Their codes are 1 to 64 of a-z,

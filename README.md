@@ -74,6 +74,9 @@ Take a backup before an upgrade too, since an earlier release may refuse the dat
   `now` that's retried with a typed time is saved twice, unless that's the very time that it shows.
 - A different note makes a different visit, even if it differs by a space. So a withdrawn visit
   that's sent with another note is saved, and counts.
+- If the server's clock steps back, a `now` gets 409 `clock_behind` wherever a visit's `happened_at`
+  and `uploaded.at` are both later than the clock. That lasts until the clock catches up, or that
+  visit is withdrawn. Anywhere else, a `now` gets the clock's time, right or wrong.
 
 ## Routes
 An engineer may do all that a technician may, and an admin all that an engineer may.
@@ -192,6 +195,8 @@ new server and of each change to it, and aren't checked at run time or when data
 - A `now` saves nothing if any visit there has its note, models and files. It's then accepted just
   if the same account sent such a visit with `now` no more than an hour ago, and one that isn't
   withdrawn has that time. A new visit that's recorded with `now` is dated at its `uploaded.at`.
+- A `now` also saves nothing if a visit there was both dated and uploaded later than the clock. So a
+  new one comes after every visit there, but for those that are withdrawn or were dated ahead.
 - Replacing a model's regions leaves it with just the new ones.
 - Approving or revoking a file does so to that file and no other. It's refused only if there's no
   such visit, or it would approve a withdrawn one.

@@ -154,6 +154,13 @@ pub fn record(
   // However a visit was first sent, sending it again with `now` never records another.
   claim if new.happened_at is none and has_same_files { identical(state.visits, old state.visits) }
 
+  // Nor is a `now` recorded while the clock is behind a visit there.
+  spec is_behind = any id: Text {
+    (old state.visits).row(id) is some(other) and is_ahead_of(other, intersection, uploaded.at)
+  }
+
+  claim if new.happened_at is none and is_behind { identical(state.visits, old state.visits) }
+
   // Whatever the clock reads, a new `now` comes after each visit there that was already over when
   // it was uploaded.
   claim every id: Text {
@@ -183,7 +190,9 @@ pub fn record(
       and at <= uploaded.at + 5m
       and not is_forbidden
       and (is_repeat
-        or not (is_taken or stays_withdrawn or (new.happened_at is none and has_same_files))) {
+        or not (is_taken
+          or stays_withdrawn
+          or (new.happened_at is none and (has_same_files or is_behind)))) {
     succeeds
   }
 
@@ -212,7 +221,12 @@ pub fn record(
     has_typed_time: new.happened_at is not none,
   }
 
-  if new.happened_at is none and find_resent(state, visit) is some(id) { return id }
+  if new.happened_at is none {
+    if find_resent(state, visit) is some(id) { return id }
+    if is_clock_behind(state, intersection, uploaded.at) {
+      fail error.conflict("the server's clock is behind a visit there", code: "clock_behind")
+    }
+  }
 
   if state.visits.find(it => it.chain, (intersection, happened_at)) is some((id, recorded)) {
     if recorded.has_same_facts(visit) { return id }
@@ -307,6 +321,38 @@ fn with_same_files(state: State, visit: Visit) -> List<Visit> {
     .all_with_key(it => it.resend, visit.resend_key())
     .values()
     .filter(other => other.is_same_but_for_time(visit))
+}
+
+spec fn is_ahead_of(visit: Visit, intersection: Text, clock: Moment) -> Bool {
+  is_there(visit, intersection) and visit.happened_at > clock and visit.uploaded.at > clock
+}
+
+// A visit can be dated ahead, but its upload is ahead only if the clock has since stepped back.
+fn is_clock_behind(state: State, intersection: Text, clock: Moment) -> Bool {
+  claim result == any id: Text {
+    state.visits.row(id) is some(other) and is_ahead_of(other, intersection, clock)
+  }
+
+  later =
+    state.visits.all_by(it => it.chain).under(intersection).after((intersection, clock)).keys()
+  prove every id in later {
+    state.visits.row(id) is some(other) and is_there(other, intersection)
+  }
+
+  prove every id in later {
+    state.visits.row(id) is some(other)
+      and (other.intersection, other.happened_at) > (intersection, clock)
+  }
+
+  prove every id: Text {
+    if state.visits.row(id) is some(other)
+        and is_there(other, intersection)
+        and (other.intersection, other.happened_at) > (intersection, clock) {
+      later.has(id)
+    }
+  }
+
+  later.any(id => state.visits.get(id) is some(other) and other.uploaded.at > clock)
 }
 
 // A visit that's withdrawn twice keeps its first author.

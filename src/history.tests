@@ -59,3 +59,25 @@ test "an earlier release's visit said `now` if it's dated at its upload" {
   expect send(edit state, none, "A", at + 1s) == ids[0]
   expect send(edit state, none, "B", at + 1s) fails error.Error { code: "same_files", .. }
 }
+
+test "the clock is behind a visit only if that counts, and was both dated and uploaded later" {
+  var state = with_oak()
+  clock = Moment.epoch()
+  (happened_at, uploaded_at) = (clock + each(-1ms, 1ms), clock + each(-1ms, 0s, 1ms))
+  id = send(edit state, happened_at, "A", uploaded_at)
+  is_withdrawn = each(false, true)
+  if is_withdrawn {
+    withdraw(edit state, id, Author { id: "e", name: "eve", at: uploaded_at })
+  }
+
+  // This one was only dated ahead, so it neither stops the `now` nor hides the other.
+  _ = send(edit state, clock + 4m, "B", clock - 1s)
+  if happened_at > clock and uploaded_at > clock and not is_withdrawn {
+    expect send(edit state, none, "C", clock) fails error.Error { code: "clock_behind", .. }
+  } else {
+    expect send(edit state, none, "C", clock) == "v2"
+  }
+
+  // A typed time is taken either way.
+  _ = send(edit state, clock - 1s, "D", clock)
+}

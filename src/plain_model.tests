@@ -38,6 +38,7 @@ data City {
   withdrawn: List<Call> = [],
   // who sent each "now", and what they sent, but with the time that it was given
   dated_now: List<(Sender, Call)> = [],
+  uploaded_at: Map<Text, Text> = Map(),  // by visit
   ignored: Map<Text, List<Int>>,
   // the kinds whose files haven't been read since `ignored` changed
   unrefreshed: Set<Text> = Set(),
@@ -285,6 +286,12 @@ fn City.is_repeat(self, sent: Call, sender: Sender, call: Call) -> Bool {
   was == sent or (is_recent and Call { ..was, at: "now" } == sent)
 }
 
+fn City.is_ahead_of(self, place: Str, clock: Str) -> Bool {
+  @calls.any(call => {
+    call.place == place and call.at > clock and @uploaded_at.get(call.id) is some(at) and at > clock
+  })
+}
+
 fn upload(
   edit city: City,
   sent: Call,
@@ -310,6 +317,8 @@ fn upload(
   was_withdrawn = city.withdrawn.any(call => city.is_repeat(sent, sender, call))
   if restores and sender is :technician {
     expect reply.status() == 403
+  } else if sent.at != "now" and sent.at > time.format_ms(Clock.now() + 5m) {
+    expect reply.status() == 400 and reply.text_at("error") == "in_future"
   } else if city.calls.first_where(call => city.is_repeat(sent, sender, call)) is some(repeated) {
     expect reply.status() == 200 and reply.text_at("id") == repeated.id
   } else if city.calls.any(call => call.place == place and call.at == sent.at) {
@@ -318,8 +327,11 @@ fn upload(
     expect is_conflict(reply, "withdrawn")
   } else if same_files.max_by(call => call.at[..]) is some(latest) {
     expect is_conflict(reply, "same_files") and reply.text_at("message").contains(latest.at)
+  } else if sent.at == "now" and city.is_ahead_of(place, sent_at) {
+    expect is_conflict(reply, "clock_behind")
   } else {
     expect reply.status() == 201
+    city.uploaded_at[reply.text_at("id")] = reply.text_at("uploaded.at")
     at = if sent.at == "now" { reply.text_at("uploaded.at") } else { sent.at }
     if sent.at == "now" {
       expect sent_at <= at <= time.format_ms(Clock.now())
@@ -411,6 +423,7 @@ test "the server agrees with a plain model" (seed: u64) with scenarios {
     var rng = random.new(seed)
     var city = City { calls: [], ignored: Map.of_pairs([("asc3", [0, 1]), ("m60", [])]) }
     for _ in 0..8 {
+      if rng.below(6) == 0 { move_clock(-35m) }
       for _ in 0..3 { upload(edit city, any_call(edit rng), tom) }
       toggle_approval(edit city, edit rng, eve)
       close_or_reopen_some(edit city, edit rng, eve)

@@ -67,24 +67,42 @@ test "if two other intersections had the settings at one time, upload order does
   })
 }
 
+// Once this refresh has ended, the cause at oak is `older_settings`.
+fn start_long_refresh(engineer: TestClient) {
+  _ = visit_on(engineer, 1, "oak", "10aaa1", "11bbb2")
+  _ = visit_on(engineer, 2, "oak", "20aaa3", "21bbb4")
+
+  // These make the refresh take several steps.
+  for year in 1800..2020 {
+    happened_at = "{year}-01-01T12:00:00Z"
+    _ = Upload { intersection: "elm", happened_at }.record(engineer)
+  }
+
+  _ = engineer.put("/models/asc3", `{"ignored":[{"start":0,"end":2},{"start":5,"end":6}]}`)
+}
+
 test "a refresh that a full disk holds up ends once there's room" {
   with_city((eve, tom) => {
-    _ = visit_on(tom, 1, "oak", "10aaa1", "11bbb2")
-    _ = visit_on(tom, 2, "oak", "20aaa3", "21bbb4")
-
-    // These make the refresh take several steps.
-    for year in 1800..2020 {
-      happened_at = "{year}-01-01T12:00:00Z"
-      _ = Upload { intersection: "elm", happened_at }.record(tom)
-    }
-
-    _ = eve.put("/models/asc3", `{"ignored":[{"start":0,"end":2},{"start":5,"end":6}]}`)
+    start_long_refresh(eve)
     set_disk_fault(:full)
     wait(5m)
     expect cause_at_oak(tom) == "pending"
 
     set_disk_fault(:ok)
     expect becomes_true(2m, () => cause_at_oak(tom) == "older_settings")
+  })
+}
+
+test "a refresh doesn't wait for a clock that has stepped back, even after a restart" {
+  with_city((eve, tom) => {
+    start_long_refresh(eve)
+    scenarios.move_clock(-1h)
+    if each(false, true) {
+      kill()
+      start([])
+    }
+
+    expect becomes_true(2s, () => cause_at_oak(tom) == "older_settings")
   })
 }
 

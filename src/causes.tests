@@ -106,6 +106,22 @@ test "a refresh doesn't wait for a clock that has stepped back, even after a res
   })
 }
 
+test "however far the clock steps, and whichever way, a refresh ends as soon" {
+  set_time_limit(120s)
+  with_city((eve, _) => {
+    start_long_refresh(eve)
+    scenarios.move_clock(each(1m, 24h * 3_650) * each(-1, 1))
+    if each(false, true) {
+      kill()
+      scenarios.move_clock(each(0s, -24h))
+      start([])
+    }
+
+    tom = scene.log_in("tom")
+    expect becomes_true(2s, () => cause_at_oak(tom) == "older_settings")
+  })
+}
+
 // Uploads these visits in the order given, and in another run of the test, backwards.
 fn record_all(client: TestClient, visits: [Str]) {
   in_order = if each(false, true) { visits.reversed() } else { copy visits }

@@ -423,11 +423,11 @@ test "the server agrees with a plain model" (seed: u64) with scenarios {
     var rng = random.new(seed)
     var city = City { calls: [], ignored: Map.of_pairs([("asc3", [0, 1]), ("m60", [])]) }
     for _ in 0..8 {
-      if rng.below(6) == 0 { move_clock(-35m) }
       for _ in 0..3 { upload(edit city, any_call(edit rng), tom) }
       toggle_approval(edit city, edit rng, eve)
       close_or_reopen_some(edit city, edit rng, eve)
       if rng.below(2) == 0 { set_ignored(edit city, edit rng, eve) }
+      if rng.below(6) == 0 { move_clock(-35m) }
       if rng.below(4) == 0 {
         at = rng.below(city.calls.size)
         expect eve.post("/visits/{city.calls[at].id}/withdrawal", "").status() == 200

@@ -34,6 +34,7 @@ None.
 - Two files of different models are compared with the regions of the one that was found. A change of
   model isn't a finding by itself.
 - New regions apply to all past visits at once, so they can clear old findings or raise new ones.
+- A step of the server's clock doesn't keep a cause `pending` any longer, even across a restart.
 - An intersection's first visit has no finding, and nor does what a visit itself changed.
 - A finding stays, open or closed, while the visits and regions give rise to it.
 - A finding is closed just when its visit's latest entry is a closing, its `left` visit is the one it

@@ -227,7 +227,8 @@ that needs the damaged file with 500.
 - That the routes for findings and replacements answer a good request, and from the data that's
   saved now. On generated histories, their replies are compared with a plain model of the spec, in
   all but a closure's `by`, with and without filters, while causes are `pending` and after.
-- That a refresh ends, even after a crash or a full disk, so that a cause doesn't stay `pending`.
+- That a refresh ends, even after a crash, a full disk or a step of the clock, so that a cause
+  doesn't stay `pending`.
 - That a page of findings keeps to its limit on work, by stopping at the visit that uses it up. Also
   that working out a cause reads no files, even if thousands of visits found the same one. Where a
   visit finds another model than was left, that takes a saved fingerprint (src/swaps.stet). Older

@@ -102,7 +102,7 @@ pub spec fn has_fingerprint_found(state: State, id: Text, side: Side, finder: Vi
 
 // Returns every sighting of the settings that this visit found, or none if that isn't known yet.
 pub fn same_settings(state: State, visit: Visit) -> List<Sighting>? {
-  claim (result is none) == (state.models.row(visit.before.model)?.refresh_at is not none)
+  claim (result is none) == (state.models.row(visit.before.model)?.refresh_step is not none)
 
   // Each sighting is true.
   claim if result is some(all) {
@@ -119,7 +119,7 @@ pub fn same_settings(state: State, visit: Visit) -> List<Sighting>? {
     }
   }
 
-  if history.model_of(state, visit.before).refresh_at is not none { return none }
+  if history.model_of(state, visit.before).refresh_step is not none { return none }
 
   wanted = visit.before.settings()
   var same = List<Sighting>()

@@ -120,7 +120,7 @@ pub proof fn best_source_is_unique(state: State, one: Sighting, other: Sighting,
 }
 
 spec fn has_right_cause(state: State, found: Sighting, cause: Cause, matches: Sighting?) -> Bool {
-  if state.models.row(found.model)?.refresh_at is not none {
+  if state.models.row(found.model)?.refresh_step is not none {
     cause is :pending and matches is none
   } else if matches is some(blamed) {
     is_here = blamed.intersection == found.intersection
@@ -243,7 +243,7 @@ spec fn cause_of(state: State, found: Sighting) -> Cause {
   }
 
   seen_anywhere = any id: Text, side: Side { is_source(state, id, side, found) }
-  if state.models.row(found.model)?.refresh_at is not none {
+  if state.models.row(found.model)?.refresh_step is not none {
     :pending
   } else if seen_here {
     :older_settings

@@ -87,7 +87,7 @@ fn closure_of(state: State, earlier_id: Str, id: Str, model: Model, edit work: I
 // where it was found, so it explains nothing.
 fn was_out_of_place(state: State, seen: Sighting, model: Model, edit work: Int) -> Bool {
   proved require causes.shows(state, seen, seen.visit, seen.side)
-  proved require state.models.row(seen.model) == some(model) and model.refresh_at is none
+  proved require state.models.row(seen.model) == some(model) and model.refresh_step is none
   claim if is_sound(state) {
     result == (seen.side is :before and has_stray_change(state, seen.visit))
   }

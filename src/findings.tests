@@ -105,10 +105,7 @@ fn state_with_visits(found_and_left: [(Str, Str)], left_model: Code = "asc3") ->
 test "until fingerprints are refreshed, a finding's ranges are exact and its cause is pending" {
   // The first link matches only under the old region, and the second only under the new one.
   var state = state_with_visits([("0a", "1a"), ("2a", "3a"), ("3b", "4b")])
-  _ = state.models.update(
-    "asc3",
-    model => model.set_ignored([Region { start: 1, end: 2 }], Moment.epoch()),
-  )
+  _ = state.models.update("asc3", model => model.set_ignored([Region { start: 1, end: 2 }]))
 
   items = page(state, none, Wanted {}, work_per_page).items
   expect items.map(item => (item.found.visit, item.cause)) == [("v1", :pending)]
@@ -129,7 +126,7 @@ test "a page that runs out of work ends early, and the next goes on from there" 
 
 fn ignore_counters(edit state: State, count: Size) {
   regions = List.filled_by(count, i => Region { start: 2 * i + 2, end: 2 * i + 3 })
-  _ = state.models.update("asc3", model => model.set_ignored(regions, Moment.epoch()))
+  _ = state.models.update("asc3", model => model.set_ignored(regions))
 }
 
 test "a page ends early if each of its visits has thousands of regions to sort" {

@@ -28,7 +28,7 @@ fn save(engineer: Engineer, request: Request, model: Str, new: NewModel) -> Resp
   code = parse_code("model", model)
   database.write(request, engineer.caller, (state, tx) => {
     roles.check_engineer(tx)
-    existed = state.models.update(code, row => row.set_ignored(new.ignored, tx.now))
+    existed = state.models.update(code, row => row.set_ignored(new.ignored))
     if not existed { state.models.insert(code, Model { ignored: new.ignored }) }
     status: u16 = if existed { 200 } else { 201 }
     http.json_of(status, ModelView { code, ignored: new.ignored })

@@ -516,7 +516,7 @@ test "findings agree with the model while their causes are pending, and after" (
       0 | 1 => {
         ignored = any_bytes_to_ignore(edit rng)
         regions = ignored.map(at => Region { start: at, end: at + 1 })
-        _ = state.models.update(kind, model => model.set_ignored(regions, Clock.now()))
+        _ = state.models.update(kind, model => model.set_ignored(regions))
         if city.ignored.put(kind, ignored) != some(ignored) { city.unrefreshed.add(kind) }
       }
       2 | 3 => {

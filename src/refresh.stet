@@ -40,7 +40,7 @@ fn stale_visits(state: State, code: Text, version: Int) -> List<Text> {
 
 fn step(edit state: State, edit _tx: Tx, code: Str) {
   var model = state.models.get(code) else panic("a row that's due is there")
-  due = model.refresh_at else panic("a row that's due has a time")
+  steps_taken = model.refresh_step else panic("a row that's due is being refreshed")
   var bytes_read = 0
   for id in stale_visits(state, code, model.version) {
     if bytes_read >= bytes_per_step { break }
@@ -60,6 +60,6 @@ fn step(edit state: State, edit _tx: Tx, code: Str) {
   }
 
   is_done = stale_visits(state, code, model.version).is_empty()
-  model.refresh_at = if is_done { none } else { due + 1ms }
+  model.refresh_step = if is_done { none } else { steps_taken + 1 }
   state.models.put(code, model)
 }

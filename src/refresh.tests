@@ -29,13 +29,13 @@ fn distinct_digests(state: State, side: Side) -> Int {
 }
 
 fn ignore(edit state: State, regions: [Region]) {
-  _ = state.models.update("asc3", model => model.set_ignored(regions, Moment.epoch()))
+  _ = state.models.update("asc3", model => model.set_ignored(regions))
 }
 
 // Returns how many steps it took.
 pub fn finish(edit state: State, code: Str = "asc3") -> Int {
   var steps = 0, tx = saved_state.fake_tx("", Moment.epoch())
-  while state.models.get(code)?.refresh_at is not none {
+  while state.models.get(code)?.refresh_step is not none {
     step(edit state, edit tx, code)
     steps += 1
   }

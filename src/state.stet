@@ -25,17 +25,29 @@ pub data Intersection { name: Name }
 // finds files with the same settings, without reading any.
 pub data Fingerprint { version: Int, digest: [u8; 32] }
 
-// `refresh_at` is set for as long as any file may have an older version's fingerprint.
-pub data Model { ignored: List<Region>, version: Int = 0, refresh_at: Moment? = none }
+// `refresh_step` is set for as long as any file may have an older version's fingerprint. It counts
+// the steps that the refresh has taken.
+pub data Model { ignored: List<Region>, version: Int = 0, refresh_step: Int? = none }
 
-pub fn Model.set_ignored(edit self, regions: [Region], now: Moment) {
+pub Model is store.Row {
+  version = 2
+  fn upgrade(take old: ModelV1) -> Model {
+    Model { ignored: old.ignored, version: old.version, refresh_step: old.refresh_at.map(_ => 0) }
+  }
+}
+
+// This is how earlier releases saved a model.
+data ModelV1 { ignored: List<Region>, version: Int = 0, refresh_at: Moment? = none }
+pub ModelV1 is store.Row
+
+pub fn Model.set_ignored(edit self, regions: [Region]) {
   claim @ignored == regions
 
   if @ignored == regions { return }
 
   @ignored = regions
   @version += 1
-  @refresh_at = now
+  @refresh_step = 0
 }
 
 pub fn Model.fingerprint(self, content: [u8]) -> Fingerprint {
@@ -45,7 +57,10 @@ pub fn Model.fingerprint(self, content: [u8]) -> Fingerprint {
 pub data ModelIndexes { refresh: store.Due }
 
 pub ModelIndexes is store.Indexes<Text, Model> {
-  fn add_keys(edit self, _code: Text, model: Model) { @refresh.add(model.refresh_at) }
+  // Each step needs a time of its own. These are long past, so that none waits for the clock.
+  fn add_keys(edit self, _code: Text, model: Model) {
+    @refresh.add(model.refresh_step.map(step => Moment.epoch() + 1ms * step))
+  }
 }
 
 // Who did something, and when by the server's clock.
@@ -229,7 +244,7 @@ pub State is saved_state.Stored {
     fingerprints_expire = models.all_changes(before.models, (_, was, now) => {
       (some(earlier), some(model)) = (was, now) else return true
       model.ignored == earlier.ignored
-        or (model.version > earlier.version and model.refresh_at is not none)
+        or (model.version > earlier.version and model.refresh_step is not none)
     })
 
     kept_expiry = tx.keeps_rule("new regions call for new fingerprints", fingerprints_expire)

@@ -40,7 +40,7 @@ test "only an engineer saves an intersection, and nobody removes one" {
 
 test "only an engineer says what's ignored, and nobody removes a model" {
   var model = Model { ignored: [] }
-  model.set_ignored([Region { start: 0, end: 4 }], Moment.epoch())
+  model.set_ignored([Region { start: 0, end: 4 }])
   expect is_allowed(:engineer, state => state.models.put("asc3", model))
   expect not is_allowed(:technician, state => state.models.put("asc3", model))
   expect not is_allowed(:admin, state => state.models.remove("asc3"))
@@ -48,7 +48,7 @@ test "only an engineer says what's ignored, and nobody removes a model" {
 
 test "new regions call for new fingerprints" {
   model = Model { ignored: [Region { start: 0, end: 4 }] }
-  for forgetful in [Model { ..model, version: 1 }, Model { ..model, refresh_at: Moment.epoch() }] {
+  for forgetful in [Model { ..model, version: 1 }, Model { ..model, refresh_step: 0 }] {
     expect not is_allowed(:engineer, state => state.models.put("asc3", forgetful))
   }
 }
@@ -121,4 +121,12 @@ test "an entry is never rewritten or removed" {
   later = Entry { closing: none, by: Author { ..tom(), at: Moment.epoch() + 1s } }
   expect not is_allowed(:admin, state => state.entries.put(("v1", 1), later))
   expect not is_allowed(:admin, state => state.entries.remove(("v1", 1)))
+}
+
+test "an earlier release's refresh goes on at once, whatever time it was waiting for" {
+  refresh_at: Moment? = each(none, some(Clock.now() + 1h))
+  ignored: List<Region> = [Region { start: 0, end: 4 }]
+  refresh_step: Int? = if refresh_at is none { none } else { 0 }
+  expect Model.upgrade(ModelV1 { ignored, version: 3, refresh_at })
+    == Model { ignored, version: 3, refresh_step }
 }

@@ -97,13 +97,13 @@ pub spec fn has_true_coverage(state: State) -> Bool {
   }
 }
 
-// Once a model's `refresh_at` is cleared, only a withdrawn visit has an older fingerprint.
+// Once a model's `refresh_step` is cleared, only a withdrawn visit has an older fingerprint.
 pub spec fn has_refreshed_fingerprints(state: State) -> Bool {
   every id: Text, side: Side {
     if state.visits.row(id) is some(visit)
         and visit.withdrawn is none
         and state.models.row(file_of(visit, side).model) is some(model)
-        and model.refresh_at is none {
+        and model.refresh_step is none {
       file_of(visit, side).fingerprint.version >= model.version
     }
   }

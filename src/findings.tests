@@ -220,6 +220,74 @@ test "a list ends at `since`, without going through the visits before that" {
   expect listed.items.size == 1 and listed.next is none
 }
 
+// The intersections are visited in turn, a minute apart. `is_factory` says whether the nth visit
+// found the factory's file, and whether it left that. Any other file is the intersection's own.
+fn large_city(places: Int, visits: Int, is_factory: fn(Int) -> (Bool, Bool)) -> State {
+  var state = State {}
+  state.models.put("m60", Model { ignored: [] })
+  for k in 0..places {
+    state.intersections.put("i{k}", Intersection { name: "A street" })
+  }
+
+  for n in 0..visits {
+    (k, at, (found, left)) = (n % places, Moment.epoch() + 1m * n, is_factory(n))
+    factory = NewFile { model: "m60", content: concat(["factory"]) }
+    own = NewFile { model: "m60", content: concat(["own{k}"]) }
+    new = NewVisit {
+      happened_at: at,
+      note: "",
+      before: if found { factory } else { own },
+      after: if left { factory } else { own },
+    }
+
+    tom = Author { id: "t", name: "tom", at }
+    _ = history.record(edit state, "v{n}", "i{k}", new, tom, :technician)
+  }
+
+  state
+}
+
+// Follows the city's list to its end, and expects no page to run out of work.
+fn list_in_full_pages(state: State, filter: Filter = Filter {}) -> List<Finding> {
+  var listed = List<Finding>(), from = ""
+  loop {
+    current = page(state, none, Wanted { from, limit: 200 }, work_per_page, filter)
+    listed.extend(current.items)
+    from = current.next else return listed
+    expect current.items.size == 200
+  }
+}
+
+fn Finding.blames_before(self, id: Str) -> Bool {
+  @matches is some(seen) and seen.visit == id and seen.side is :before
+}
+
+fn Finding.blames_first_visit(self) -> Bool {
+  @cause is :older_settings and @blames_before("v{@found.intersection[1..]}")
+}
+
+test "pages are full when every tenth visit in a city found the factory's file" {
+  set_time_limit(120s)
+  listed = list_in_full_pages(large_city(2_001, 50_000, n => (n % 10 == 0, false)))
+  expect listed.size == 4_799 and listed.count(it => it.blames_first_visit()) == 402
+  expect listed.count(it => it.cause is :other_intersection and it.blames_before("v2000")) == 4_397
+}
+
+test "pages are full when every visit found the factory's file, and most left it too" {
+  set_time_limit(120s)
+  state = large_city(500, 20_000, n => (true, n / 500 % 10 != 0))
+  listed = list_in_full_pages(state)
+  expect listed.size == 2_000
+  expect listed.all(it => it.cause is :older_settings and it.blames_before(it.left.visit))
+  expect list_in_full_pages(state, Filter { cause: :other_intersection }).is_empty()
+}
+
+test "pages are full when every visit found the factory's file, and none left it" {
+  set_time_limit(120s)
+  listed = list_in_full_pages(large_city(500, 20_000, _ => (true, false)))
+  expect listed.size == 19_500 and listed.all(it => it.blames_first_visit())
+}
+
 // This is for the plain model, which reads what a client would.
 pub fn page_as_json(
   state: State,

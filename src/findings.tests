@@ -299,3 +299,13 @@ pub fn page_as_json(
 ) -> Text {
   json.encode(page(state, place, Wanted { from, limit }, max_work, filter))
 }
+
+// So is this. Whatever the history, a cause takes one sighting, its visit and that visit's entry.
+pub fn expect_quick_causes(state: State) {
+  for (id, visit) in state.visits.all_by(it => it.chain).to_list() {
+    var work = 0
+    model = history.model_of(state, visit.before)
+    _ = explain(state, Sighting.of(id, visit, :before), visit, model, edit work)
+    expect work <= 3 * work_per_visit
+  }
+}

@@ -542,6 +542,8 @@ test "findings agree with the model while their causes are pending, and after" (
     expect all_pages(from => findings.page_as_json(state, place, from, limit, max_work, filter))
       == sieve.sift(listed)
 
+    findings.expect_quick_causes(state)
+
     // Each swap has its fingerprint and each closing its coverage, though no answer needs them.
     if city.unrefreshed.is_empty() {
       expect swaps.are_all_saved(state) and coverage.is_all_saved(state)

@@ -55,7 +55,7 @@ None.
   nothing.
 - The city's findings with the same time are listed by intersection, from z to a.
 - A page of findings keeps to its limit on work, even when thousands of visits found the same file,
-  and however many findings are closed or filtered out.
+  and however many findings are closed or filtered out. A cause takes no more work for that.
 - A filter that's empty or given twice gets 400. `cause=pending` lists just the pending findings.
 - A list of findings refuses a `from` that isn't a cursor. Other lists don't, and may start again.
 - Two visits to one intersection can't have the same time. An identical upload gets 200 and the

@@ -6,6 +6,7 @@ import ./finding_keys { key_of }
 import ./findings
 import ./history
 import ./state { Author, Closing, Coverage, Decision, Entry, State, Verdict }
+import ./strays
 import ./validity { content_of }
 
 pub type Action = closed | reopened
@@ -124,6 +125,7 @@ pub fn close(edit state: State, id: Str, decision: Decision, by: Author) -> Entr
   entry = Entry { closing: Closing { decision, left, ignored: Frozen.of(model.ignored) }, by }
   number = add(edit state, id, entry)
   state.coverage.put((id, number), Coverage { version: model.version, is_whole: true })
+  strays.update(edit state, id)
   entry
 }
 
@@ -148,5 +150,6 @@ pub fn reopen(edit state: State, id: Str, by: Author) -> Entry? {
 
   entry = Entry { closing: none, by }
   _ = add(edit state, id, entry)
+  strays.update(edit state, id)
   entry
 }

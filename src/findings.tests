@@ -166,8 +166,9 @@ test "a page keeps to its work when thousands of visits found one file, whatever
   var work = 0
   latest = finding_at(state, "v1999", history.visit(state, "v1999"), Filter {}, edit work)
   expect latest?.matches?.visit == some("v0")
-  expect 3_990 * work_per_visit < work < work_per_page / 4
-  expect page(state, none, Wanted {}, work_per_page).items.size == work_per_page.ceil_div(work)
+  expect 20_000 < work < 20_000 + 5 * work_per_visit
+  expect page(state, none, Wanted { limit: 200 }, work_per_page).items.size == 200
+  expect page(state, none, Wanted {}, 10 * work).items.size == 10
 }
 
 // Closes the finding of each visit but the first, if all have just this range.
@@ -194,7 +195,7 @@ test "a cause reads no files when thousands of closings are unintended, or no lo
   var work = 0
   latest = finding_at(state, "v1999", history.visit(state, "v1999"), Filter {}, edit work)
   expect latest?.matches?.visit == some("v0")
-  expect 5_990 * work_per_visit < work < work_per_page / 4
+  expect 20_000 < work < 20_000 + 5 * work_per_visit
 }
 
 test "a page keeps to its work however many findings are filtered out" {

@@ -4,6 +4,7 @@ import error
 import sha256
 import ./roles { Role }
 import ./state { Author, Code, Model, Note, SettingsFile, Side, State, Visit }
+import ./strays
 import ./swaps
 import ./validity
 
@@ -242,6 +243,8 @@ pub fn record(
   state.contents.insert((new_id, Side.after.name), new.after.content)
   _ = swaps.save_before(edit state, visit)
   swaps.save_after(edit state, visit)
+  strays.update(edit state, new_id)
+  strays.update_after(edit state, visit)
   new_id
 }
 
@@ -361,6 +364,7 @@ pub fn withdraw(edit state: State, id: Str, author: Author) {
   if row.withdrawn is none { row.withdrawn = author }
   state.visits.put(id, row)
   swaps.save_after(edit state, row)
+  strays.update_after(edit state, row)
 }
 
 fn describe(state: State, file: NewFile) -> SettingsFile {
@@ -416,6 +420,12 @@ pub fn previous(state: State, later: Visit) -> (Text, Visit)? {
   id = try last_before(state, later.intersection, later.happened_at).first()
   earlier = state.visits.get(id) else panic("an index has only saved rows")
   if earlier.intersection == later.intersection { (id, earlier) } else { none }
+}
+
+// Returns the visit that's compared with this one, or would be if this one weren't withdrawn.
+pub fn next(state: State, earlier: Visit) -> (Text, Visit)? {
+  there = state.visits.all_by(it => it.chain).under(earlier.intersection)
+  there.after((earlier.intersection, earlier.happened_at)).limit(1).to_list().first()
 }
 
 spec fn is_before(visit: Visit, intersection: Text, at: Moment) -> Bool {

@@ -19,6 +19,7 @@ import ./refresh
 import ./replacements
 import ./roles { Role }
 import ./state { database }
+import ./strays
 import ./swaps
 import ./visits
 
@@ -60,6 +61,7 @@ fn main() {
   with saved_state.Store = saved_state_disk.open(database) {
     members.add_admin_from_env("ADMIN_NAME", "ADMIN_PASSWORD", database, role: Int(Role.admin))
     swaps.save_missing()
+    strays.save_missing()
     cores.each(config.core_count(port), _ => {
       http.serve(
         host,

@@ -14,6 +14,7 @@ import ./history { NewFile, NewVisit }
 import ./refresh
 import ./scene { Upload, is_conflict, send_closing, with_city }
 import ./state { Author, Decision, Intersection, Model, State, Verdict }
+import ./strays
 import ./swaps
 
 const places: List<Text> = ["ash", "elm", "oak"]
@@ -544,14 +545,17 @@ test "findings agree with the model while their causes are pending, and after" (
 
     findings.expect_quick_causes(state)
 
-    // Each swap has its fingerprint and each closing its coverage, though no answer needs them.
+    // Each swap has its fingerprint, each closing its coverage and each stray its mark, though no
+    // answer needs them.
     if city.unrefreshed.is_empty() {
       expect swaps.are_all_saved(state) and coverage.is_all_saved(state)
+      expect strays.are_all_marked(state)
     }
 
     var without = copy state
     without.swaps.clear()
     without.coverage.clear()
+    _ = strays.forget(edit without)
     expect all_pages(from => findings.page_as_json(without, place, from, limit, max_work)) == listed
 
     for (id, closure) in decide_some(edit city, edit rng, listed) { enter(edit state, id, closure) }

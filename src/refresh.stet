@@ -6,6 +6,7 @@ import server/saved_state { Tx }
 import ./coverage
 import ./history
 import ./state { database, Side, State }
+import ./strays
 import ./swaps
 import ./validity
 
@@ -57,6 +58,8 @@ fn step(edit state: State, edit _tx: Tx, code: Str) {
     state.visits.put(id, visit)
     bytes_read += swaps.save_before(edit state, visit)
     bytes_read += coverage.refresh(edit state, id, visit)
+    strays.update(edit state, id)
+    strays.update_after(edit state, visit)
   }
 
   is_done = stale_visits(state, code, model.version).is_empty()

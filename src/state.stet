@@ -102,9 +102,14 @@ pub data Visit {
 
   // Earlier releases didn't save this, so ask `said_now`.
   has_typed_time: Bool = false,
+
+  // Set if `before` is known to be a stray, at this version of its model (src/strays.stet).
+  stray_version: Int? = none,
 }
 
 pub fn Visit.said_now(self) -> Bool { not @has_typed_time and @happened_at == @uploaded.at }
+
+pub fn Visit.is_marked_stray(self) -> Bool { @stray_version == some(@before.fingerprint.version) }
 
 pub fn Visit.file(self, side: Side) -> edit SettingsFile {
   match side {
@@ -140,9 +145,13 @@ pub data VisitIndexes {
   chain: store.Index<(Text, Moment)>,  // each intersection's visits, in the order they happened
   timeline: store.Index<(Moment, Text)>,  // the whole city's
   version: store.Index<(Text, Int)>,  // by each file's model, and its fingerprint's version
-  settings: store.Index<(Text, [u8; 32])>,  // by each file's `settings`
   approved: store.Index<(Text, Text)>,  // by intersection, and each approved file's model
   resend: store.Index<(Text, Text, Text, Text)>,  // by `resend_key`
+
+  // Each file that isn't marked as a stray, by its `settings`, and then in the order that they were
+  // seen: at each intersection, and in the whole city. The Int is the file's side.
+  seen_at: store.Index<(Text, [u8; 32], Text, Moment, Int)>,
+  seen_in_city: store.Index<(Text, [u8; 32], Moment, Int, Text)>,
 }
 
 pub VisitIndexes is store.Indexes<Text, Visit> {
@@ -155,11 +164,17 @@ pub VisitIndexes is store.Indexes<Text, Visit> {
     @timeline.add((visit.happened_at, visit.intersection))
     @version.add((visit.before.model, visit.before.fingerprint.version))
     @version.add((visit.after.model, visit.after.fingerprint.version))
-    @settings.add(visit.before.settings())
-    @settings.add(visit.after.settings())
+    if not visit.is_marked_stray() { @add_sighting(visit, :before) }
+    @add_sighting(visit, :after)
     if visit.before.approval is not none { @approved.add((visit.intersection, visit.before.model)) }
     if visit.after.approval is not none { @approved.add((visit.intersection, visit.after.model)) }
   }
+}
+
+fn VisitIndexes.add_sighting(edit self, visit: Visit, side: Side) {
+  (model, digest) = visit.file(side).settings()
+  @seen_at.add((model, digest, visit.intersection, visit.happened_at, Int(side)))
+  @seen_in_city.add((model, digest, visit.happened_at, Int(side), visit.intersection))
 }
 
 pub type Verdict = intended | unintended

@@ -32,9 +32,7 @@ pub fn save_before(edit state: State, visit: Visit) -> Size {
 
 // When a visit is recorded or withdrawn, the next one there is compared with another file.
 pub fn save_after(edit state: State, visit: Visit) {
-  there = state.visits.all_by(it => it.chain).under(visit.intersection)
-  next = there.after((visit.intersection, visit.happened_at)).limit(1).values()
-  if next.first() is some(later) { _ = save_before(edit state, later) }
+  if history.next(state, visit) is some((_, later)) { _ = save_before(edit state, later) }
 }
 
 // Returns the ids of the visits that found a swap which has no fingerprint.

@@ -1,7 +1,8 @@
 // Works out where the settings that a technician unexpectedly found came from.
 import json { Json }
-import ./history
-import ./state { Side, State, Visit }
+import ./bounds { Bounds }
+import ./history { Extent }
+import ./state { Scope, Side, State, Visit }
 import ./validity { file_of }
 
 // Says where and when a file was seen.
@@ -44,10 +45,54 @@ pub Cause is Json
 
 pub data Explanation { cause: Cause, matches: Sighting? = none }
 
-// Orders sightings by time. Ties go to what was left, and then by intersection.
-pub type Rank = (Moment, Int, Text)
+spec fn is_later(seen: Sighting, other: Sighting) -> Bool {
+  (seen.happened_at, seen.side is :after, seen.intersection)
+    > (other.happened_at, other.side is :after, other.intersection)
+}
 
-pub fn Sighting.rank(self) -> Rank { (@happened_at, Int(@side), @intersection) }
+// `same` has the sightings of the settings that were found, in any order.
+pub fn classify(found: Sighting, same: [Sighting]) -> Explanation {
+  // The intersection's own past comes first, and what happened later explains nothing.
+  spec seen_here = any seen in same {
+    seen.happened_at < found.happened_at and seen.intersection == found.intersection
+  }
+
+  spec seen_anywhere = any seen in same { seen.happened_at < found.happened_at }
+  claim (result.cause is :older_settings) == seen_here
+  claim (result.cause is :other_intersection) == (seen_anywhere and not seen_here)
+  claim (result.cause is :unknown_change) == not seen_anywhere
+
+  // The file that's blamed really was seen earlier, at the place that the cause says.
+  claim (result.matches is not none) == seen_anywhere
+  claim if result.matches is some(blamed) {
+    same.has(blamed)
+      and blamed.happened_at < found.happened_at
+      and (blamed.intersection == found.intersection) == (result.cause is :older_settings)
+  }
+
+  // It's the latest of those. Ties go to what was left, and then by intersection.
+  claim if result.matches is some(blamed) {
+    every seen in same {
+      if seen.happened_at < found.happened_at
+          and (seen.intersection == found.intersection) == seen_here {
+        not is_later(seen, blamed)
+      }
+    }
+  }
+
+  earlier = same.filter(seen => seen.happened_at < found.happened_at)
+  if latest(earlier.filter(seen => seen.intersection == found.intersection)) is some(seen) {
+    Explanation { cause: :older_settings, matches: seen }
+  } else if latest(earlier) is some(seen) {
+    Explanation { cause: :other_intersection, matches: seen }
+  } else {
+    Explanation { cause: :unknown_change }
+  }
+}
+
+fn latest(sightings: [Sighting]) -> Sighting? {
+  sightings.max_by(seen => (seen.happened_at, seen.side is :after, seen.intersection[..]))
+}
 
 pub spec fn has_fingerprint_found(state: State, id: Text, side: Side, finder: Visit) -> Bool {
   state.visits.row(id) is some(visit)
@@ -56,35 +101,110 @@ pub spec fn has_fingerprint_found(state: State, id: Text, side: Side, finder: Vi
     and file_of(visit, side).fingerprint.digest == finder.before.fingerprint.digest
 }
 
-pub type Scope = same_intersection | city
+spec fn is_indexed(visit: Visit, side: Side) -> Bool {
+  visit.withdrawn is none and (side is :after or not visit.is_marked_stray())
+}
 
-// Returns the last sighting before `end` of the settings that this visit found. It leaves out the
-// files that are marked as strays.
-pub fn last_seen(state: State, finder: Visit, scope: Scope, end: Rank) -> Sighting? {
-  (model, digest) = finder.before.settings()
-  ids = match scope {
-    :same_intersection => state.visits
-      .all_by(it => it.seen_at)
-      .under((model, digest, finder.intersection))
-      .before((model, digest, finder.intersection, end.0, end.1))
-      .reversed()
-      .limit(1)
-      .keys()
-    :city => state.visits
-      .all_by(it => it.seen_in_city)
-      .under((model, digest))
-      .before((model, digest, end.0, end.1, end.2))
-      .reversed()
-      .limit(1)
-      .keys()
+spec fn is_in_range(visit: Visit, side: Side, scope: Scope, range: Bounds) -> Bool {
+  is_indexed(visit, side) and range.has(visit.sighting_key(side, scope))
+}
+
+// Returns the ids of the visits whose keys for this side and scope are in the range, or of the
+// last.
+fn look_up(state: State, side: Side, scope: Scope, range: Bounds, extent: Extent) -> List<Text> {
+  claim every id in result {
+    state.visits.row(id) is some(visit) and is_in_range(visit, side, scope, range)
   }
 
-  id = try ids.first()
-  visit = state.visits.get(id) else panic("an index has only saved rows")
-  left = Sighting.of(id, visit, :after)
-  if visit.after.settings() == (model, digest) and left.rank() < end {
-    left
-  } else {
-    Sighting.of(id, visit, :before)
+  claim every id: Text {
+    if state.visits.row(id) is some(other) and is_in_range(other, side, scope, range) {
+      result.has(id)
+        or (extent is :nearest
+          and result.size == 1
+          and state.visits.row(result[0]) is some(last)
+          and other.sighting_key(side, scope) <= last.sighting_key(side, scope))
+    }
   }
+
+  index = match (side, scope) {
+    (:after, :here) => state.visits.all_by(it => it.left_here)
+    (:after, :city) => state.visits.all_by(it => it.left_in_city)
+    (:before, :here) => state.visits.all_by(it => it.found_here)
+    (:before, :city) => state.visits.all_by(it => it.found_in_city)
+  }
+
+  walk = index.under(range.group).before(range.end)
+  prove every id: Text {
+    if state.visits.row(id) is some(other) and is_in_range(other, side, scope, range) {
+      walk.plan.rows.has(id)
+    }
+  }
+
+  if extent is :nearest { walk.reversed().limit(1).keys() } else { walk.keys() }
+}
+
+// Says that this is an earlier file with the fingerprint that `finder` found, and isn't marked.
+pub spec fn is_candidate(state: State, id: Text, side: Side, finder: Visit, scope: Scope) -> Bool {
+  has_fingerprint_found(state, id, side, finder)
+    and state.visits.row(id) is some(visit)
+    and is_indexed(visit, side)
+    and visit.happened_at < finder.happened_at
+    and (scope is :city or visit.intersection == finder.intersection)
+}
+
+// Says that the sighting is of this file, or stands in for it as a later one.
+pub spec fn stands_for(state: State, seen: Sighting, id: Text, side: Side, extent: Extent) -> Bool {
+  seen.side == side
+    and state.visits.row(id) is some(visit)
+    and (seen.visit == id
+      or (extent is :nearest
+        and (visit.happened_at, visit.intersection) <= (seen.happened_at, seen.intersection)))
+}
+
+fn sightings(
+  state: State,
+  finder: Visit,
+  side: Side,
+  scope: Scope,
+  extent: Extent,
+) -> List<Sighting> {
+  claim every seen in result {
+    shows(state, seen, seen.visit, side) and is_candidate(state, seen.visit, side, finder, scope)
+  }
+
+  claim every id: Text {
+    if is_candidate(state, id, side, finder, scope) {
+      any seen in result { stands_for(state, seen, id, side, extent) }
+    }
+  }
+
+  range = Bounds.before(finder.sighting_key(:before, scope))
+  look_up(state, side, scope, range, extent).map(id => {
+    Sighting.of(id, state.visits.get(id) else panic("an index has only saved rows"), side)
+  })
+}
+
+// Returns earlier sightings of the settings that this visit found, but for those that are marked as
+// strays. `:nearest` gives just the latest of each side, both here and in the city.
+pub fn same_settings(state: State, visit: Visit, extent: Extent) -> List<Sighting> {
+  // Each sighting is true.
+  claim every seen in result {
+    shows(state, seen, seen.visit, seen.side)
+      and is_candidate(state, seen.visit, seen.side, visit, :city)
+  }
+
+  // None is missed.
+  claim every id: Text, side: Side, scope: Scope {
+    if is_candidate(state, id, side, visit, scope) {
+      any seen in result {
+        stands_for(state, seen, id, side, extent)
+          and (scope is :city or seen.intersection == visit.intersection)
+      }
+    }
+  }
+
+  sightings(state, visit, :after, :here, extent)
+    + sightings(state, visit, :before, :here, extent)
+    + sightings(state, visit, :after, :city, extent)
+    + sightings(state, visit, :before, :city, extent)
 }

@@ -99,7 +99,15 @@ pub fn close(edit state: State, id: Str, decision: Decision, by: Author) -> Entr
   claim if fails or is_repeat { identical(state, old state) }
 
   // It leaves alone all that ranges and replacements are worked out from.
-  claim identical(state, State { ..old state, entries: state.entries, coverage: state.coverage })
+  claim identical(state, State {
+    ..old state,
+    entries: state.entries,
+    coverage: state.coverage,
+    visits: state.visits,
+  })
+
+  claim every other: Text { strays.is_only_marked(old state, state, other) }
+  claim if validity.is_valid(old state) { validity.is_valid(state) }
 
   visit = history.visit(state, id)
   no_finding = error.conflict("the visit has no finding", code: "no_finding")
@@ -125,6 +133,8 @@ pub fn close(edit state: State, id: Str, decision: Decision, by: Author) -> Entr
   entry = Entry { closing: Closing { decision, left, ignored: Frozen.of(model.ignored) }, by }
   number = add(edit state, id, entry)
   state.coverage.put((id, number), Coverage { version: model.version, is_whole: true })
+  prove if validity.is_valid(old state) { validity.is_valid_but_for_marks(state) }
+  proof strays.strays_stay(old state, state)
   strays.update(edit state, id)
   entry
 }
@@ -142,7 +152,9 @@ pub fn reopen(edit state: State, id: Str, by: Author) -> Entry? {
     identical(state, old state)
   }
 
-  claim identical(state, State { ..old state, entries: state.entries })
+  claim identical(state, State { ..old state, entries: state.entries, visits: state.visits })
+  claim every other: Text { strays.is_only_marked(old state, state, other) }
+  claim if validity.is_valid(old state) { validity.is_valid(state) }
 
   _ = history.visit(state, id)
   (_, last) = try latest(state, id)
@@ -150,6 +162,8 @@ pub fn reopen(edit state: State, id: Str, by: Author) -> Entry? {
 
   entry = Entry { closing: none, by }
   _ = add(edit state, id, entry)
+  prove if validity.is_valid(old state) { validity.is_valid_but_for_marks(state) }
+  proof strays.strays_stay(old state, state)
   strays.update(edit state, id)
   entry
 }

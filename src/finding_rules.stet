@@ -31,13 +31,16 @@ pub spec fn has_change(state: State, id: Text) -> Bool {
 
 // So the two files' digests, under the found one's regions, say whether a visit has a finding.
 proof fn digests_tell_change(state: State, earlier_id: Text, id: Text) {
-  require is_sound(state) and comes_just_before(state, earlier_id, id)
+  require comes_just_before(state, earlier_id, id)
   claim if state.visits.row(id) is some(visit)
       and state.models.row(visit.before.model) is some(model)
       and content_of(state, earlier_id, :after) is some(left)
       and content_of(state, id, :before) is some(found) {
-    has_change(state, id)
-      == (compare.digest(left, model.ignored) != compare.digest(found, model.ignored))
+    if compare.digest(left, model.ignored) != compare.digest(found, model.ignored) {
+      has_change(state, id)
+    } else if validity.has_no_collisions(state) {
+      not has_change(state, id)
+    }
   }
 
   if state.visits.row(id) is some(visit)
@@ -63,7 +66,7 @@ spec fn has_right_ranges(state: State, finding: Finding) -> Bool {
 
 // Says that this entry is the visit's latest, and a closing between the same two visits as now. The
 // regions of that time reported every byte that has changed under today's.
-spec fn closes(state: State, id: Text, number: Int) -> Bool {
+pub spec fn closes(state: State, id: Text, number: Int) -> Bool {
   entries.is_latest(state, id, number)
     and state.entries.row((id, number))?.closing is some(closing)
     and comes_just_before(state, closing.left, id)
@@ -77,7 +80,7 @@ spec fn closes(state: State, id: Text, number: Int) -> Bool {
 }
 
 // Says that this visit has a finding, which isn't closed as intended.
-spec fn has_stray_change(state: State, id: Text) -> Bool {
+pub spec fn has_stray_change(state: State, id: Text) -> Bool {
   has_change(state, id) and not any number: Int {
     closes(state, id, number)
       and state.entries.row((id, number))?.closing?.decision.verdict == some(Verdict.intended)

@@ -58,7 +58,7 @@ fn is_known_to_match(left: SettingsFile, found: SettingsFile, model: Model) -> B
 fn closure_of(state: State, earlier_id: Str, id: Str, model: Model, edit work: Int) -> Entry? {
   proved require state.visits.row(id) is some(visit)
     and state.models.row(visit.before.model) == some(model)
-  claim if is_sound(state) and comes_just_before(state, earlier_id, id) {
+  claim if validity.is_valid_but_for_marks(state) and comes_just_before(state, earlier_id, id) {
     if result is none {
       every number: Int { not closes(state, id, number) }
     } else {
@@ -88,7 +88,11 @@ fn closure_of(state: State, earlier_id: Str, id: Str, model: Model, edit work: I
 pub fn is_stray(state: State, id: Str, visit: Visit, model: Model, edit work: Int) -> Bool {
   proved require state.visits.row(id) == some(visit)
   proved require state.models.row(visit.before.model) == some(model)
-  claim if is_sound(state) { result == has_stray_change(state, id) }
+  claim if validity.is_valid_but_for_marks(state) and result { has_stray_change(state, id) }
+  claim if is_sound(state) and model.refresh_step is none and visit.withdrawn is none {
+    result == has_stray_change(state, id)
+  }
+
   claim work >= old work
 
   work += work_per_visit
@@ -105,33 +109,28 @@ pub fn is_stray(state: State, id: Str, visit: Visit, model: Model, edit work: In
     model.fingerprint(history.content(state, earlier_id, :after))
   }
 
-  proof if is_sound(state) { digests_tell_change(state, earlier_id, id) }
+  proof if validity.is_valid_but_for_marks(state) { digests_tell_change(state, earlier_id, id) }
   if left.version != model.version or left.digest == found.digest { return false }
 
   closure = closure_of(state, earlier_id, id, model, edit work)
   closure?.closing?.decision.verdict != some(Verdict.intended)
 }
 
-// Returns the latest file in this scope that can explain what the visit found.
-fn last_source(
-  state: State,
-  visit: Visit,
-  model: Model,
-  scope: causes.Scope,
-  edit work: Int,
-) -> Sighting? {
-  var end: causes.Rank = (visit.happened_at, Int(Side.before), "")
-  loop {
-    seen = try causes.last_seen(state, visit, scope, end)
-    work += work_per_visit
-    if seen.side is :after { return seen }
-
-    // It's a stray only if its mark couldn't be saved.
-    other = state.visits.get(seen.visit) else panic("a sighting is of a saved visit")
-    if not is_stray(state, seen.visit, other, model, edit work) { return seen }
-
-    end = seen.rank()
+// Says whether a file raised a finding that isn't closed as intended. Such a file didn't belong
+// where it was found, so it explains nothing.
+fn was_out_of_place(state: State, seen: Sighting, model: Model, edit work: Int) -> Bool {
+  proved require causes.shows(state, seen, seen.visit, seen.side)
+  proved require state.models.row(seen.model) == some(model) and model.refresh_step is none
+  claim if is_sound(state) {
+    result == (seen.side is :before and has_stray_change(state, seen.visit))
   }
+
+  claim work >= old work
+
+  if seen.side is :after { return false }
+
+  visit = state.visits.get(seen.visit) else panic("a sighting is of a saved visit")
+  is_stray(state, seen.visit, visit, model, edit work)
 }
 
 // Works out where the file that this visit found came from.
@@ -148,15 +147,51 @@ fn explain(
   claim if is_sound(state) { has_right_cause(state, found, result.cause, result.matches) }
   claim work >= old work
 
-  if model.refresh_step is not none {
-    Explanation { cause: :pending }
-  } else if last_source(state, visit, model, :same_intersection, edit work) is some(seen) {
-    Explanation { cause: :older_settings, matches: seen }
-  } else if last_source(state, visit, model, :city, edit work) is some(seen) {
-    Explanation { cause: :other_intersection, matches: seen }
-  } else {
-    Explanation { cause: :unknown_change }
+  if model.refresh_step is not none { return Explanation { cause: :pending } }
+
+  prove every id: Text, side: Side {
+    if is_sound(state) {
+      causes.has_fingerprint_found(state, id, side, visit)
+        == (state.visits.row(id) is some(other)
+          and other.withdrawn is none
+          and validity.has_settings_found(state, id, side, found.visit))
+    }
+  } by {
+    if is_sound(state) { validity.fingerprints_tell(state, id, side, found.visit) }
   }
+
+  // The first choice was in its place, unless it's a stray whose mark couldn't be saved.
+  latest = causes.same_settings(state, visit, :nearest)
+  work += latest.size * work_per_visit
+  first_choice = causes.classify(found, latest)
+  blamed = first_choice.matches else return first_choice
+  if not was_out_of_place(state, blamed, model, edit work) { return first_choice }
+
+  same = causes.same_settings(state, visit, :all)
+  work += same.size * work_per_visit
+  var sources = List<Sighting>()
+  for done, seen in same {
+    invariant every source in sources {
+      same.has(source)
+        and if is_sound(state) {
+          source.side is :after or not has_stray_change(state, source.visit)
+        }
+    }
+
+    invariant every other in same[..done] {
+      if is_sound(state) and is_source(state, other.visit, other.side, found) { sources.has(other) }
+    }
+
+    if not was_out_of_place(state, seen, model, edit work) { sources.push(seen) }
+  }
+
+  prove every id: Text, side: Side {
+    if is_sound(state) and is_source(state, id, side, found) {
+      any source in sources { causes.shows(state, source, id, side) }
+    }
+  }
+
+  causes.classify(found, sources)
 }
 
 // Compares what this visit found with what the one before it left. Each part of the filter is tried

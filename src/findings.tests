@@ -166,7 +166,7 @@ test "a page keeps to its work when thousands of visits found one file, whatever
   var work = 0
   latest = finding_at(state, "v1999", history.visit(state, "v1999"), Filter {}, edit work)
   expect latest?.matches?.visit == some("v0")
-  expect 20_000 < work < 20_000 + 5 * work_per_visit
+  expect 20_000 < work < 20_000 + 8 * work_per_visit
   expect page(state, none, Wanted { limit: 200 }, work_per_page).items.size == 200
   expect page(state, none, Wanted {}, 10 * work).items.size == 10
 }
@@ -195,7 +195,7 @@ test "a cause reads no files when thousands of closings are unintended, or no lo
   var work = 0
   latest = finding_at(state, "v1999", history.visit(state, "v1999"), Filter {}, edit work)
   expect latest?.matches?.visit == some("v0")
-  expect 20_000 < work < 20_000 + 5 * work_per_visit
+  expect 20_000 < work < 20_000 + 8 * work_per_visit
 }
 
 test "a page keeps to its work however many findings are filtered out" {
@@ -301,12 +301,12 @@ pub fn page_as_json(
   json.encode(page(state, place, Wanted { from, limit }, max_work, filter))
 }
 
-// So is this. Whatever the history, a cause takes one sighting, its visit and that visit's entry.
+// So is this. Whatever the history, a cause takes four sightings, and one's visit and entry.
 pub fn expect_quick_causes(state: State) {
   for (id, visit) in state.visits.all_by(it => it.chain).to_list() {
     var work = 0
     model = history.model_of(state, visit.before)
     _ = explain(state, Sighting.of(id, visit, :before), visit, model, edit work)
-    expect work <= 3 * work_per_visit
+    expect work <= 6 * work_per_visit
   }
 }

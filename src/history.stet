@@ -2,6 +2,7 @@
 import codec
 import error
 import sha256
+import server/store { Prefix }
 import ./roles { Role }
 import ./state { Author, Code, Model, Note, SettingsFile, Side, State, Visit }
 import ./strays
@@ -116,10 +117,10 @@ pub fn record(
       and is_record_of(state, saved, intersection, new, uploaded)
   }
 
-  // A new one has the very bytes that were sent, and is the only visit that changes.
+  // A new one has the very bytes that were sent, and no other visit changes, but for its mark.
   claim if succeeds and not is_repeat {
     result == new_id
-      and state.visits.differs_only_at(old state.visits, new_id)
+      and (every id: Text { id == new_id or strays.is_only_marked(old state, state, id) })
       and validity.content_of(state, new_id, :before) == some(new.before.content)
       and validity.content_of(state, new_id, :after) == some(new.after.content)
   }
@@ -202,6 +203,8 @@ pub fn record(
     (old state.intersections).has(intersection) and at <= uploaded.at + 5m
   }
 
+  claim if validity.is_valid(old state) { validity.is_valid(state) }
+
   if new.restores and role is :technician {
     fail error.forbidden("only an engineer may restore a visit")
   }
@@ -241,10 +244,15 @@ pub fn record(
   state.visits.insert(new_id, visit)
   state.contents.insert((new_id, Side.before.name), new.before.content)
   state.contents.insert((new_id, Side.after.name), new.after.content)
+  prove if validity.is_valid(old state) { validity.is_valid_but_for_marks(state) }
   _ = swaps.save_before(edit state, visit)
   swaps.save_after(edit state, visit)
-  strays.update(edit state, new_id)
+  proof if validity.is_valid(old state) {
+    strays.only_next_is_upset(old state, state, new_id, visit)
+  }
+
   strays.update_after(edit state, visit)
+  strays.update(edit state, new_id)
   new_id
 }
 
@@ -336,34 +344,20 @@ fn is_clock_behind(state: State, intersection: Text, clock: Moment) -> Bool {
     state.visits.row(id) is some(other) and is_ahead_of(other, intersection, clock)
   }
 
-  later =
-    state.visits.all_by(it => it.chain).under(intersection).after((intersection, clock)).keys()
-  prove every id in later {
-    state.visits.row(id) is some(other) and is_there(other, intersection)
-  }
-
-  prove every id in later {
-    state.visits.row(id) is some(other)
-      and (other.intersection, other.happened_at) > (intersection, clock)
-  }
-
-  prove every id: Text {
-    if state.visits.row(id) is some(other)
-        and is_there(other, intersection)
-        and (other.intersection, other.happened_at) > (intersection, clock) {
-      later.has(id)
-    }
-  }
-
+  later = ids_after(state, intersection, clock, :all)
   later.any(id => state.visits.get(id) is some(other) and other.uploaded.at > clock)
 }
 
 // A visit that's withdrawn twice keeps its first author.
 pub fn withdraw(edit state: State, id: Str, author: Author) {
+  claim if validity.is_valid(old state) { validity.is_valid(state) }
+
   var row = visit(state, id)
   if row.withdrawn is none { row.withdrawn = author }
   state.visits.put(id, row)
+  prove if validity.is_valid(old state) { validity.is_valid_but_for_marks(state) }
   swaps.save_after(edit state, row)
+  proof if validity.is_valid(old state) { strays.only_next_is_upset(old state, state, id, row) }
   strays.update_after(edit state, row)
 }
 
@@ -424,8 +418,82 @@ pub fn previous(state: State, later: Visit) -> (Text, Visit)? {
 
 // Returns the visit that's compared with this one, or would be if this one weren't withdrawn.
 pub fn next(state: State, earlier: Visit) -> (Text, Visit)? {
-  there = state.visits.all_by(it => it.chain).under(earlier.intersection)
-  there.after((earlier.intersection, earlier.happened_at)).limit(1).to_list().first()
+  claim if result is some((id, later)) {
+    state.visits.row(id) == some(later)
+      and is_after(later, earlier.intersection, earlier.happened_at)
+  }
+
+  claim every other_id: Text {
+    if state.visits.row(other_id) is some(other)
+        and is_after(other, earlier.intersection, earlier.happened_at) {
+      result is some((_, later)) and later.happened_at <= other.happened_at
+    }
+  }
+
+  id = try ids_after(state, earlier.intersection, earlier.happened_at, :nearest).first()
+  (id, state.visits.get(id) else panic("an index has only saved rows"))
+}
+
+pub spec fn is_after(visit: Visit, intersection: Text, at: Moment) -> Bool {
+  is_there(visit, intersection) and visit.happened_at > at
+}
+
+// How many rows to take from an index.
+pub type Extent = nearest | all
+
+// Returns the ids of the intersection's visits after this time.
+fn ids_after(state: State, intersection: Text, at: Moment, extent: Extent) -> List<Text> {
+  claim every id in result {
+    state.visits.row(id) is some(later) and is_after(later, intersection, at)
+  }
+
+  claim extent is :all or result.size <= 1
+  claim every id: Text {
+    if state.visits.row(id) is some(other) and is_after(other, intersection, at) {
+      result.has(id)
+        or (extent is :nearest
+          and result.size == 1
+          and state.visits.row(result[0]) is some(first)
+          and (first.intersection, first.happened_at) <= (other.intersection, other.happened_at))
+    }
+  }
+
+  walk_chain(state, intersection, (intersection, at), extent)
+}
+
+type ChainPrefix = Prefix<(Text, Moment)>
+
+spec fn is_in_range(visit: Visit, group: ChainPrefix, start: ChainPrefix) -> Bool {
+  key = (visit.intersection, visit.happened_at)
+  visit.withdrawn is none and group.covers(key) and not (start.follows(key) or start.covers(key))
+}
+
+// This is apart from `ids_after`, since a walk is far quicker to prove if its bounds are
+// parameters.
+fn walk_chain(state: State, group: ChainPrefix, start: ChainPrefix, extent: Extent) -> List<Text> {
+  claim every id in result {
+    state.visits.row(id) is some(later) and is_in_range(later, group, start)
+  }
+
+  claim extent is :all or result.size <= 1
+  claim every id: Text {
+    if state.visits.row(id) is some(other) and is_in_range(other, group, start) {
+      result.has(id)
+        or (extent is :nearest
+          and result.size == 1
+          and state.visits.row(result[0]) is some(first)
+          and (first.intersection, first.happened_at) <= (other.intersection, other.happened_at))
+    }
+  }
+
+  walk = state.visits.all_by(it => it.chain).under(group).after(start)
+  prove every id: Text {
+    if state.visits.row(id) is some(other) and is_in_range(other, group, start) {
+      walk.plan.rows.has(id)
+    }
+  }
+
+  if extent is :nearest { walk.limit(1).keys() } else { walk.keys() }
 }
 
 spec fn is_before(visit: Visit, intersection: Text, at: Moment) -> Bool {

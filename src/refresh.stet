@@ -3,9 +3,10 @@
 import server/http
 import server/jobs
 import server/saved_state { Tx }
+import server/store { Prefix }
 import ./coverage
 import ./history
-import ./state { database, Side, State }
+import ./state { database, Side, State, Visit }
 import ./strays
 import ./swaps
 import ./validity
@@ -31,21 +32,49 @@ fn stale_visits(state: State, code: Text, version: Int) -> List<Text> {
     if is_stale(state, id, side, code, version) { not result.is_empty() }
   }
 
-  walk = state.visits.all_by(it => it.version).under(code).before((code, version))
+  first_in_range(state, code, (code, version))
+}
+
+type VersionPrefix = Prefix<(Text, Int)>
+
+spec fn is_in_range(visit: Visit, side: Side, group: VersionPrefix, end: VersionPrefix) -> Bool {
+  file = validity.file_of(visit, side)
+  key = (file.model, file.fingerprint.version)
+  visit.withdrawn is none and group.covers(key) and end.follows(key)
+}
+
+// This is apart from `stale_visits`, since a walk is far quicker to prove if its bounds are
+// parameters.
+fn first_in_range(state: State, group: VersionPrefix, end: VersionPrefix) -> List<Text> {
+  claim every id: Text, side: Side {
+    if state.visits.row(id) is some(visit) and is_in_range(visit, side, group, end) {
+      not result.is_empty()
+    }
+  }
+
+  walk = state.visits.all_by(it => it.version).under(group).before(end)
   prove every id: Text, side: Side {
-    if is_stale(state, id, side, code, version) { walk.plan.rows.has(id) }
+    if state.visits.row(id) is some(visit) and is_in_range(visit, side, group, end) {
+      walk.plan.rows.has(id)
+    }
   }
 
   walk.limit(visits_per_step).keys()
 }
 
 fn step(edit state: State, edit _tx: Tx, code: Str) {
+  claim if validity.is_valid(old state) { validity.is_valid(state) }
+
   var model = state.models.get(code) else panic("a row that's due is there")
   steps_taken = model.refresh_step else panic("a row that's due is being refreshed")
   var bytes_read = 0
   for id in stale_visits(state, code, model.version) {
+    invariant if validity.is_valid(old state) { validity.is_valid(state) }
+    invariant identical(state.models, old state.models)
+
     if bytes_read >= bytes_per_step { break }
 
+    spec earlier = state
     var visit = history.visit(state, id)
     for side in Side.all {
       edit file = visit.file(side)
@@ -56,8 +85,11 @@ fn step(edit state: State, edit _tx: Tx, code: Str) {
     }
 
     state.visits.put(id, visit)
+    prove if validity.is_valid(old state) { validity.is_valid_but_for_marks(state) }
     bytes_read += swaps.save_before(edit state, visit)
     bytes_read += coverage.refresh(edit state, id, visit)
+    prove if validity.is_valid(old state) { validity.is_valid_but_for_marks(state) }
+    proof strays.strays_stay(earlier, state)
     strays.update(edit state, id)
     strays.update_after(edit state, visit)
   }

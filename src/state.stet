@@ -139,6 +139,21 @@ pub fn Visit.resend_key(self) -> (Text, Text, Text, Text) {
   (@intersection, @before.sha256, @after.sha256, @note)
 }
 
+// Whether to look for a file at a visit's own intersection, or at all of them.
+pub type Scope = here | city
+
+pub fn Visit.place(self, scope: Scope) -> Text {
+  if scope is :here { @intersection } else { "" }
+}
+
+// A file's place and settings, and then its time and its intersection.
+pub type SightingKey = (Text, Text, [u8; 32], Moment, Text)
+
+pub fn Visit.sighting_key(self, side: Side, scope: Scope) -> SightingKey {
+  (model, digest) = @file(side).settings()
+  (@place(scope), model, digest, @happened_at, @intersection)
+}
+
 // Only `listed` and `resend` have the withdrawn visits.
 pub data VisitIndexes {
   listed: store.Index<(Text, Moment)>,
@@ -148,10 +163,12 @@ pub data VisitIndexes {
   approved: store.Index<(Text, Text)>,  // by intersection, and each approved file's model
   resend: store.Index<(Text, Text, Text, Text)>,  // by `resend_key`
 
-  // Each file that isn't marked as a stray, by its `settings`, and then in the order that they were
-  // seen: at each intersection, and in the whole city. The Int is the file's side.
-  seen_at: store.Index<(Text, [u8; 32], Text, Moment, Int)>,
-  seen_in_city: store.Index<(Text, [u8; 32], Moment, Int, Text)>,
+  // These have each side's `sighting_key` in each scope, but for the files that are marked as
+  // strays.
+  left_here: store.Index<SightingKey>,
+  left_in_city: store.Index<SightingKey>,
+  found_here: store.Index<SightingKey>,
+  found_in_city: store.Index<SightingKey>,
 }
 
 pub VisitIndexes is store.Indexes<Text, Visit> {
@@ -164,17 +181,16 @@ pub VisitIndexes is store.Indexes<Text, Visit> {
     @timeline.add((visit.happened_at, visit.intersection))
     @version.add((visit.before.model, visit.before.fingerprint.version))
     @version.add((visit.after.model, visit.after.fingerprint.version))
-    if not visit.is_marked_stray() { @add_sighting(visit, :before) }
-    @add_sighting(visit, :after)
+    @left_here.add(visit.sighting_key(:after, :here))
+    @left_in_city.add(visit.sighting_key(:after, :city))
+    if not visit.is_marked_stray() {
+      @found_here.add(visit.sighting_key(:before, :here))
+      @found_in_city.add(visit.sighting_key(:before, :city))
+    }
+
     if visit.before.approval is not none { @approved.add((visit.intersection, visit.before.model)) }
     if visit.after.approval is not none { @approved.add((visit.intersection, visit.after.model)) }
   }
-}
-
-fn VisitIndexes.add_sighting(edit self, visit: Visit, side: Side) {
-  (model, digest) = visit.file(side).settings()
-  @seen_at.add((model, digest, visit.intersection, visit.happened_at, Int(side)))
-  @seen_in_city.add((model, digest, visit.happened_at, Int(side), visit.intersection))
 }
 
 pub type Verdict = intended | unintended

@@ -6,6 +6,7 @@
 import server/rules
 import ./history
 import ./state { database, Fingerprint, Model, State, Visit }
+import ./validity { is_valid_but_for_marks }
 
 // Returns the fingerprint, under the model `code`, of what this visit left, if it's up to date.
 pub fn saved(state: State, id: Str, code: Str, model: Model) -> Fingerprint? {
@@ -24,6 +25,8 @@ fn missing_before(state: State, visit: Visit) -> Text? {
 
 // Saves a fingerprint if this visit found a swap. Returns how many bytes that read.
 pub fn save_before(edit state: State, visit: Visit) -> Size {
+  claim if is_valid_but_for_marks(old state) { is_valid_but_for_marks(state) }
+
   id = missing_before(state, visit) else return 0
   left = history.content(state, id, :after)
   state.swaps.put((id, visit.before.model), history.model_of(state, visit.before).fingerprint(left))
@@ -32,6 +35,8 @@ pub fn save_before(edit state: State, visit: Visit) -> Size {
 
 // When a visit is recorded or withdrawn, the next one there is compared with another file.
 pub fn save_after(edit state: State, visit: Visit) {
+  claim if is_valid_but_for_marks(old state) { is_valid_but_for_marks(state) }
+
   if history.next(state, visit) is some((_, later)) { _ = save_before(edit state, later) }
 }
 

@@ -5,9 +5,15 @@
 import codec
 import sha256
 import ./compare
+import ./findings
 import ./state { SettingsFile, Side, State, Visit }
 
 pub spec fn is_valid(state: State) -> Bool {
+  is_valid_but_for_marks(state) and every id: Text { has_true_mark(state, id) }
+}
+
+// This much is true when a change comes to update its visits' marks.
+pub spec fn is_valid_but_for_marks(state: State) -> Bool {
   has_no_ties(state)
     and has_all_files(state)
     and has_true_fingerprints(state)
@@ -94,6 +100,17 @@ pub spec fn has_true_coverage(state: State) -> Bool {
           or (coverage.version == model.version
             and coverage.is_whole == compare.covers(left, found, closing.ignored, model.ignored)))
     }
+  }
+}
+
+// A visit that's marked at its model's version really has a finding that isn't closed as intended.
+pub spec fn has_true_mark(state: State, id: Text) -> Bool {
+  if state.visits.row(id) is some(visit)
+      and visit.withdrawn is none
+      and visit.stray_version is some(version) {
+    state.models.row(visit.before.model) is some(model)
+      and (version < model.version
+        or (version == model.version and findings.has_stray_change(state, id)))
   }
 }
 

@@ -1,0 +1,58 @@
+// The part of an index that has the earlier sightings of some settings.
+import server/store { Prefix }
+import ./state { SightingKey }
+
+// The keys that begin with `group`, and come before `end`.
+pub data Bounds { group: Prefix<SightingKey>, end: Prefix<SightingKey> }
+
+spec fn covers(group: Prefix<SightingKey>, key: SightingKey) -> Bool { group.covers(key) }
+spec fn follows(end: Prefix<SightingKey>, key: SightingKey) -> Bool { end.follows(key) }
+
+pub spec fn Bounds.has(self, key: SightingKey) -> Bool {
+  covers(@group, key) and follows(@end, key)
+}
+
+// Bounds the keys that have this one's place and settings, and an earlier time.
+pub fn Bounds.before(last: SightingKey) -> Bounds {
+  claim every key: SightingKey {
+    result.has(key) == (key.0 == last.0 and key.1 == last.1 and key.2 == last.2 and key.3 < last.3)
+  } by {
+    group_goes_by_parts(last.0, last.1, last.2, key)
+    end_goes_by_time(last.0, last.1, last.2, last.3, key)
+  }
+
+  (place, model, digest, at, _) = last
+  Bounds { group: (place, model, digest), end: (place, model, digest, at) }
+}
+
+proof fn group_goes_by_parts(place: Text, model: Text, digest: [u8; 32], key: SightingKey) {
+  claim covers((place, model, digest), key)
+    == (key.0 == place and key.1 == model and key.2 == digest)
+
+  prove if covers((place, model, digest), key) { key.0 == place and key.1 == model }
+
+  group_goes_by_digest(place, model, digest, key.2, key.3, key.4)
+}
+
+proof fn group_goes_by_digest(
+  place: Text,
+  model: Text,
+  digest: [u8; 32],
+  other: [u8; 32],
+  at: Moment,
+  intersection: Text,
+) {
+  claim covers((place, model, digest), (place, model, other, at, intersection)) == (other == digest)
+}
+
+proof fn end_goes_by_time(
+  place: Text,
+  model: Text,
+  digest: [u8; 32],
+  at: Moment,
+  key: SightingKey,
+) {
+  claim if key.0 == place and key.1 == model and key.2 == digest {
+    follows((place, model, digest, at), key) == (key.3 < at)
+  }
+}

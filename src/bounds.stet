@@ -29,8 +29,6 @@ proof fn group_goes_by_parts(place: Text, model: Text, digest: [u8; 32], key: Si
   claim covers((place, model, digest), key)
     == (key.0 == place and key.1 == model and key.2 == digest)
 
-  prove if covers((place, model, digest), key) { key.0 == place and key.1 == model }
-
   group_goes_by_digest(place, model, digest, key.2, key.3, key.4)
 }
 

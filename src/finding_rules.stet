@@ -42,13 +42,6 @@ proof fn digests_tell_change(state: State, earlier_id: Text, id: Text) {
       not has_change(state, id)
     }
   }
-
-  if state.visits.row(id) is some(visit)
-      and state.models.row(visit.before.model) is some(model)
-      and content_of(state, earlier_id, :after) is some(left)
-      and content_of(state, id, :before) is some(found) {
-    compare.digests_match_if_nothing_differs(left, found, model.ignored)
-  }
 }
 
 // It's about two visits in a row, and has exactly the bytes that changed, of which there are some.

@@ -42,11 +42,6 @@ proof fn stray_stays(before: State, after: State, id: Text) {
   require keeps_files_and_regions(before, after) and leaves_alone(before, after, id)
   require findings.has_stray_change(before, id)
   claim findings.has_stray_change(after, id)
-
-  prove findings.has_change(after, id)
-  prove every number: Int {
-    if findings.closes(after, id, number) { findings.closes(before, id, number) }
-  }
 }
 
 spec fn place_in_chain(state: State, id: Text) -> (Text, Moment)? {
@@ -67,12 +62,6 @@ pub proof fn strays_stay(before: State, after: State) {
         and findings.has_stray_change(before, id)
         and keeps_entries(before, after, id) {
       findings.has_stray_change(after, id)
-    }
-  } by {
-    if place_in_chain(before, id) is not none
-        and findings.has_stray_change(before, id)
-        and keeps_entries(before, after, id) {
-      stray_stays(before, after, id)
     }
   }
 }

@@ -130,10 +130,11 @@ pub fn record(
     state.visits.row(new_id)?.happened_at == some(at) and not is_taken
   }
 
-  // It names whoever sent it, and nothing in it is approved, even if they're an engineer.
+  // It says who sent it and how, and nothing in it is approved, even if they're an engineer.
   claim if succeeds and not is_repeat {
     state.visits.row(new_id) is some(saved)
       and saved.uploaded == uploaded
+      and saved.has_typed_time == (new.happened_at is not none)
       and saved.before.approval is none
       and saved.after.approval is none
   }

@@ -1,7 +1,9 @@
 # Notes
 
 ## Open questions
-None.
+- If a `now` visit is withdrawn and then restored by an engineer, what should its first sender's
+  resend get within the hour? It gets 200 with the restored visit, as it always has. That's taken to
+  keep rule 14, since it repeats their own upload, though the reply's `uploaded` is the engineer's.
 
 ## Rules that must always hold
 1. A difference that lies only in ignored regions never raises a finding.
@@ -72,8 +74,9 @@ None.
   is no more than an hour past that. It then gets 200 with that visit, or with the one that was
   brought back at its time, or else 409 `withdrawn`. Any other gets 409 `same_files`, with the latest
   `happened_at` of those visits.
-- Failing those, a `now` upload gets 409 `clock_behind`, and saves nothing, if a visit there that
+- Any other `now` upload gets 409 `clock_behind`, and saves nothing, if a visit there that
   isn't withdrawn has both its `happened_at` and its `uploaded.at` later than the clock.
+- A visit that an earlier release saved counts as sent with `now` if it's dated at its `uploaded.at`.
 - A visit needs both files, and neither may be empty, even if the controller was dead on arrival.
 - A visit may be any time in the past, but no more than five minutes ahead of the server's clock.
 - An upload's intersection and models have to be registered first. Their codes are 1 to 64 of a-z,

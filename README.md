@@ -164,6 +164,8 @@ ignored. When a model's regions change, a background "refresh" takes its fingerp
 - Once a refresh has ended, each file's fingerprint is up to date, unless its visit is withdrawn.
 - What's saved to avoid reading files is right whenever it's marked as up to date. That means the
   fingerprints, and whether each closing still covers its finding.
+- A "before" file that's marked as explaining nothing, under today's regions, really has a finding
+  that isn't closed as `intended`, unless its visit is withdrawn.
 
 The first four points are also checked on every change. The rest (src/validity.stet) are proved of a
 new server and of each change to it, and aren't checked at run time or when data is loaded.
@@ -203,7 +205,8 @@ new server and of each change to it, and aren't checked at run time or when data
 - Closing is accepted just if the visit has a finding with that key. It saves the decision and its
   author, with that moment's `left` visit and regions, unless it repeats the latest entry.
 - Reopening saves a reopening just when the latest entry is a closing. Neither it nor closing changes
-  any visit, file, region or approval, which is all that ranges and replacements depend on.
+  any file, region or approval, or anything about a visit but its mark (above). So ranges and replacements
+  stay as they were.
 - A replacement has the bytes of a file that's approved for the intersection and model that were
   asked for, from a visit that isn't withdrawn. If there's any such file, the one whose visit
   happened last is chosen, along with its hash.
@@ -221,7 +224,7 @@ that needs the damaged file with 500.
   includes which code and message a refusal has, and showing an entry's key, note and author as they
   were saved, even in a finding's `closure`.
 - That an author's name is the caller's, and that their `at` is the server's clock. The date of a
-  `now` and the five-minute limit both rest on that.
+  `now`, the hour for its resend, `clock_behind` and the five-minute limit all rest on that.
 - That a route saves the upload, regions, approval, withdrawal, closing or reopening that was asked
   for, in the place that was asked for, and lists or downloads the right visit or entries.
 - That the routes for findings and replacements answer a good request, and from the data that's
@@ -234,6 +237,9 @@ that needs the damaged file with 500.
   visit finds another model than was left, that takes a saved fingerprint (src/swaps.stet). Older
   data gets those as the server starts. If the disk is full then, causes are right but may be slow.
   Whether a closing still covers its finding is saved too (src/coverage.stet).
+- That a cause takes a fixed amount of work, however many visits found its file, so that 19,500
+  findings come in full pages. That takes a mark on every file that explains nothing
+  (src/strays.stet), which older data also gets as the server starts, unless the disk is full.
 - That an acknowledged upload or entry survives crashes and disk faults, and a retry after one isn't
   saved twice. Also that a file can be taken off offer, or a finding reopened, when the disk is full.
 - Accounts, and that only engineers download any file and only admins manage members. Also that

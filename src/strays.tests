@@ -26,6 +26,7 @@ fn serve_or_forget() -> u8 {
 
 fn stop_and_forget() -> Int {
   kill()
+  scenarios.set_disk_fault(:ok)
   outcome = run_command("forget")
   expect outcome.exit_code == 0
   outcome.stdout.trim().to_int() else panic("it prints a count")
@@ -46,10 +47,7 @@ test "older data gets its marks at the start, and has the same findings even if 
     expect stop_and_forget() == 2
 
     is_full = each(false, true)
-    if is_full {
-      scenarios.main_host().edit_disk(disk => { disk.free_bytes = 0 })
-    }
-
+    if is_full { scenarios.set_disk_fault(:full) }
     start([])
     expect root.get("/findings").body == listed
     expect stop_and_forget() == if is_full { 0 } else { 2 }

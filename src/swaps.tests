@@ -21,6 +21,7 @@ fn serve_or_forget() -> u8 {
 
 fn stop_and_forget() -> Int {
   kill()
+  scenarios.set_disk_fault(:ok)
   outcome = run_command("forget")
   expect outcome.exit_code == 0
   outcome.stdout.trim().to_int() else panic("it prints a count")
@@ -60,10 +61,7 @@ test "older data gets its fingerprints at the start, and is served even if the d
     expect stop_and_forget() == 2
 
     is_full = each(false, true)
-    if is_full {
-      scenarios.main_host().edit_disk(disk => { disk.free_bytes = 0 })
-    }
-
+    if is_full { scenarios.set_disk_fault(:full) }
     start([])
     expect root.get("/findings").text_at("items.0.matches.visit") == ids[0]
     expect stop_and_forget() == if is_full { 0 } else { 2 }

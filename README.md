@@ -60,7 +60,8 @@ place, and start the server:
 All that happened after the backup is undone. So upload those visits again, and repeat any
 withdrawals, closings and reopenings, and any changes to approvals, regions and accounts.
 
-Take a backup before an upgrade too, since an earlier release may refuse the data afterward.
+Take a backup before an upgrade too, since an earlier release may refuse the data afterward. The
+first start after one needs some free space, and otherwise stops with nothing changed.
 
 ## Limits
 - Admins are trusted with each other's accounts. One can demote another, reset their password, and

@@ -206,8 +206,8 @@ new server and of each change to it, and aren't checked at run time or when data
 - Closing is accepted just if the visit has a finding with that key. It saves the decision and its
   author, with that moment's `left` visit and regions, unless it repeats the latest entry.
 - Reopening saves a reopening just when the latest entry is a closing. Neither it nor closing changes
-  any file, region or approval, or anything about a visit but its mark (above). So ranges and replacements
-  stay as they were.
+  any file, region or approval, or anything about a visit but its mark (above). So ranges and
+  replacements stay as they were.
 - A replacement has the bytes of a file that's approved for the intersection and model that were
   asked for, from a visit that isn't withdrawn. If there's any such file, the one whose visit
   happened last is chosen, along with its hash.

@@ -117,3 +117,15 @@ test "an engineer who's demoted while a request is on its way is refused" {
     expect root.get("/models").int_at("items.size") == 0
   })
 }
+
+test "an admin's password can't be reset until they're demoted" {
+  with_server(() => {
+    member = "/members/{add_member("ada", :admin)}"
+    (root, reset) = (scene.log_in("root"), `{"password":"green arrow"}`)
+    expect root.put("{member}/password", reset).status() == 403
+
+    expect root.put("{member}/access", `{"role":"technician","disabled":false}`).status() == 200
+    expect root.put("{member}/password", reset).status() == 204
+    expect login_status("ada", "green arrow") == 200
+  })
+}

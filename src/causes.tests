@@ -245,3 +245,16 @@ test "a file stops explaining when a late upload opens its finding" {
     expect statuses_in_city(tom) == ["open", "open"]
   })
 }
+
+test "when the model changes, the regions of the one that was found say what differs" {
+  with_city((eve, tom) => {
+    expect eve.put("/models/n", `{"ignored":[{"start":0,"end":1}]}`).status() == 201
+    _ = in_march("oak 1 1A/1A").record(tom)
+    _ = Upload { ..in_march("oak 2 2A/2A"), model: "n" }.record(tom)
+    expect causes_in_city(tom) == []
+
+    _ = in_march("oak 3 1A/1A").record(tom)
+    expect causes_in_city(tom) == ["oak 3: older_settings, oak 1 after"]
+    expect latest_at_oak(tom).json_at("items.0.ranges") == `[{"start":0,"end":1}]`
+  })
+}

@@ -194,3 +194,21 @@ test "a closing holds while more bytes are ignored, but not while another is unc
     expect statuses(tom) == ["open 1..3"]
   })
 }
+
+test "a closing that repeats an idempotency key gets its first reply, even after a reopening" {
+  with_finding((eve, tom, id) => {
+    key = key_at(tom, id)
+    with_header = eve.with_header("idempotency-key", "work-order-2027-0041")
+    first = send_closing(with_header, id, key)
+    expect first.status() == 200 and eve.delete("/visits/{id}/closure").status() == 200
+
+    again = send_closing(with_header, id, key)
+    expect again.status() == 200 and again.body == first.body
+    expect tom.get("/findings").text_at("items.0.status") == "open"
+    expect entries_of(tom, id) == ["reopened", "intended"]
+
+    expect send_closing(eve, id, key).status() == 200
+    expect tom.get("/findings").text_at("items.0.status") == "closed"
+    expect entries_of(tom, id) == ["intended", "reopened", "intended"]
+  })
+}

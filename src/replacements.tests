@@ -1,5 +1,5 @@
-import server/scenarios { Reply, TestClient }
-import ./scene { Upload, visit_on, with_city }
+import server/scenarios { Reply, TestClient, wait }
+import ./scene { Upload, hire, in_march, visit_on, with_city }
 
 with scenarios
 
@@ -72,5 +72,22 @@ test "a bad file can be revoked when the disk has run out of space" {
     scene.fill_disk(tom)
     expect eve.delete(approval(bad, :after)).status() == 200
     expect at_oak(tom).body == "11good"
+  })
+}
+
+test "a file that's approved twice keeps its first author, until that's revoked" {
+  with_city((eve, tom) => {
+    bo = hire("bo", :engineer)
+    path = approval(in_march("oak 1 A/B").record(tom), :after)
+    first = eve.put(path, "")
+    expect first.text_at("after.approval.name") == "eve"
+
+    wait(1s)
+    second = bo.put(path, "")
+    expect second.status() == 200
+    expect second.json_at("after.approval") == first.json_at("after.approval")
+
+    expect bo.delete(path).status() == 200
+    expect bo.put(path, "").text_at("after.approval.name") == "bo"
   })
 }

@@ -566,3 +566,44 @@ test "a `now` is refused while the clock is behind a visit there, so no older fi
     expect tom.get("/intersections/oak/replacement?model=m60").body == "C"
   })
 }
+
+test "a visit that's withdrawn twice keeps its first author, its files and its approval" {
+  with_city((eve, tom) => {
+    bo = scene.hire("bo", :engineer)
+    visit = "/visits/{in_march("oak 1 A/B").record(tom)}"
+    approval = "{visit}/files/after/approval"
+    expect bo.put(approval, "").status() == 200
+    first = eve.post("{visit}/withdrawal", "")
+    expect first.text_at("withdrawn.name") == "eve"
+
+    wait(1s)
+    second = bo.post("{visit}/withdrawal", "")
+    expect second.status() == 200 and second.json_at("withdrawn") == first.json_at("withdrawn")
+    expect tom.get(visit).text_at("after.approval.name") == "bo"
+    expect eve.get("{visit}/files/after").body == "B"
+
+    expect bo.delete(approval).status() == 200 and not tom.get(visit).contains("approval")
+    expect is_conflict(bo.put(approval, ""), "withdrawn")
+  })
+}
+
+test "an upload is refused for its form, role, intersection, time and model, in that order" {
+  with_city((_, tom) => {
+    var bad = Upload { ..in_march("nowhere 1 A/B"), model: "q", happened_at: "soon" }
+    expect is_bad_request(bad.restoring().send(tom), "bad_request")
+
+    bad.happened_at = "2099-01-01T00:00:00Z"
+    expect bad.restoring().send(tom).status() == 403
+    expect bad.send(tom).status() == 404
+
+    bad.intersection = "oak"
+    expect is_bad_request(bad.send(tom), "in_future")
+
+    bad.happened_at = "2026-03-01T12:00:00Z"
+    expect is_bad_request(bad.send(tom), "unknown_model")
+  })
+}
+
+fn is_bad_request(reply: Reply, code: Str) -> Bool {
+  reply.status() == 400 and reply.text_at("error") == code
+}

@@ -1,8 +1,7 @@
 // Works out where the settings that a technician unexpectedly found came from.
 import json { Json }
 import ./bounds { Bounds }
-import ./history { Extent }
-import ./state { Scope, Side, State, Visit }
+import ./state { Extent, Scope, Side, State, Visit }
 import ./validity { file_of }
 
 // Says where and when a file was seen.

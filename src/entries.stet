@@ -8,6 +8,7 @@ import ./history
 import ./state { Author, Closing, Coverage, Decision, Entry, State, Verdict }
 import ./strays
 import ./validity { content_of }
+import ./chain
 
 pub type Action = closed | reopened
 
@@ -113,7 +114,7 @@ pub fn close(edit state: State, id: Str, decision: Decision, by: Author) -> Entr
   no_finding = error.conflict("the visit has no finding", code: "no_finding")
   if visit.withdrawn is not none { fail no_finding }
 
-  (left, _) = history.previous(state, visit) else fail no_finding
+  (left, _) = chain.previous(state, visit) else fail no_finding
   model = history.model_of(state, visit.before)
   ranges = compare.differences(
     history.content(state, left, :after),

@@ -2,13 +2,15 @@
 // files' bytes and today's regions, and not by fingerprints or indexes.
 part of findings
 
+import ./chain
+
 // Says that `earlier_id` is the last visit to happen at that intersection before `id` did.
 pub spec fn comes_just_before(state: State, earlier_id: Text, id: Text) -> Bool {
   state.visits.row(earlier_id) is some(earlier)
     and state.visits.row(id) is some(visit)
-    and history.leads_to(earlier, visit)
+    and chain.leads_to(earlier, visit)
     and every other_id: Text {
-      if state.visits.row(other_id) is some(other) and history.leads_to(other, visit) {
+      if state.visits.row(other_id) is some(other) and chain.leads_to(other, visit) {
         other_id == earlier_id or other.happened_at < earlier.happened_at
       }
     }

@@ -18,6 +18,7 @@ import ./roles { Technician }
 import ./state { database, Closing, Entry, Model, SettingsFile, Side, State, Verdict, Visit }
 import ./swaps
 import ./validity { content_of, is_sound }
+import ./chain
 
 pub fn add_routes(edit router: http.Router<Text>) {
   router.with(http.Options { cpu: 2s }, group => {
@@ -96,7 +97,7 @@ pub fn is_stray(state: State, id: Str, visit: Visit, model: Model, edit work: In
   claim work >= old work
 
   work += work_per_visit
-  (earlier_id, earlier) = history.previous(state, visit) else return false
+  (earlier_id, earlier) = chain.previous(state, visit) else return false
   found = visit.before.fingerprint
   if found.version != model.version { return false }
 
@@ -210,7 +211,7 @@ fn finding_at(state: State, id: Str, visit: Visit, filter: Filter, edit work: In
 
   if filter.is_too_early(visit.happened_at) or filter.is_too_late(visit.happened_at) { return none }
 
-  (earlier_id, earlier) = try history.previous(state, visit)
+  (earlier_id, earlier) = try chain.previous(state, visit)
   model = history.model_of(state, visit.before)
   work += model.ignored.size * work_per_region
 
@@ -257,19 +258,14 @@ fn next_visit(state: State, intersection: Str?, last: Visit?) -> (Text, Visit)? 
     }
   }
 
-  ids = if intersection is some(code) {
-    // A cursor may be from another intersection, and then only its time counts.
-    if last is some(visit) {
-      return history.previous(state, Visit { ..visit, intersection: code })
-    }
+  code = intersection else return chain.last_in_city(
+    state,
+    last.map(visit => (visit.happened_at, visit.intersection)),
+  )
 
-    history.last_at(state, code)
-  } else {
-    history.last_in_city(state, last.map(visit => (visit.happened_at, visit.intersection)))
-  }
-
-  id = try ids.first()
-  (id, state.visits.get(id) else panic("an index has only saved rows"))
+  // A cursor may be from another intersection, and then only its time counts.
+  visit = last else return chain.last_at(state, code)
+  chain.previous(state, Visit { ..visit, intersection: code })
 }
 
 // A cursor is the id of the last visit that the page before looked at.

@@ -154,6 +154,9 @@ pub fn Visit.sighting_key(self, side: Side, scope: Scope) -> SightingKey {
   (@place(scope), model, digest, @happened_at, @intersection)
 }
 
+// How many rows to take from an index: just the one nearest to a bound, or all that are in range.
+pub type Extent = nearest | all
+
 // Only `listed` and `resend` have the withdrawn visits.
 pub data VisitIndexes {
   listed: store.Index<(Text, Moment)>,

@@ -1,6 +1,8 @@
 // Which marks a change can make false, for the proofs that each change updates those.
 part of strays
 
+import ./chain
+
 // Says that a change did nothing to this visit, except perhaps to its mark.
 pub spec fn is_only_marked(before: State, after: State, id: Text) -> Bool {
   match (before.visits.row(id), after.visits.row(id)) {
@@ -68,10 +70,10 @@ pub proof fn strays_stay(before: State, after: State) {
 
 pub spec fn is_next(state: State, visit: Visit, id: Text) -> Bool {
   state.visits.row(id) is some(later)
-    and history.is_after(later, visit.intersection, visit.happened_at)
+    and chain.is_after(later, visit.intersection, visit.happened_at)
     and every other_id: Text {
       if state.visits.row(other_id) is some(other)
-          and history.is_after(other, visit.intersection, visit.happened_at) {
+          and chain.is_after(other, visit.intersection, visit.happened_at) {
         later.happened_at <= other.happened_at
       }
     }

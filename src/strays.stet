@@ -11,6 +11,7 @@ import ./findings
 import ./history
 import ./state { database, Side, State, Visit }
 import ./validity { content_of, has_true_mark, is_valid, is_valid_but_for_marks }
+import ./chain
 
 // One change may write only so much, and each visit may have a long note.
 const visits_per_change = 1_000
@@ -52,7 +53,7 @@ pub fn update_after(edit state: State, visit: Visit) {
     is_valid(state)
   }
 
-  if history.next(state, visit) is some((id, _)) { update(edit state, id) }
+  if chain.next(state, visit) is some((id, _)) { update(edit state, id) }
 }
 
 // Data from an earlier release has no marks. If they can't be saved, as on a full disk, the server

@@ -7,6 +7,7 @@ import server/rules
 import ./history
 import ./state { database, Fingerprint, Model, State, Visit }
 import ./validity { is_valid_but_for_marks }
+import ./chain
 
 // Returns the fingerprint, under the model `code`, of what this visit left, if it's up to date.
 pub fn saved(state: State, id: Str, code: Str, model: Model) -> Fingerprint? {
@@ -16,7 +17,7 @@ pub fn saved(state: State, id: Str, code: Str, model: Model) -> Fingerprint? {
 
 // Returns the id of the visit before this one, if the two make a swap that needs a fingerprint.
 fn missing_before(state: State, visit: Visit) -> Text? {
-  (id, earlier) = try history.previous(state, visit)
+  (id, earlier) = try chain.previous(state, visit)
   if earlier.after.model == visit.before.model { return none }
 
   model = history.model_of(state, visit.before)
@@ -37,7 +38,7 @@ pub fn save_before(edit state: State, visit: Visit) -> Size {
 pub fn save_after(edit state: State, visit: Visit) {
   claim if is_valid_but_for_marks(old state) { is_valid_but_for_marks(state) }
 
-  if history.next(state, visit) is some((_, later)) { _ = save_before(edit state, later) }
+  if chain.next(state, visit) is some((_, later)) { _ = save_before(edit state, later) }
 }
 
 // Returns the ids of the visits that found a swap which has no fingerprint.

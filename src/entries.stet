@@ -1,6 +1,7 @@
 // Each visit's entries, which record that engineers closed its finding or reopened it.
 import error
 import json { Json }
+import ./chain
 import ./compare
 import ./finding_keys { key_of }
 import ./findings
@@ -8,7 +9,6 @@ import ./history
 import ./state { Author, Closing, Coverage, Decision, Entry, State, Verdict }
 import ./strays
 import ./validity { content_of }
-import ./chain
 
 pub type Action = closed | reopened
 

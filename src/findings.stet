@@ -7,6 +7,7 @@ import json { Json }
 import server/http { Request }
 import server/verbs { Verbs }
 import ./causes { Cause, Explanation, Sighting }
+import ./chain
 import ./compare { Range }
 import ./coverage
 import ./entries { EntryView }
@@ -18,7 +19,6 @@ import ./roles { Technician }
 import ./state { database, Closing, Entry, Model, SettingsFile, Side, State, Verdict, Visit }
 import ./swaps
 import ./validity { content_of, is_sound }
-import ./chain
 
 pub fn add_routes(edit router: http.Router<Text>) {
   router.with(http.Options { cpu: 2s }, group => {

@@ -1,9 +1,10 @@
 import server/scenarios
 import ./compare { Region }
-import ./history { NewFile, NewVisit }
+import ./history
 import ./refresh
-import ./state { Author, Code, Decision, Intersection }
 import ./scene { visit_on, with_city }
+import ./state { Author, Code, Decision, Intersection }
+import ./uploads { NewFile, NewVisit }
 
 test "a change between two visits is a finding, unless it's only in the clock" with scenarios {
   with_city((_, tom) => {
@@ -96,7 +97,7 @@ fn state_with_visits(found_and_left: [(Str, Str)], left_model: Code = "asc3") ->
     after = NewFile { model: left_model, content: copy left.bytes }
     new = NewVisit { happened_at: at, note: "", before, after }
     tom = Author { id: "t", name: "tom", at }
-    _ = history.record(edit state, "v{i}", "oak", new, tom, :technician)
+    _ = uploads.record(edit state, "v{i}", "oak", new, tom, :technician)
   }
 
   state
@@ -242,7 +243,7 @@ fn large_city(places: Int, visits: Int, is_factory: fn(Int) -> (Bool, Bool)) -> 
     }
 
     tom = Author { id: "t", name: "tom", at }
-    _ = history.record(edit state, "v{n}", "i{k}", new, tom, :technician)
+    _ = uploads.record(edit state, "v{n}", "i{k}", new, tom, :technician)
   }
 
   state

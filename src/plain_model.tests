@@ -10,12 +10,12 @@ import ./coverage
 import ./entries
 import ./filters { Filter, Status }
 import ./findings
-import ./history { NewFile, NewVisit }
 import ./refresh
 import ./scene { Upload, is_conflict, send_closing, with_city }
 import ./state { Author, Decision, Intersection, Model, State, Verdict }
 import ./strays
 import ./swaps
+import ./uploads { NewFile, NewVisit }
 
 const places: List<Text> = ["ash", "elm", "oak"]
 const kinds: List<Text> = ["asc3", "m60"]
@@ -489,7 +489,7 @@ fn record_any(edit city: City, edit rng: random.Rng, edit state: State, id: Text
   }
 
   // An engineer restores it, since it may be identical to a withdrawn one.
-  expect history.record(edit state, id, place, new, author(), :engineer) == id
+  expect uploads.record(edit state, id, place, new, author(), :engineer) == id
   city.calls.push(Call { id, place, at, files })
 }
 
@@ -526,7 +526,7 @@ test "findings agree with the model while their causes are pending, and after" (
       }
       4 => {
         call = city.calls.remove(rng.below(city.calls.size))
-        history.withdraw(edit state, call.id, author())
+        uploads.withdraw(edit state, call.id, author())
       }
       else => {}
     }

@@ -1,6 +1,6 @@
 import ./compare { Region }
-import ./history { NewFile, NewVisit }
 import ./state { Author, Intersection, Model }
+import ./uploads { NewFile, NewVisit }
 
 const clock: List<Region> = [Region { start: 0, end: 1 }]
 
@@ -18,7 +18,7 @@ fn state_with_visits(count: u8) -> State {
     }
 
     tom = Author { id: "t", name: "tom", at: Moment.epoch() }
-    _ = history.record(edit state, "v{i}", "oak", new, tom, :technician)
+    _ = uploads.record(edit state, "v{i}", "oak", new, tom, :technician)
   }
 
   state

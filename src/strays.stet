@@ -7,11 +7,11 @@
 part stray_rules
 
 import server/rules
+import ./chain
 import ./findings
 import ./history
 import ./state { database, Side, State, Visit }
 import ./validity { content_of, has_true_mark, is_valid, is_valid_but_for_marks }
-import ./chain
 
 // One change may write only so much, and each visit may have a long note.
 const visits_per_change = 1_000

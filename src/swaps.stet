@@ -4,10 +4,10 @@
 // Without that, finding one cause could read a file for each of thousands of visits. These only
 // save work: a missing one is taken again from the file, and the answer is the same.
 import server/rules
+import ./chain
 import ./history
 import ./state { database, Fingerprint, Model, State, Visit }
 import ./validity { is_valid_but_for_marks }
-import ./chain
 
 // Returns the fingerprint, under the model `code`, of what this visit left, if it's up to date.
 pub fn saved(state: State, id: Str, code: Str, model: Model) -> Fingerprint? {

@@ -6,10 +6,11 @@ import time
 import server/http { Request, Response }
 import server/rules
 import server/verbs { Verbs }
-import ./history { NewFile, NewVisit }
+import ./history
 import ./paging { Page, Wanted }
 import ./roles { Engineer, Technician }
 import ./state { Author, Code, database, Note, parse_code, SettingsFile, Side, Visit }
+import ./uploads { NewFile, NewVisit }
 
 const max_file_bytes = 4 << 20
 
@@ -124,7 +125,7 @@ fn upload(
   // `record` knows a repeat by its facts. The store would call any upload under a used key done.
   database.write(request, rules.caller(caller).ignore_idempotency_key(), (state, tx) => {
     new_id = tx.new_id()
-    id = history.record(edit state, new_id, intersection, new, Author.of(tx), roles.role_of(tx))
+    id = uploads.record(edit state, new_id, intersection, new, Author.of(tx), roles.role_of(tx))
     status: u16 = if id == new_id { 201 } else { 200 }
     http.json_of(status, VisitView.of(id, history.visit(state, id)))
   })
@@ -135,7 +136,7 @@ fn withdraw(engineer: Engineer, request: Request, visit: Str) -> Response {
   database.write(request, engineer.caller, (state, tx) => {
     roles.check_engineer(tx)
     tx.allow_when_full()  // or a full disk would keep its files on offer
-    history.withdraw(edit state, visit, Author.of(tx))
+    uploads.withdraw(edit state, visit, Author.of(tx))
     http.json_of(200, VisitView.of(visit, history.visit(state, visit)))
   })
 }

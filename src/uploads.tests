@@ -1,5 +1,5 @@
 // These work on a State, so that they can say just what the clock reads.
-import ./state { Intersection }
+import ./state { Intersection, Model }
 
 // A technician uploads a visit to oak, as the clock reads `at`.
 fn send(edit state: State, happened_at: Moment?, content: [u8], at: Moment) -> Text {

@@ -1,4 +1,6 @@
 // Decides on an upload and records its visit, or withdraws one that was a mistake.
+part upload_rules
+
 import codec
 import error
 import sha256
@@ -27,60 +29,6 @@ pub data NewVisit {
   restores: Bool = false,
 }
 
-spec fn describes_upload(file: SettingsFile, new: NewFile) -> Bool {
-  file.model == new.model and validity.describes(file, new.content)
-}
-
-// Leaves out the time.
-spec fn has_facts_of(visit: Visit, intersection: Text, new: NewVisit) -> Bool {
-  visit.intersection == intersection
-    and visit.note == new.note
-    and describes_upload(visit.before, new.before)
-    and describes_upload(visit.after, new.after)
-}
-
-// Says that whoever is `uploading` sent this visit with `now`, no more than an hour ago.
-spec fn was_just_sent(visit: Visit, uploading: Author) -> Bool {
-  not visit.has_typed_time
-    and visit.happened_at == visit.uploaded.at
-    and visit.uploaded.id == uploading.id
-    and uploading.at - visit.uploaded.at <= 1h
-}
-
-// A `now` stands for each time that the clock has just given to such an upload of its sender's.
-spec fn stands_for(
-  state: State,
-  intersection: Text,
-  new: NewVisit,
-  by: Author,
-  at: Moment,
-) -> Bool {
-  if new.happened_at is some(typed) { return at == typed }
-
-  any id: Text {
-    state.visits.row(id) is some(first)
-      and has_facts_of(first, intersection, new)
-      and was_just_sent(first, by)
-      and first.happened_at == at
-  }
-}
-
-spec fn is_record_of(
-  state: State,
-  visit: Visit,
-  intersection: Text,
-  new: NewVisit,
-  by: Author,
-) -> Bool {
-  visit.withdrawn is none
-    and has_facts_of(visit, intersection, new)
-    and stands_for(state, intersection, new, by, visit.happened_at)
-}
-
-spec fn is_at(visit: Visit, intersection: Text, at: Moment) -> Bool {
-  visit.withdrawn is none and visit.intersection == intersection and visit.happened_at == at
-}
-
 // Returns the visit's id. If this very visit is already recorded, that's the id that it has.
 // `role` is the sender's.
 pub fn record(
@@ -92,56 +40,43 @@ pub fn record(
   role: Role,
 ) -> Text {
   spec at = new.happened_at else uploaded.at
-  spec is_taken = any id: Text {
-    (old state.visits).row(id) is some(other) and is_at(other, intersection, at)
+  spec is_repeat = repeats_a_visit(old state, intersection, new, uploaded)
+  spec has_clash = clashes(old state, intersection, new, uploaded, role)
+
+  // It's refused if a technician asks to restore it, even where that would make no difference. Nor
+  // can a typo start a new history, or date a visit after all the repairs that are still to come.
+  spec is_allowed = not (new.restores and role is :technician)
+    and (old state.intersections).has(intersection)
+    and at <= uploaded.at + 5m
+  claim if succeeds { is_allowed }
+
+  // Otherwise it's accepted if its models are defined, and it's a repeat or clashes with nothing.
+  claim if is_allowed
+      and (old state.models).has(new.before.model)
+      and (old state.models).has(new.after.model)
+      and (is_repeat or not has_clash) {
+    succeeds
   }
 
-  spec is_repeat = any id: Text {
-    (old state.visits).row(id) is some(other)
-      and is_record_of(old state, other, intersection, new, uploaded)
+  // A refusal, a repeat or a clash adds no visit, and changes none.
+  claim if fails or is_repeat { identical(state.visits, old state.visits) }
+  claim if has_clash { identical(state.visits, old state.visits) }
+
+  // A new visit has its time to itself, and no other visit changes, but for its mark.
+  claim if succeeds and not is_repeat {
+    result == new_id
+      and is_saved_as_sent(state, new_id, new, uploaded)
+      and not is_taken(old state, intersection, at)
+      and every id: Text { id == new_id or strays.is_only_marked(old state, state, id) }
   }
 
-  spec has_same_files = any id: Text {
-    (old state.visits).row(id) is some(other) and has_facts_of(other, intersection, new)
-  }
-
-  spec was_withdrawn = any id: Text {
-    (old state.visits).row(id) is some(other)
-      and other.withdrawn is not none
-      and has_facts_of(other, intersection, new)
-      and other.happened_at == at
-  }
+  claim if validity.is_valid(old state) { validity.is_valid(state) }
 
   // The visit that's acknowledged says what was sent, so sending that again is a repeat.
   claim if succeeds {
     state.visits.row(result) is some(saved)
       and is_record_of(state, saved, intersection, new, uploaded)
   }
-
-  // A new one has the very bytes that were sent, and no other visit changes, but for its mark.
-  claim if succeeds and not is_repeat {
-    result == new_id
-      and (every id: Text { id == new_id or strays.is_only_marked(old state, state, id) })
-      and validity.content_of(state, new_id, :before) == some(new.before.content)
-      and validity.content_of(state, new_id, :after) == some(new.after.content)
-  }
-
-  // It has the time that was typed, or else the upload's own, and no other visit there had that.
-  claim if succeeds and not is_repeat {
-    state.visits.row(new_id)?.happened_at == some(at) and not is_taken
-  }
-
-  // It says who sent it and how, and nothing in it is approved, even if they're an engineer.
-  claim if succeeds and not is_repeat {
-    state.visits.row(new_id) is some(saved)
-      and saved.uploaded == uploaded
-      and saved.has_typed_time == (new.happened_at is not none)
-      and saved.before.approval is none
-      and saved.after.approval is none
-  }
-
-  // Sending it again adds no visit and changes none, and nor does a refusal.
-  claim if is_repeat or is_taken or fails { identical(state.visits, old state.visits) }
 
   // Whoever is told that their `now` is saved can rely on its date. The clock gave that to an
   // upload of their own, no more than an hour ago.
@@ -154,17 +89,6 @@ pub fn record(
         and state.visits.row(result)?.happened_at == some(first.uploaded.at)
     }
   }
-
-  // However a visit was first sent, sending it again with `now` never records another.
-  claim if new.happened_at is none and has_same_files { identical(state.visits, old state.visits) }
-
-  // Nor is a `now` recorded while the clock is behind a visit there.
-  spec is_behind = any id: Text {
-    (old state.visits).row(id) is some(other)
-      and chain.is_ahead_of(other, intersection, uploaded.at)
-  }
-
-  claim if new.happened_at is none and is_behind { identical(state.visits, old state.visits) }
 
   // Whatever the clock reads, a new `now` comes after each visit there that was already over when
   // it was uploaded.
@@ -179,70 +103,10 @@ pub fn record(
     }
   }
 
-  // A withdrawn visit comes back only if an engineer asks for that.
-  spec stays_withdrawn = was_withdrawn and (role is :technician or not new.restores)
-  claim if stays_withdrawn { identical(state.visits, old state.visits) }
-
-  // Nor may anyone else ask, even where it would make no difference.
-  spec is_forbidden = new.restores and role is :technician
-  claim if is_forbidden { fails }
-
-  // Otherwise it's accepted if its names are registered and its time is possible, unless another
-  // has that time.
-  claim if (old state.intersections).has(intersection)
-      and (old state.models).has(new.before.model)
-      and (old state.models).has(new.after.model)
-      and at <= uploaded.at + 5m
-      and not is_forbidden
-      and (is_repeat
-        or not (is_taken
-          or stays_withdrawn
-          or (new.happened_at is none and (has_same_files or is_behind)))) {
-    succeeds
+  visit = match decide(state, intersection, new, uploaded, role) {
+    :repeat_of(id) => return id
+    :new(unsaved) => unsaved
   }
-
-  // A typo can't start a new history, or date a visit after all the repairs that are still to come.
-  claim if succeeds {
-    (old state.intersections).has(intersection) and at <= uploaded.at + 5m
-  }
-
-  claim if validity.is_valid(old state) { validity.is_valid(state) }
-
-  if new.restores and role is :technician {
-    fail error.forbidden("only an engineer may restore a visit")
-  }
-
-  history.check_intersection(state, intersection)
-  happened_at = new.happened_at else uploaded.at
-  if happened_at > uploaded.at + clock_slack {
-    fail error.bad_request("the visit is dated in the future", code: "in_future")
-  }
-
-  visit = Visit {
-    intersection,
-    happened_at,
-    uploaded,
-    note: new.note,
-    before: describe(state, new.before),
-    after: describe(state, new.after),
-    has_typed_time: new.happened_at is not none,
-  }
-
-  if new.happened_at is none {
-    if find_resent(state, visit) is some(id) { return id }
-    if chain.is_clock_behind(state, intersection, uploaded.at) {
-      fail error.conflict("the server's clock is behind a visit there", code: "clock_behind")
-    }
-  }
-
-  if state.visits.find(it => it.chain, (intersection, happened_at)) is some((id, recorded)) {
-    if recorded.has_same_facts(visit) { return id }
-
-    // Nothing could say which of the two came first.
-    fail error.conflict("another visit there has the same time", code: "same_time")
-  }
-
-  if not new.restores and state.has_withdrawn(visit) { fail withdrawn_error() }
 
   state.visits.insert(new_id, visit)
   state.contents.insert((new_id, Side.before.name), new.before.content)
@@ -259,17 +123,64 @@ pub fn record(
   new_id
 }
 
-fn withdrawn_error() -> error.Error {
-  error.conflict("an engineer withdrew that visit", code: "withdrawn")
+type Outcome = repeat_of(Text) | new(Visit)
+
+// Makes every check on an upload, in the order that NOTES.md gives, and saves nothing.
+fn decide(state: State, intersection: Str, new: NewVisit, uploaded: Author, role: Role) -> Outcome {
+  if new.restores and role is :technician {
+    fail error.forbidden("only an engineer may restore a visit")
+  }
+
+  history.check_intersection(state, intersection)
+  happened_at = new.happened_at else uploaded.at
+  if happened_at > uploaded.at + clock_slack {
+    fail error.bad_request("the visit is dated in the future", code: "in_future")
+  }
+
+  // `describe` refuses a model that isn't defined.
+  visit = Visit {
+    intersection,
+    happened_at,
+    uploaded,
+    note: new.note,
+    before: describe(state, new.before),
+    after: describe(state, new.after),
+    has_typed_time: new.happened_at is not none,
+  }
+
+  if new.happened_at is none {
+    if find_resent(state, visit) is some(id) { return :repeat_of(id) }
+    if chain.is_clock_behind(state, intersection, uploaded.at) {
+      fail error.conflict("the server's clock is behind a visit there", code: "clock_behind")
+    }
+  }
+
+  if state.visits.find(it => it.chain, (intersection, happened_at)) is some((id, recorded)) {
+    if recorded.has_same_facts(visit) { return :repeat_of(id) }
+
+    // Nothing could say which of the two came first.
+    fail error.conflict("another visit there has the same time", code: "same_time")
+  }
+
+  if not new.restores and state.has_withdrawn(visit) { fail withdrawn_error() }
+
+  :new(visit)
 }
 
-spec fn is_resent(state: State, recorded: Visit, visit: Visit) -> Bool {
-  recorded.withdrawn is none and recorded.is_same_but_for_time(visit) and any id: Text {
-    state.visits.row(id) is some(first)
-      and first.is_same_but_for_time(visit)
-      and was_just_sent(first, visit.uploaded)
-      and first.happened_at == recorded.happened_at
+fn describe(state: State, file: NewFile) -> SettingsFile {
+  model = state.models.get(file.model)
+    else fail error.bad_request("no engineer has defined that model", code: "unknown_model")
+
+  SettingsFile {
+    model: file.model,
+    size: file.content.size,
+    sha256: codec.hex(sha256.sha256(file.content)),
+    fingerprint: model.fingerprint(file.content),
   }
+}
+
+fn withdrawn_error() -> error.Error {
+  error.conflict("an engineer withdrew that visit", code: "withdrawn")
 }
 
 // Returns the id of the visit that this `now` is a resend of, or none if its files are new there.
@@ -348,16 +259,4 @@ pub fn withdraw(edit state: State, id: Str, author: Author) {
   swaps.save_after(edit state, row)
   proof if validity.is_valid(old state) { strays.only_next_is_upset(old state, state, id, row) }
   strays.update_after(edit state, row)
-}
-
-fn describe(state: State, file: NewFile) -> SettingsFile {
-  model = state.models.get(file.model)
-    else fail error.bad_request("no engineer has defined that model", code: "unknown_model")
-
-  SettingsFile {
-    model: file.model,
-    size: file.content.size,
-    sha256: codec.hex(sha256.sha256(file.content)),
-    fingerprint: model.fingerprint(file.content),
-  }
 }

@@ -1,12 +1,13 @@
 // Each visit's entries, which record that engineers closed its finding or reopened it.
 import error
 import json { Json }
+import ./caches
 import ./chain
 import ./compare
 import ./finding_keys { key_of }
 import ./findings
 import ./history
-import ./state { Author, Closing, Coverage, Decision, Entry, State, Verdict }
+import ./state { Author, Closing, Decision, Entry, State, Verdict }
 import ./strays
 import ./validity { content_of }
 
@@ -49,18 +50,32 @@ pub fn latest(state: State, id: Str) -> (Int, Entry)? {
   (number, state.entries.get((id, number)) else panic("a walk has only saved rows"))
 }
 
-// Returns the new entry's number.
-fn add(edit state: State, id: Str, entry: Entry) -> Int {
-  number = if last_number(state, id) is some(last) { last + 1 } else { 1 }
-  state.entries.insert((id, number), entry)
-  number
-}
-
 // Says that this is the visit's latest entry.
 spec fn ends_with(state: State, id: Text, entry: Entry) -> Bool {
   any number: Int {
     is_latest(state, id, number) and state.entries.row((id, number)) == some(entry)
   }
+}
+
+pub spec fn ends_with_closing(state: State, id: Text) -> Bool {
+  any number: Int {
+    is_latest(state, id, number) and state.entries.row((id, number))?.closing is not none
+  }
+}
+
+fn add(edit state: State, id: Str, entry: Entry) {
+  proved require if entry.closing is some(closing) {
+    content_of(state, closing.left, :after) is not none
+  }
+
+  claim ends_with(state, id, entry)
+  claim if validity.is_valid(old state) { validity.is_valid(state) }
+
+  number = if last_number(state, id) is some(last) { last + 1 } else { 1 }
+  state.entries.insert((id, number), entry)
+  prove if validity.is_valid(old state) { validity.is_valid_but_for_marks(state) }
+  proof strays.strays_stay(old state, state)
+  caches.update_for_entry(edit state, id)
 }
 
 // Returns the entry that closes the visit's finding.
@@ -132,22 +147,14 @@ pub fn close(edit state: State, id: Str, decision: Decision, by: Author) -> Entr
   }
 
   entry = Entry { closing: Closing { decision, left, ignored: Frozen.of(model.ignored) }, by }
-  number = add(edit state, id, entry)
-  state.coverage.put((id, number), Coverage { version: model.version, is_whole: true })
-  prove if validity.is_valid(old state) { validity.is_valid_but_for_marks(state) }
-  proof strays.strays_stay(old state, state)
-  strays.update(edit state, id)
+  add(edit state, id, entry)
   entry
 }
 
 // Returns the visit's latest entry, which is a reopening, or none if it was never closed.
 pub fn reopen(edit state: State, id: Str, by: Author) -> Entry? {
-  spec was_closed = any number: Int {
-    is_latest(old state, id, number) and (old state.entries).row((id, number))?.closing is not none
-  }
-
   claim succeeds == (old state.visits).has(id)
-  claim if succeeds and was_closed {
+  claim if succeeds and ends_with_closing(old state, id) {
     ends_with(state, id, Entry { closing: none, by })
   } else {
     identical(state, old state)
@@ -162,9 +169,6 @@ pub fn reopen(edit state: State, id: Str, by: Author) -> Entry? {
   if last.closing is none { return last }
 
   entry = Entry { closing: none, by }
-  _ = add(edit state, id, entry)
-  prove if validity.is_valid(old state) { validity.is_valid_but_for_marks(state) }
-  proof strays.strays_stay(old state, state)
-  strays.update(edit state, id)
+  add(edit state, id, entry)
   entry
 }

@@ -11,6 +11,7 @@ import server/members
 import server/saved_state
 import server/saved_state_disk
 import ./accounts
+import ./caches
 import ./closures
 import ./findings
 import ./intersections
@@ -19,8 +20,6 @@ import ./refresh
 import ./replacements
 import ./roles { Role }
 import ./state { database }
-import ./strays
-import ./swaps
 import ./visits
 
 fn add_routes(edit router: http.Router<Text>) {
@@ -60,8 +59,7 @@ fn main() {
   http_config.validate(host)
   with saved_state.Store = saved_state_disk.open(database) {
     members.add_admin_from_env("ADMIN_NAME", "ADMIN_PASSWORD", database, role: Int(Role.admin))
-    swaps.save_missing()
-    strays.save_missing()
+    caches.save_missing()
     cores.each(config.core_count(port), _ => {
       http.serve(
         host,

@@ -4,11 +4,10 @@ import server/http
 import server/jobs
 import server/saved_state { Tx }
 import server/store { Prefix }
-import ./coverage
+import ./caches
 import ./history
 import ./state { database, Side, State, Visit }
 import ./strays
-import ./swaps
 import ./validity
 
 // Uploads wait for a step, so each one is short.
@@ -86,12 +85,8 @@ fn step(edit state: State, edit _tx: Tx, code: Str) {
 
     state.visits.put(id, visit)
     prove if validity.is_valid(old state) { validity.is_valid_but_for_marks(state) }
-    bytes_read += swaps.save_before(edit state, visit)
-    bytes_read += coverage.refresh(edit state, id, visit)
-    prove if validity.is_valid(old state) { validity.is_valid_but_for_marks(state) }
     proof strays.strays_stay(earlier, state)
-    strays.update(edit state, id)
-    strays.update_after(edit state, visit)
+    bytes_read += caches.update_for_fingerprints(edit state, id, visit)
   }
 
   is_done = stale_visits(state, code, model.version).is_empty()

@@ -2,19 +2,14 @@
 // where it was found, so it explains nothing. Marking its visit keeps it out of the indexes that
 // causes are looked up in.
 //
-// Without that, finding one cause could pass over thousands of strays. Marks only save work: a
-// stray that has none is still passed over, and the answer is the same.
+// Without this cache (src/caches.stet), one cause could pass over thousands of strays.
 part stray_rules
 
-import server/rules
 import ./chain
 import ./findings
 import ./history
-import ./state { database, Side, State, Visit }
+import ./state { Side, State, Visit }
 import ./validity { content_of, has_true_mark, is_valid, is_valid_but_for_marks }
-
-// One change may write only so much, and each visit may have a long note.
-const visits_per_change = 1_000
 
 // Returns what the visit's `stray_version` should be.
 fn mark_for(state: State, id: Str, visit: Visit) -> Int? {
@@ -36,36 +31,8 @@ pub fn update(edit state: State, id: Str) {
     }
   }
 
-  visit = state.visits.get(id) else panic("only a saved visit is marked")
+  visit = state.visits.get(id) else panic("only a saved visit is updated")
   stray_version = mark_for(state, id, visit)
   if stray_version != visit.stray_version { state.visits.put(id, Visit { ..visit, stray_version }) }
   proof strays_stay(old state, state)
-}
-
-// Does that for the next visit there, which is compared with what this one left.
-pub fn update_after(edit state: State, visit: Visit) {
-  claim identical(state, State { ..old state, visits: state.visits })
-  claim every id: Text { is_only_marked(old state, state, id) }
-  claim if is_valid_but_for_marks(old state)
-      and (every id: Text {
-        has_true_mark(old state, id) or is_next(old state, visit, id)
-      }) {
-    is_valid(state)
-  }
-
-  if chain.next(state, visit) is some((id, _)) { update(edit state, id) }
-}
-
-// Data from an earlier release has no marks. If they can't be saved, as on a full disk, the server
-// still has to start.
-pub fn save_missing() {
-  all_ids = database.state().visits.all_by(it => it.chain).keys()
-  for ids in all_ids.chunks(visits_per_change) {
-    database.change(rules.no_caller(), (state, _) => {
-      for id in ids { update(edit state, id) }
-    }) catch e {
-      Log.line("couldn't mark some visits, so findings may be slow until the next start: {e}")
-      return
-    }
-  }
 }

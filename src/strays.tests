@@ -1,8 +1,10 @@
+import server/rules
 import server/saved_state
 import server/saved_state_disk
 import server/scenarios { kill, run_command, start }
 import ./main
 import ./scene { in_march, log_in }
+import ./state { database }
 
 // Leaves the data as an earlier release would have, and returns how many marks it had.
 pub fn forget(edit state: State) -> Int {

@@ -1,8 +1,10 @@
+import server/rules
 import server/saved_state
 import server/saved_state_disk
 import server/scenarios { TestClient, kill, run_command, start }
 import ./main
 import ./scene { Upload, in_march, log_in, withdraw_visit }
+import ./state { database }
 
 // Leaves the data as an earlier release would have, and prints how many fingerprints it had.
 fn forget_swaps() {

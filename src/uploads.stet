@@ -4,12 +4,12 @@ part upload_rules
 import codec
 import error
 import sha256
+import ./caches
 import ./chain
 import ./history
 import ./roles { Role }
 import ./state { Author, Code, Note, SettingsFile, Side, State, Visit }
 import ./strays
-import ./swaps
 import ./validity
 
 // How far a technician's laptop may be ahead of the server's clock.
@@ -112,14 +112,11 @@ pub fn record(
   state.contents.insert((new_id, Side.before.name), new.before.content)
   state.contents.insert((new_id, Side.after.name), new.after.content)
   prove if validity.is_valid(old state) { validity.is_valid_but_for_marks(state) }
-  _ = swaps.save_before(edit state, visit)
-  swaps.save_after(edit state, visit)
   proof if validity.is_valid(old state) {
     strays.only_next_is_upset(old state, state, new_id, visit)
   }
 
-  strays.update_after(edit state, visit)
-  strays.update(edit state, new_id)
+  caches.update_for_chain(edit state, new_id, visit)
   new_id
 }
 
@@ -256,7 +253,6 @@ pub fn withdraw(edit state: State, id: Str, author: Author) {
   if row.withdrawn is none { row.withdrawn = author }
   state.visits.put(id, row)
   prove if validity.is_valid(old state) { validity.is_valid_but_for_marks(state) }
-  swaps.save_after(edit state, row)
   proof if validity.is_valid(old state) { strays.only_next_is_upset(old state, state, id, row) }
-  strays.update_after(edit state, row)
+  caches.update_for_chain(edit state, id, row)
 }

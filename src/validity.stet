@@ -16,6 +16,7 @@ pub spec fn is_valid(state: State) -> Bool {
 pub spec fn is_valid_but_for_marks(state: State) -> Bool {
   has_no_ties(state)
     and has_all_files(state)
+    and has_closings_files(state)
     and has_true_fingerprints(state)
     and has_true_swaps(state)
     and has_true_coverage(state)
@@ -55,6 +56,15 @@ pub spec fn has_all_files(state: State) -> Bool {
   every id: Text, side: Side {
     if state.visits.row(id) is some(visit) {
       content_of(state, id, side) is some(content) and describes(file_of(visit, side), content)
+    }
+  }
+}
+
+// The file that a closing says was left is still there.
+pub spec fn has_closings_files(state: State) -> Bool {
+  every id: Text, number: Int {
+    if state.entries.row((id, number))?.closing is some(closing) {
+      content_of(state, closing.left, :after) is not none
     }
   }
 }

@@ -1,10 +1,14 @@
 // The part of an index that has the earlier sightings of some settings.
+//
+// The code here is two lines. The rest proves which keys those bounds take in, so that the proofs
+// in sightings.stet can go by a key's parts, and not by how the store compares it with a prefix.
 import server/store { Prefix }
 import ./state { SightingKey }
 
 // The keys that begin with `group`, and come before `end`.
 pub data Bounds { group: Prefix<SightingKey>, end: Prefix<SightingKey> }
 
+// A tuple becomes a Prefix only when it's passed as one, so the lemmas need these to ask about one.
 spec fn covers(group: Prefix<SightingKey>, key: SightingKey) -> Bool { group.covers(key) }
 spec fn follows(end: Prefix<SightingKey>, key: SightingKey) -> Bool { end.follows(key) }
 
@@ -25,6 +29,7 @@ pub fn Bounds.before(last: SightingKey) -> Bounds {
   Bounds { group: (place, model, digest), end: (place, model, digest, at) }
 }
 
+// The prover doesn't find that claim in one go, so these take one bound each.
 proof fn group_goes_by_parts(place: Text, model: Text, digest: [u8; 32], key: SightingKey) {
   claim covers((place, model, digest), key)
     == (key.0 == place and key.1 == model and key.2 == digest)
@@ -32,6 +37,7 @@ proof fn group_goes_by_parts(place: Text, model: Text, digest: [u8; 32], key: Si
   group_goes_by_digest(place, model, digest, key.2, key.3, key.4)
 }
 
+// It also gets stuck on the digest, unless the parts before that are plainly the same.
 proof fn group_goes_by_digest(
   place: Text,
   model: Text,

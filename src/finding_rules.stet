@@ -49,8 +49,8 @@ proof fn digests_tell_change(state: State, earlier_id: Text, id: Text) {
 // It's about two visits in a row, and has exactly the bytes that changed, of which there are some.
 spec fn has_right_ranges(state: State, finding: Finding) -> Bool {
   Finding { left, found, ranges, .. } = finding
-  causes.shows(state, left, left.visit, :after)
-    and causes.shows(state, found, found.visit, :before)
+  sightings.shows(state, left, left.visit, :after)
+    and sightings.shows(state, found, found.visit, :before)
     and comes_just_before(state, left.visit, found.visit)
     and not ranges.is_empty()
     and (every i in 1..ranges.size { ranges[i - 1].end < ranges[i].start })
@@ -96,7 +96,7 @@ spec fn is_source(state: State, id: Text, side: Side, found: Sighting) -> Bool {
 // was left, and then to the intersection that the city's list has first.
 spec fn is_best_source(state: State, blamed: Sighting, found: Sighting) -> Bool {
   is_here = blamed.intersection == found.intersection
-  causes.shows(state, blamed, blamed.visit, blamed.side)
+  sightings.shows(state, blamed, blamed.visit, blamed.side)
     and is_source(state, blamed.visit, blamed.side, found)
     and every id: Text, side: Side {
       if is_source(state, id, side, found) and state.visits.row(id) is some(other) {

@@ -6,7 +6,7 @@ import error
 import json { Json }
 import server/http { Request }
 import server/verbs { Verbs }
-import ./causes { Cause, Explanation, Sighting }
+import ./causes { Cause, Explanation }
 import ./chain
 import ./compare { Range }
 import ./coverage
@@ -16,6 +16,7 @@ import ./finding_keys { key_of }
 import ./history
 import ./paging { Page, Wanted }
 import ./roles { Technician }
+import ./sightings { Sighting }
 import ./state { database, Closing, Entry, Model, SettingsFile, Side, State, Verdict, Visit }
 import ./swaps
 import ./validity { content_of, is_sound }
@@ -120,7 +121,7 @@ pub fn is_stray(state: State, id: Str, visit: Visit, model: Model, edit work: In
 // Says whether a file raised a finding that isn't closed as intended. Such a file didn't belong
 // where it was found, so it explains nothing.
 fn was_out_of_place(state: State, seen: Sighting, model: Model, edit work: Int) -> Bool {
-  proved require causes.shows(state, seen, seen.visit, seen.side)
+  proved require sightings.shows(state, seen, seen.visit, seen.side)
   proved require state.models.row(seen.model) == some(model) and model.refresh_step is none
   claim if is_sound(state) {
     result == (seen.side is :before and has_stray_change(state, seen.visit))
@@ -143,7 +144,7 @@ fn explain(
   edit work: Int,
 ) -> Explanation {
   proved require state.visits.row(found.visit) == some(visit)
-  proved require causes.shows(state, found, found.visit, :before)
+  proved require sightings.shows(state, found, found.visit, :before)
   proved require state.models.row(found.model) == some(model)
   claim if is_sound(state) { has_right_cause(state, found, result.cause, result.matches) }
   claim work >= old work
@@ -152,7 +153,7 @@ fn explain(
 
   prove every id: Text, side: Side {
     if is_sound(state) {
-      causes.has_fingerprint_found(state, id, side, visit)
+      sightings.has_fingerprint_found(state, id, side, visit)
         == (state.visits.row(id) is some(other)
           and other.withdrawn is none
           and validity.has_settings_found(state, id, side, found.visit))
@@ -162,13 +163,13 @@ fn explain(
   }
 
   // The first choice was in its place, unless it's a stray whose mark couldn't be saved.
-  latest = causes.same_settings(state, visit, :nearest)
+  latest = sightings.same_settings(state, visit, :nearest)
   work += latest.size * work_per_visit
   first_choice = causes.classify(found, latest)
   blamed = first_choice.matches else return first_choice
   if not was_out_of_place(state, blamed, model, edit work) { return first_choice }
 
-  same = causes.same_settings(state, visit, :all)
+  same = sightings.same_settings(state, visit, :all)
   work += same.size * work_per_visit
   var sources = List<Sighting>()
   for done, seen in same {
@@ -188,7 +189,7 @@ fn explain(
 
   prove every id: Text, side: Side {
     if is_sound(state) and is_source(state, id, side, found) {
-      any source in sources { causes.shows(state, source, id, side) }
+      any source in sources { sightings.shows(state, source, id, side) }
     }
   }
 

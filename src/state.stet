@@ -142,6 +142,8 @@ pub fn Visit.resend_key(self) -> (Text, Text, Text, Text) {
 // Whether to look for a file at a visit's own intersection, or at all of them.
 pub type Scope = here | city
 
+// A sighting's key begins with this. It's empty for the city, which is one place, so that all four
+// indexes of sightings have one type of key, and one function can search any of them.
 pub fn Visit.place(self, scope: Scope) -> Text {
   if scope is :here { @intersection } else { "" }
 }
@@ -167,7 +169,9 @@ pub data VisitIndexes {
   resend: store.Index<(Text, Text, Text, Text)>,  // by `resend_key`
 
   // These have each side's `sighting_key` in each scope, but for the files that are marked as
-  // strays.
+  // strays. A cause needs the latest sighting both here and in the city, and either side may be
+  // that. They could share an index, but the prover follows an index's order only if each row has
+  // one key in it.
   left_here: store.Index<SightingKey>,
   left_in_city: store.Index<SightingKey>,
   found_here: store.Index<SightingKey>,

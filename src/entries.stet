@@ -4,10 +4,12 @@ import json { Json }
 import ./caches
 import ./chain
 import ./compare
+import ./costs { work_per_region, work_per_visit }
+import ./coverage
 import ./finding_keys { key_of }
 import ./findings
 import ./history
-import ./state { Author, Closing, Decision, Entry, State, Verdict }
+import ./state { Author, Closing, Decision, Entry, Model, State, Verdict }
 import ./strays
 import ./validity { content_of }
 
@@ -48,6 +50,36 @@ fn last_number(state: State, id: Text) -> Int? {
 pub fn latest(state: State, id: Str) -> (Int, Entry)? {
   number = try last_number(state, id)
   (number, state.entries.get((id, number)) else panic("a walk has only saved rows"))
+}
+
+// Returns the entry that closes any finding between the visits `earlier_id` and `id`.
+pub fn closure_of(state: State, earlier_id: Str, id: Str, model: Model, edit work: Int) -> Entry? {
+  proved require state.visits.row(id) is some(visit)
+    and state.models.row(visit.before.model) == some(model)
+  claim if validity.is_valid_but_for_marks(state)
+      and findings.comes_just_before(state, earlier_id, id) {
+    if result is none {
+      every number: Int { not findings.closes(state, id, number) }
+    } else {
+      any number: Int {
+        findings.closes(state, id, number) and state.entries.row((id, number)) == result
+      }
+    }
+  }
+
+  claim work >= old work
+
+  (number, entry) = try latest(state, id)
+  work += work_per_visit
+  closing = try entry.closing
+  if closing.left != earlier_id { return none }
+
+  is_whole = coverage.saved(state, id, number, model) else {
+    work += (closing.ignored.size + model.ignored.size) * work_per_region
+    coverage.check(state, id, closing, model, edit work)
+  }
+
+  if is_whole { entry } else { none }
 }
 
 // Says that this is the visit's latest entry.

@@ -1,5 +1,5 @@
-// What makes a finding right, for the claims in findings.stet. This goes by the visits, their
-// files' bytes and today's regions, and not by fingerprints or indexes.
+// What makes a finding right, for the claims in findings.stet and causes.stet. This goes by the
+// visits, their files' bytes and today's regions, and not by fingerprints or indexes.
 part of findings
 
 import ./chain
@@ -32,7 +32,7 @@ pub spec fn has_change(state: State, id: Text) -> Bool {
 }
 
 // So the two files' digests, under the found one's regions, say whether a visit has a finding.
-proof fn digests_tell_change(state: State, earlier_id: Text, id: Text) {
+pub proof fn digests_tell_change(state: State, earlier_id: Text, id: Text) {
   require comes_just_before(state, earlier_id, id)
   claim if state.visits.row(id) is some(visit)
       and state.models.row(visit.before.model) is some(model)
@@ -84,7 +84,7 @@ pub spec fn has_stray_change(state: State, id: Text) -> Bool {
 
 // Says that this file was seen earlier, and has the settings that were found. If it raised a
 // finding, that's closed as intended.
-spec fn is_source(state: State, id: Text, side: Side, found: Sighting) -> Bool {
+pub spec fn is_source(state: State, id: Text, side: Side, found: Sighting) -> Bool {
   state.visits.row(id) is some(visit)
     and visit.withdrawn is none
     and visit.happened_at < found.happened_at
@@ -117,7 +117,12 @@ pub proof fn best_source_is_unique(state: State, one: Sighting, other: Sighting,
   claim one == other
 }
 
-spec fn has_right_cause(state: State, found: Sighting, cause: Cause, matches: Sighting?) -> Bool {
+pub spec fn has_right_cause(
+  state: State,
+  found: Sighting,
+  cause: Cause,
+  matches: Sighting?,
+) -> Bool {
   if state.models.row(found.model)?.refresh_step is not none {
     cause is :pending and matches is none
   } else if matches is some(blamed) {

@@ -9,7 +9,7 @@ import server/verbs { Verbs }
 import ./causes { Cause, Explanation }
 import ./chain
 import ./compare { Range }
-import ./coverage
+import ./costs { work_per_page, work_per_range, work_per_region, work_per_visit }
 import ./entries { EntryView }
 import ./filters { Filter, Status }
 import ./finding_keys { key_of }
@@ -17,8 +17,7 @@ import ./history
 import ./paging { Page, Wanted }
 import ./roles { Technician }
 import ./sightings { Sighting }
-import ./state { database, Closing, Entry, Model, SettingsFile, Side, State, Verdict, Visit }
-import ./swaps
+import ./state { database, Closing, Model, SettingsFile, Side, State, Verdict, Visit }
 import ./validity { content_of, is_sound }
 
 pub fn add_routes(edit router: http.Router<Text>) {
@@ -41,159 +40,11 @@ data Finding {
 
 Finding is Json { writes_null = true }
 
-// The work that one page may take, so that a long history or huge files can't stall a request. A
-// unit is about what it takes to compare one byte.
-const work_per_page = 32 << 20
-const work_per_visit = 1_000
-const work_per_range = 250
-const work_per_region = 25
-const work_per_hashed_byte = 2
-
 // Most visits find what was left, and this tells so without reading either file.
 fn is_known_to_match(left: SettingsFile, found: SettingsFile, model: Model) -> Bool {
   left.model == found.model
     and left.fingerprint == found.fingerprint
     and found.fingerprint.version == model.version
-}
-
-// Returns the entry that closes any finding between the visits `earlier_id` and `id`.
-fn closure_of(state: State, earlier_id: Str, id: Str, model: Model, edit work: Int) -> Entry? {
-  proved require state.visits.row(id) is some(visit)
-    and state.models.row(visit.before.model) == some(model)
-  claim if validity.is_valid_but_for_marks(state) and comes_just_before(state, earlier_id, id) {
-    if result is none {
-      every number: Int { not closes(state, id, number) }
-    } else {
-      any number: Int {
-        closes(state, id, number) and state.entries.row((id, number)) == result
-      }
-    }
-  }
-
-  claim work >= old work
-
-  (number, entry) = try entries.latest(state, id)
-  work += work_per_visit
-  closing = try entry.closing
-  if closing.left != earlier_id { return none }
-
-  is_whole = coverage.saved(state, id, number, model) else {
-    work += (closing.ignored.size + model.ignored.size) * work_per_region
-    coverage.check(state, id, closing, model, edit work)
-  }
-
-  if is_whole { entry } else { none }
-}
-
-// Says whether this visit has a finding that isn't closed as intended. It goes by fingerprints, so
-// it's false until they've been refreshed.
-pub fn is_stray(state: State, id: Str, visit: Visit, model: Model, edit work: Int) -> Bool {
-  proved require state.visits.row(id) == some(visit)
-  proved require state.models.row(visit.before.model) == some(model)
-  claim if validity.is_valid_but_for_marks(state) and result { has_stray_change(state, id) }
-  claim if is_sound(state) and model.refresh_step is none and visit.withdrawn is none {
-    result == has_stray_change(state, id)
-  }
-
-  claim work >= old work
-
-  work += work_per_visit
-  (earlier_id, earlier) = chain.previous(state, visit) else return false
-  found = visit.before.fingerprint
-  if found.version != model.version { return false }
-
-  left = if earlier.after.model == visit.before.model {
-    earlier.after.fingerprint
-  } else if swaps.saved(state, earlier_id, visit.before.model, model) is some(fingerprint) {
-    fingerprint
-  } else {
-    work += earlier.after.size * work_per_hashed_byte + model.ignored.size * work_per_region
-    model.fingerprint(history.content(state, earlier_id, :after))
-  }
-
-  proof if validity.is_valid_but_for_marks(state) { digests_tell_change(state, earlier_id, id) }
-  if left.version != model.version or left.digest == found.digest { return false }
-
-  closure = closure_of(state, earlier_id, id, model, edit work)
-  closure?.closing?.decision.verdict != some(Verdict.intended)
-}
-
-// Says whether a file raised a finding that isn't closed as intended. Such a file didn't belong
-// where it was found, so it explains nothing.
-fn was_out_of_place(state: State, seen: Sighting, model: Model, edit work: Int) -> Bool {
-  proved require sightings.shows(state, seen, seen.visit, seen.side)
-  proved require state.models.row(seen.model) == some(model) and model.refresh_step is none
-  claim if is_sound(state) {
-    result == (seen.side is :before and has_stray_change(state, seen.visit))
-  }
-
-  claim work >= old work
-
-  if seen.side is :after { return false }
-
-  visit = state.visits.get(seen.visit) else panic("a sighting is of a saved visit")
-  is_stray(state, seen.visit, visit, model, edit work)
-}
-
-// Works out where the file that this visit found came from.
-fn explain(
-  state: State,
-  found: Sighting,
-  visit: Visit,
-  model: Model,
-  edit work: Int,
-) -> Explanation {
-  proved require state.visits.row(found.visit) == some(visit)
-  proved require sightings.shows(state, found, found.visit, :before)
-  proved require state.models.row(found.model) == some(model)
-  claim if is_sound(state) { has_right_cause(state, found, result.cause, result.matches) }
-  claim work >= old work
-
-  if model.refresh_step is not none { return Explanation { cause: :pending } }
-
-  prove every id: Text, side: Side {
-    if is_sound(state) {
-      sightings.has_fingerprint_found(state, id, side, visit)
-        == (state.visits.row(id) is some(other)
-          and other.withdrawn is none
-          and validity.has_settings_found(state, id, side, found.visit))
-    }
-  } by {
-    if is_sound(state) { validity.fingerprints_tell(state, id, side, found.visit) }
-  }
-
-  // The first choice was in its place, unless it's a stray whose mark couldn't be saved.
-  latest = sightings.same_settings(state, visit, :nearest)
-  work += latest.size * work_per_visit
-  first_choice = causes.classify(found, latest)
-  blamed = first_choice.matches else return first_choice
-  if not was_out_of_place(state, blamed, model, edit work) { return first_choice }
-
-  same = sightings.same_settings(state, visit, :all)
-  work += same.size * work_per_visit
-  var sources = List<Sighting>()
-  for done, seen in same {
-    invariant every source in sources {
-      same.has(source)
-        and if is_sound(state) {
-          source.side is :after or not has_stray_change(state, source.visit)
-        }
-    }
-
-    invariant every other in same[..done] {
-      if is_sound(state) and is_source(state, other.visit, other.side, found) { sources.has(other) }
-    }
-
-    if not was_out_of_place(state, seen, model, edit work) { sources.push(seen) }
-  }
-
-  prove every id: Text, side: Side {
-    if is_sound(state) and is_source(state, id, side, found) {
-      any source in sources { sightings.shows(state, source, id, side) }
-    }
-  }
-
-  causes.classify(found, sources)
 }
 
 // Compares what this visit found with what the one before it left. Each part of the filter is tried
@@ -220,7 +71,7 @@ fn finding_at(state: State, id: Str, visit: Visit, filter: Filter, edit work: In
   proof if is_sound(state) { validity.fingerprints_tell(state, earlier_id, :after, id) }
   if is_known_to_match(earlier.after, visit.before, model) { return none }
 
-  closure = closure_of(state, earlier_id, id, model, edit work)
+  closure = entries.closure_of(state, earlier_id, id, model, edit work)
   status: Status = if closure is none { :open } else { :closed }
   if not filter.allows_status(status) { return none }
 
@@ -231,7 +82,7 @@ fn finding_at(state: State, id: Str, visit: Visit, filter: Filter, edit work: In
   if ranges.is_empty() { return none }
 
   seen = Sighting.of(id, visit, :before)
-  Explanation { cause, matches } = explain(state, seen, visit, model, edit work)
+  Explanation { cause, matches } = causes.explain(state, seen, visit, model, edit work)
   if not filter.allows_cause(cause) { return none }
 
   Finding {

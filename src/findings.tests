@@ -307,7 +307,7 @@ pub fn expect_quick_causes(state: State) {
   for (id, visit) in state.visits.all_by(it => it.chain).to_list() {
     var work = 0
     model = history.model_of(state, visit.before)
-    _ = explain(state, Sighting.of(id, visit, :before), visit, model, edit work)
+    _ = causes.explain(state, Sighting.of(id, visit, :before), visit, model, edit work)
     expect work <= 6 * work_per_visit
   }
 }

@@ -1,10 +1,10 @@
-// A stray is a "before" file that raised a finding which isn't closed as intended. It didn't belong
-// where it was found, so it explains nothing. Marking its visit keeps it out of the indexes that
-// causes are looked up in.
+// A visit is marked if the file that it found is a stray (src/causes.stet). That keeps the file out
+// of the indexes that causes are looked up in.
 //
 // Without this cache (src/caches.stet), one cause could pass over thousands of strays.
 part stray_rules
 
+import ./causes
 import ./chain
 import ./findings
 import ./history
@@ -17,7 +17,7 @@ fn mark_for(state: State, id: Str, visit: Visit) -> Int? {
 
   var work = 0
   model = history.model_of(state, visit.before)
-  if findings.is_stray(state, id, visit, model, edit work) { model.version } else { none }
+  if causes.is_stray(state, id, visit, model, edit work) { model.version } else { none }
 }
 
 // Marks this visit, or clears its mark.

@@ -9,11 +9,11 @@ import ./state { SightingKey }
 pub data Bounds { group: Prefix<SightingKey>, end: Prefix<SightingKey> }
 
 // A tuple becomes a Prefix only when it's passed as one, so the lemmas need these to ask about one.
-spec fn covers(group: Prefix<SightingKey>, key: SightingKey) -> Bool { group.covers(key) }
-spec fn follows(end: Prefix<SightingKey>, key: SightingKey) -> Bool { end.follows(key) }
+spec fn is_in_group(group: Prefix<SightingKey>, key: SightingKey) -> Bool { group.covers(key) }
+spec fn is_before_end(end: Prefix<SightingKey>, key: SightingKey) -> Bool { end.follows(key) }
 
 pub spec fn Bounds.has(self, key: SightingKey) -> Bool {
-  covers(@group, key) and follows(@end, key)
+  is_in_group(@group, key) and is_before_end(@end, key)
 }
 
 // Bounds the keys that have this one's place and settings, and an earlier time.
@@ -31,7 +31,7 @@ pub fn Bounds.before(last: SightingKey) -> Bounds {
 
 // The prover doesn't find that claim in one go, so these take one bound each.
 proof fn group_goes_by_parts(place: Text, model: Text, digest: [u8; 32], key: SightingKey) {
-  claim covers((place, model, digest), key)
+  claim is_in_group((place, model, digest), key)
     == (key.0 == place and key.1 == model and key.2 == digest)
 
   group_goes_by_digest(place, model, digest, key.2, key.3, key.4)
@@ -46,7 +46,8 @@ proof fn group_goes_by_digest(
   at: Moment,
   intersection: Text,
 ) {
-  claim covers((place, model, digest), (place, model, other, at, intersection)) == (other == digest)
+  claim is_in_group((place, model, digest), (place, model, other, at, intersection))
+    == (other == digest)
 }
 
 proof fn end_goes_by_time(
@@ -57,6 +58,6 @@ proof fn end_goes_by_time(
   key: SightingKey,
 ) {
   claim if key.0 == place and key.1 == model and key.2 == digest {
-    follows((place, model, digest, at), key) == (key.3 < at)
+    is_before_end((place, model, digest, at), key) == (key.3 < at)
   }
 }

@@ -1,5 +1,5 @@
 import json
-import server/scenarios { Reply, TestClient, power_loss, start }
+import server/scenarios { TestClient, power_loss, start }
 import ./scene {
   Upload, close_as, hire, in_march, is_conflict, key_at, send_closing, with_city, withdraw_visit,
 }

@@ -6,7 +6,7 @@ import server/http { Request, Response }
 import server/verbs { Verbs }
 import ./history
 import ./roles { Engineer, Technician }
-import ./state { Author, Code, database, SettingsFile, Side, State, Visit }
+import ./state { Author, Code, database, Side, State, Visit }
 import ./validity
 import ./visits { VisitView }
 

@@ -96,8 +96,14 @@ pub spec fn is_candidate(state: State, id: Text, side: Side, finder: Visit, scop
     and (scope is :city or visit.intersection == finder.intersection)
 }
 
-// Says that the sighting is of this file, or stands in for it as a later one.
-pub spec fn stands_for(state: State, seen: Sighting, id: Text, side: Side, extent: Extent) -> Bool {
+// Says that the sighting is of this file, or of a later one if only the nearest was asked for.
+pub spec fn is_same_or_later(
+  state: State,
+  seen: Sighting,
+  id: Text,
+  side: Side,
+  extent: Extent,
+) -> Bool {
   seen.side == side
     and state.visits.row(id) is some(visit)
     and (seen.visit == id
@@ -118,7 +124,7 @@ fn from_index(
 
   claim every id: Text {
     if is_candidate(state, id, side, finder, scope) {
-      any seen in result { stands_for(state, seen, id, side, extent) }
+      any seen in result { is_same_or_later(state, seen, id, side, extent) }
     }
   }
 
@@ -141,7 +147,7 @@ pub fn same_settings(state: State, visit: Visit, extent: Extent) -> List<Sightin
   claim every id: Text, side: Side, scope: Scope {
     if is_candidate(state, id, side, visit, scope) {
       any seen in result {
-        stands_for(state, seen, id, side, extent)
+        is_same_or_later(state, seen, id, side, extent)
           and (scope is :city or seen.intersection == visit.intersection)
       }
     }

@@ -118,7 +118,7 @@ pub fn Visit.file(self, side: Side) -> edit SettingsFile {
   }
 }
 
-// Compares all that the technician reported.
+// A visit's facts are all that the technician reported: its place, time, note, models and files.
 pub fn Visit.has_same_facts(self, other: Visit) -> Bool {
   @happened_at == other.happened_at and @is_same_but_for_time(other)
 }

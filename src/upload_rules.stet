@@ -5,8 +5,7 @@ spec fn describes_upload(file: SettingsFile, new: NewFile) -> Bool {
   file.model == new.model and validity.describes(file, new.content)
 }
 
-// Leaves out the time.
-spec fn has_facts_of(visit: Visit, intersection: Text, new: NewVisit) -> Bool {
+spec fn is_as_sent_but_for_time(visit: Visit, intersection: Text, new: NewVisit) -> Bool {
   visit.intersection == intersection
     and visit.note == new.note
     and describes_upload(visit.before, new.before)
@@ -21,8 +20,9 @@ spec fn was_just_sent(visit: Visit, uploading: Author) -> Bool {
     and uploading.at - visit.uploaded.at <= 1h
 }
 
-// A `now` stands for each time that the clock has just given to such an upload of its sender's.
-spec fn stands_for(
+// Says that the upload means the time `at`. A `now` means each time that the clock has just given
+// to such an upload of its sender's.
+spec fn is_time_meant(
   state: State,
   intersection: Text,
   new: NewVisit,
@@ -33,7 +33,7 @@ spec fn stands_for(
 
   any id: Text {
     state.visits.row(id) is some(first)
-      and has_facts_of(first, intersection, new)
+      and is_as_sent_but_for_time(first, intersection, new)
       and was_just_sent(first, by)
       and first.happened_at == at
   }
@@ -47,8 +47,8 @@ spec fn is_record_of(
   by: Author,
 ) -> Bool {
   visit.withdrawn is none
-    and has_facts_of(visit, intersection, new)
-    and stands_for(state, intersection, new, by, visit.happened_at)
+    and is_as_sent_but_for_time(visit, intersection, new)
+    and is_time_meant(state, intersection, new, by, visit.happened_at)
 }
 
 // Says that the upload is of a visit that's already recorded, and isn't withdrawn.
@@ -71,8 +71,8 @@ spec fn clashes(state: State, intersection: Text, new: NewVisit, by: Author, rol
   at = new.happened_at else by.at
 
   // However a visit was first sent, sending it again with `now` never records another.
-  has_same_files = any id: Text {
-    state.visits.row(id) is some(other) and has_facts_of(other, intersection, new)
+  is_known_but_for_time = any id: Text {
+    state.visits.row(id) is some(other) and is_as_sent_but_for_time(other, intersection, new)
   }
 
   // Nor is a `now` recorded while the clock is behind a visit there.
@@ -84,11 +84,11 @@ spec fn clashes(state: State, intersection: Text, new: NewVisit, by: Author, rol
   was_withdrawn = any id: Text {
     state.visits.row(id) is some(other)
       and other.withdrawn is not none
-      and has_facts_of(other, intersection, new)
+      and is_as_sent_but_for_time(other, intersection, new)
       and other.happened_at == at
   }
 
-  (new.happened_at is none and (has_same_files or is_behind))
+  (new.happened_at is none and (is_known_but_for_time or is_behind))
     or is_taken(state, intersection, at)
     or (was_withdrawn and (role is :technician or not new.restores))
 }

@@ -83,7 +83,7 @@ pub fn record(
   claim if succeeds and new.happened_at is none {
     any id: Text {
       state.visits.row(id) is some(first)
-        and has_facts_of(first, intersection, new)
+        and is_as_sent_but_for_time(first, intersection, new)
         and first.uploaded.id == uploaded.id
         and uploaded.at - first.uploaded.at <= 1h
         and state.visits.row(result)?.happened_at == some(first.uploaded.at)
@@ -195,7 +195,7 @@ fn find_resent(state: State, visit: Visit) -> Text? {
     state.visits.row(id) is some(other) and other.is_same_but_for_time(visit)
   }
 
-  same = with_same_files(state, visit)
+  same = all_same_but_for_time(state, visit)
   latest = try same.max_by(other => other.happened_at)
   just_sent = same.filter(other => {
     other.said_now()
@@ -228,7 +228,7 @@ fn find_resent(state: State, visit: Visit) -> Text? {
 }
 
 // Returns the visits that are the same as this one but for their times, even withdrawn ones.
-fn with_same_files(state: State, visit: Visit) -> List<Visit> {
+fn all_same_but_for_time(state: State, visit: Visit) -> List<Visit> {
   claim every other in result {
     other.is_same_but_for_time(visit) and any id: Text { state.visits.row(id) == some(other) }
   }

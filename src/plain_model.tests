@@ -4,17 +4,15 @@ import json { Json }
 import random
 import time
 import server/scenarios { TestClient, kill, move_clock, start, wait }
+import ./caches { Cache }
 import ./causes { Cause }
 import ./compare { Region }
-import ./coverage
 import ./entries
 import ./filters { Filter, Status }
 import ./findings
 import ./refresh
 import ./scene { Upload, is_conflict, send_closing, with_city }
 import ./state { Author, Decision, Intersection, Model, State, Verdict }
-import ./strays
-import ./swaps
 import ./uploads { NewFile, NewVisit }
 
 const places: List<Text> = ["ash", "elm", "oak"]
@@ -545,17 +543,10 @@ test "findings agree with the model while their causes are pending, and after" (
 
     findings.expect_quick_causes(state)
 
-    // Each swap has its fingerprint, each closing its coverage and each stray its mark, though no
-    // answer needs them.
-    if city.unrefreshed.is_empty() {
-      expect swaps.are_all_saved(state) and coverage.is_all_saved(state)
-      expect strays.are_all_marked(state)
-    }
-
+    // Every cache is full, though no answer needs one.
+    if city.unrefreshed.is_empty() { caches.expect_all_saved(state) }
     var without = copy state
-    without.swaps.clear()
-    without.coverage.clear()
-    _ = strays.forget(edit without)
+    for cache in Cache.all { _ = caches.forget(edit without, cache) }
     expect all_pages(from => findings.page_as_json(without, place, from, limit, max_work)) == listed
 
     for (id, closure) in decide_some(edit city, edit rng, listed) { enter(edit state, id, closure) }

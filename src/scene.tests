@@ -5,9 +5,9 @@ import server/scenarios { Reply, TestClient, anonymous, as_user, wait }
 import ./main
 import ./roles { Role }
 
-pub fn with_server(scene: fn()) {
-  scenarios.run(main.main, settings: ["ADMIN_NAME=root", "ADMIN_PASSWORD=root password"], scene)
-}
+pub const first_admin: [Str] = ["ADMIN_NAME=root", "ADMIN_PASSWORD=root password"]
+
+pub fn with_server(scene: fn()) { scenarios.run(main.main, settings: first_admin, scene) }
 
 pub fn log_in(name: Str) -> TestClient {
   as_user(name)
@@ -27,17 +27,17 @@ pub fn hire(name: Str, role: Role) -> TestClient {
 
 // Gives the scene an engineer and a technician. The intersections are oak, elm and ash. A file of
 // the model asc3 begins with a clock of two bytes, and the model m60 ignores nothing.
-pub fn with_city(scene: fn(TestClient, TestClient)) {
-  with_server(() => {
-    eve = hire("eve", :engineer)
-    for code in ["oak", "elm", "ash"] {
-      expect eve.put("/intersections/{code}", `{"name":"A street"}`).status() == 201
-    }
+pub fn with_city(scene: fn(TestClient, TestClient)) { with_server(() => set_up_city(scene)) }
 
-    expect eve.put("/models/asc3", `{"ignored":[{"start":0,"end":2}]}`).status() == 201
-    expect eve.put("/models/m60", `{"ignored":[]}`).status() == 201
-    scene(eve, hire("tom", :technician))
-  })
+pub fn set_up_city(scene: fn(TestClient, TestClient)) {
+  eve = hire("eve", :engineer)
+  for code in ["oak", "elm", "ash"] {
+    expect eve.put("/intersections/{code}", `{"name":"A street"}`).status() == 201
+  }
+
+  expect eve.put("/models/asc3", `{"ignored":[{"start":0,"end":2}]}`).status() == 201
+  expect eve.put("/models/m60", `{"ignored":[]}`).status() == 201
+  scene(eve, hire("tom", :technician))
 }
 
 pub data Upload {

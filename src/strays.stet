@@ -12,7 +12,7 @@ import ./state { Side, State, Visit }
 import ./validity { content_of, has_true_mark, is_valid, is_valid_but_for_marks }
 
 // Returns what the visit's `stray_version` should be.
-fn mark_for(state: State, id: Str, visit: Visit) -> Int? {
+pub fn mark_for(state: State, id: Str, visit: Visit) -> Int? {
   proved require state.visits.row(id) == some(visit)
 
   var work = 0

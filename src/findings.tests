@@ -3,8 +3,8 @@ import ./compare { Region }
 import ./history
 import ./refresh
 import ./scene { visit_on, with_city }
-import ./state { Author, Code, Decision, Intersection }
-import ./uploads { NewFile, NewVisit }
+import ./state { Author, Decision }
+import ./states
 
 test "a change between two visits is a finding, unless it's only in the clock" with scenarios {
   with_city((_, tom) => {
@@ -85,28 +85,10 @@ test "a cursor still gives a time if it's from elsewhere, or its visit is withdr
   })
 }
 
-// Has no background job, so fingerprints stay as they were taken.
-fn state_with_visits(found_and_left: [(Str, Str)], left_model: Code = "asc3") -> State {
-  var state = State {}
-  state.intersections.put("oak", Intersection { name: "Oak" })
-  state.models.put("asc3", Model { ignored: [Region { start: 0, end: 1 }] })
-  state.models.put("m60", Model { ignored: [] })
-  for i, (found, left) in found_and_left {
-    at = Moment.epoch() + 1h * i
-    before = NewFile { model: "asc3", content: copy found.bytes }
-    after = NewFile { model: left_model, content: copy left.bytes }
-    new = NewVisit { happened_at: at, note: "", before, after }
-    tom = Author { id: "t", name: "tom", at }
-    _ = uploads.record(edit state, "v{i}", "oak", new, tom, :technician)
-  }
-
-  state
-}
-
 test "until fingerprints are refreshed, a finding's ranges are exact and its cause is pending" {
   // The first link matches only under the old region, and the second only under the new one.
-  var state = state_with_visits([("0a", "1a"), ("2a", "3a"), ("3b", "4b")])
-  _ = state.models.update("asc3", model => model.set_ignored([Region { start: 1, end: 2 }]))
+  var state = states.with_visits([("0a", "1a"), ("2a", "3a"), ("3b", "4b")])
+  states.ignore(edit state, [Region { start: 1, end: 2 }])
 
   items = page(state, none, Wanted {}, work_per_page).items
   expect items.map(item => (item.found.visit, item.cause)) == [("v1", :pending)]
@@ -114,7 +96,7 @@ test "until fingerprints are refreshed, a finding's ranges are exact and its cau
 }
 
 test "a page that runs out of work ends early, and the next goes on from there" {
-  state = state_with_visits([("0a", "0a"), ("0b", "0b"), ("0b", "0b"), ("0c", "0c")])
+  state = states.with_visits([("0a", "0a"), ("0b", "0b"), ("0b", "0b"), ("0c", "0c")])
   var pages = List<List<Text>>(), from = ""
   loop {
     current = page(state, none, Wanted { from }, 1)
@@ -126,12 +108,11 @@ test "a page that runs out of work ends early, and the next goes on from there" 
 }
 
 fn ignore_counters(edit state: State, count: Size) {
-  regions = List.filled_by(count, i => Region { start: 2 * i + 2, end: 2 * i + 3 })
-  _ = state.models.update("asc3", model => model.set_ignored(regions))
+  states.ignore(edit state, List.filled_by(count, i => Region { start: 2 * i + 2, end: 2 * i + 3 }))
 }
 
 test "a page ends early if each of its visits has thousands of regions to sort" {
-  var state = state_with_visits(List.filled(50, ("0a", "0a")))
+  var state = states.with_visits(List.filled(50, ("0a", "0a")))
   ignore_counters(edit state, 2_500)
   expect page(state, none, Wanted {}, 100_000).next is not none
 }
@@ -140,7 +121,7 @@ test "whatever makes its visits costly, a page stops at the one that uses up its
   (size, regions, max_work) = (each(1, 9_000), each(0, 300, 2_500), each(5_000, 30_000))
   (left, changed) = ("a".repeat(size), "b".repeat(size))
   found = if each(false, true) { changed } else { left }
-  var state = state_with_visits(List.filled(40, (found[..], left[..])))
+  var state = states.with_visits(List.filled(40, (found[..], left[..])))
   ignore_counters(edit state, regions)
   is_refreshed = each(false, true)
   if is_refreshed { _ = refresh.finish(edit state) }
@@ -157,7 +138,7 @@ test "whatever makes its visits costly, a page stops at the one that uses up its
 test "a page keeps to its work when thousands of visits found one file, whatever they left" {
   set_time_limit(120s)
   left = List.filled_by(2_000, i => "0{i}".pad_end(20_000))
-  var state = state_with_visits(left.map(file => ("factory", file[..])), each("asc3", "m60"))
+  var state = states.with_visits(left.map(file => ("factory", file[..])), each("asc3", "m60"))
   if each(false, true) {
     ignore_counters(edit state, 1)
     _ = refresh.finish(edit state)
@@ -184,7 +165,7 @@ fn close_all(edit state: State, range: Range, verdict: Verdict) {
 test "a cause reads no files when thousands of closings are unintended, or no longer hold" {
   set_time_limit(120s)
   (found, left) = ("1b".pad_end(10_000), "2a".pad_end(10_000))
-  var state = state_with_visits(List.filled(2_000, (found[..], left[..])))
+  var state = states.with_visits(List.filled(2_000, (found[..], left[..])))
   verdict = each(Verdict.all)
   close_all(edit state, Range { start: 1, end: 2 }, verdict)
   if verdict is :intended {
@@ -201,7 +182,7 @@ test "a cause reads no files when thousands of closings are unintended, or no lo
 
 test "a page keeps to its work however many findings are filtered out" {
   (found, left) = ("0b".pad_end(9_000), "0a".pad_end(9_000))
-  var state = state_with_visits(List.filled(100, (found[..], left[..])))
+  var state = states.with_visits(List.filled(100, (found[..], left[..])))
   close_all(edit state, Range { start: 1, end: 2 }, :unintended)
 
   // Each has the least work that it takes to rule a visit out.
@@ -217,7 +198,7 @@ test "a page keeps to its work however many findings are filtered out" {
 }
 
 test "a list ends at `since`, without going through the visits before that" {
-  state = state_with_visits(List.filled(100, ("0b", "0a")))
+  state = states.with_visits(List.filled(100, ("0b", "0a")))
   listed = page(state, none, Wanted {}, 1, Filter { since: Moment.epoch() + 99h })
   expect listed.items.size == 1 and listed.next is none
 }
@@ -225,28 +206,14 @@ test "a list ends at `since`, without going through the visits before that" {
 // The intersections are visited in turn, a minute apart. `is_factory` says whether the nth visit
 // found the factory's file, and whether it left that. Any other file is the intersection's own.
 fn large_city(places: Int, visits: Int, is_factory: fn(Int) -> (Bool, Bool)) -> State {
-  var state = State {}
-  state.models.put("m60", Model { ignored: [] })
-  for k in 0..places {
-    state.intersections.put("i{k}", Intersection { name: "A street" })
-  }
+  own = List.filled_by(places, k => "own{k}")
+  files = List.filled_by(visits, n => {
+    (found, left) = is_factory(n)
+    its_own = own[n % places][..]
+    (if found { "factory" } else { its_own }, if left { "factory" } else { its_own })
+  })
 
-  for n in 0..visits {
-    (k, at, (found, left)) = (n % places, Moment.epoch() + 1m * n, is_factory(n))
-    factory = NewFile { model: "m60", content: concat(["factory"]) }
-    own = NewFile { model: "m60", content: concat(["own{k}"]) }
-    new = NewVisit {
-      happened_at: at,
-      note: "",
-      before: if found { factory } else { own },
-      after: if left { factory } else { own },
-    }
-
-    tom = Author { id: "t", name: "tom", at }
-    _ = uploads.record(edit state, "v{n}", "i{k}", new, tom, :technician)
-  }
-
-  state
+  states.with_visits(files, places: places, apart: 1m, ignored: [])
 }
 
 // Follows the city's list to its end, and expects no page to run out of work.

@@ -1,35 +1,16 @@
 import ./compare { Region }
-import ./state { Author, Intersection, Model }
-import ./uploads { NewFile, NewVisit }
+import ./states { ignore }
 
-const clock: List<Region> = [Region { start: 0, end: 1 }]
+const clock: List<Region> = [Region { start: 0, end: 3 }]
 
-// Each visit finds an asc3 whose first byte is its own, and leaves an m60.
-fn state_with_visits(count: u8) -> State {
-  var state = State {}
-  state.intersections.put("oak", Intersection { name: "Oak" })
-  for code in ["asc3", "m60"] { state.models.put(code, Model { ignored: [] }) }
-  for i in 0..count {
-    new = NewVisit {
-      happened_at: Moment.epoch() - 1h * Int(i),
-      note: "",
-      before: NewFile { model: "asc3", content: [i, 7] },
-      after: NewFile { model: "m60", content: [i, 7] },
-    }
-
-    tom = Author { id: "t", name: "tom", at: Moment.epoch() }
-    _ = uploads.record(edit state, "v{i}", "oak", new, tom, :technician)
-  }
-
-  state
+// Each of 250 visits finds an asc3 whose clock is its own, and leaves an m60.
+fn many_visits() -> State {
+  files = List.filled_by(250, i => "{i.zero_pad(3)}x")
+  states.with_visits(files.map(file => (file[..], file[..])), "m60", apart: -1h, ignored: [])
 }
 
 fn distinct_digests(state: State, side: Side) -> Int {
   Set.of(state.visits.all().values().map(visit => visit.file(side).fingerprint.digest)).size
-}
-
-fn ignore(edit state: State, regions: [Region]) {
-  _ = state.models.update("asc3", model => model.set_ignored(regions))
 }
 
 // Returns how many steps it took.
@@ -44,7 +25,7 @@ pub fn finish(edit state: State, code: Str = "asc3") -> Int {
 }
 
 test "every file of the model is refreshed, a batch at a time, and no other model's" {
-  var state = state_with_visits(250)
+  var state = many_visits()
   ignore(edit state, clock)
   expect finish(edit state) == 3
   expect distinct_digests(state, :before) == 1 and distinct_digests(state, :after) == 250
@@ -54,7 +35,7 @@ test "every file of the model is refreshed, a batch at a time, and no other mode
 }
 
 test "regions that change again midway start the work again" {
-  var state = state_with_visits(250), tx = saved_state.fake_tx("", Moment.epoch())
+  var state = many_visits(), tx = saved_state.fake_tx("", Moment.epoch())
   ignore(edit state, clock)
   step(edit state, edit tx, "asc3")
   expect distinct_digests(state, :before) == 151

@@ -3,7 +3,7 @@ import server/saved_state_disk
 import server/scenarios { TestClient, kill, run_command, set_disk_fault, start }
 import ./history
 import ./main
-import ./scene { Upload, in_march, withdraw_visit }
+import ./scene { Upload, withdraw_visit }
 
 pub type Cache = swaps | coverage | marks
 
@@ -71,15 +71,13 @@ fn stop_and_forget(cache: Cache) -> Int {
 }
 
 // The visit finds an m60, and leaves an asc3.
-fn replacing(visit: Str) -> Upload {
-  Upload { ..in_march(visit), extra: [("after_model", "asc3")] }
-}
+fn replacing(visit: Str) -> Upload { Upload { ..Upload(visit), extra: [("after_model", "asc3")] } }
 
 test "a withdrawal that makes a swap works when the disk is full" with scenarios {
   with_forgetful_city((eve, tom) => {
-    _ = in_march("oak 1 A/A").record(tom)
+    _ = Upload("oak 1 A/A").record(tom)
     replaced = replacing("oak 2 A/B").record(tom)
-    _ = Upload { ..in_march("oak 3 B/B"), model: "asc3" }.record(tom)
+    _ = Upload("oak 3 B/B", "asc3").record(tom)
 
     scene.fill_disk(tom)
     withdraw_visit(eve, replaced)
@@ -105,7 +103,7 @@ test "older data gets its marks at the start, and has the same findings even if 
     with scenarios {
   with_forgetful_city((_, tom) => {
     for visit in ["oak 1 F/A", "oak 2 F/B", "oak 3 F/C", "oak 4 C/C"] {
-      _ = in_march(visit).record(tom)
+      _ = Upload(visit).record(tom)
     }
 
     listed = tom.get("/findings").body

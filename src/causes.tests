@@ -1,6 +1,6 @@
 import json
 import server/scenarios { Reply, TestClient, becomes_true, kill, set_disk_fault, start, wait }
-import ./scene { Upload, close_as, in_march, place_and_day, visit_on, with_city, withdraw_visit }
+import ./scene { Upload, close_as, place_and_day, with_city, withdraw_visit }
 
 with scenarios
 
@@ -10,9 +10,11 @@ fn cause_at_oak(client: TestClient) -> Text { latest_at_oak(client).text_at("ite
 
 test "a repair that was undone is a return to older settings, whatever the clock says" {
   with_city((_, tom) => {
-    repair = visit_on(tom, 1, "oak", "10aaaa", "11bbbb")
-    _ = visit_on(tom, 2, "elm", "15aaaa", "15aaaa")  // The intersection's own past comes first.
-    _ = visit_on(tom, 3, "oak", "20aaaa", "21bbbb")
+    repair = Upload("oak 1 10aaaa/11bbbb", "asc3").record(tom)
+
+    // The intersection's own past comes first.
+    _ = Upload("elm 2 15aaaa/15aaaa", "asc3").record(tom)
+    _ = Upload("oak 3 20aaaa/21bbbb", "asc3").record(tom)
 
     finding = latest_at_oak(tom)
     expect finding.text_at("items.0.cause") == "older_settings"
@@ -23,17 +25,17 @@ test "a repair that was undone is a return to older settings, whatever the clock
 
 test "a late upload from elsewhere shows whose file it was, if it happened earlier" {
   with_city((_, tom) => {
-    _ = visit_on(tom, 1, "oak", "10aaaa", "11aaaa")
-    _ = visit_on(tom, 10, "oak", "20eeee", "21eeee")
+    _ = Upload("oak 1 10aaaa/11aaaa", "asc3").record(tom)
+    _ = Upload("oak 10 20eeee/21eeee", "asc3").record(tom)
     expect cause_at_oak(tom) == "unknown_change"
     expect latest_at_oak(tom).json_at("items.0.matches") == "null"
 
-    _ = visit_on(tom, 11, "ash", "30eeee", "31eeee")
+    _ = Upload("ash 11 30eeee/31eeee", "asc3").record(tom)
     _ = Upload { intersection: "ash", model: "m60", before: [0, 0, 'e', 'e', 'e', 'e'] }.record(tom)
     expect cause_at_oak(tom) == "unknown_change"
 
-    _ = visit_on(tom, 4, "elm", "40eeee", "41eeee")
-    source = visit_on(tom, 5, "elm", "50eeee", "51eeee")
+    _ = Upload("elm 4 40eeee/41eeee", "asc3").record(tom)
+    source = Upload("elm 5 50eeee/51eeee", "asc3").record(tom)
     finding = latest_at_oak(tom)
     expect finding.text_at("items.0.cause") == "other_intersection"
     expect finding.text_at("items.0.matches.visit") == source
@@ -43,8 +45,8 @@ test "a late upload from elsewhere shows whose file it was, if it happened earli
 
 test "a newly ignored counter changes a past finding's cause, even across a crash" {
   with_city((eve, tom) => {
-    _ = visit_on(tom, 1, "oak", "10aaa1", "11bbb2")
-    _ = visit_on(tom, 2, "oak", "20aaa3", "21bbb4")
+    _ = Upload("oak 1 10aaa1/11bbb2", "asc3").record(tom)
+    _ = Upload("oak 2 20aaa3/21bbb4", "asc3").record(tom)
     expect cause_at_oak(tom) == "unknown_change"
 
     _ = eve.put("/models/asc3", `{"ignored":[{"start":0,"end":2},{"start":5,"end":6}]}`)
@@ -59,18 +61,18 @@ test "a newly ignored counter changes a past finding's cause, even across a cras
 test "if two other intersections had the settings at one time, upload order doesn't pick one" {
   with_city((_, tom) => {
     (first, second) = each(("ash", "elm"), ("elm", "ash"))
-    _ = visit_on(tom, 2, first, "10aaaa", "11eeee")
-    _ = visit_on(tom, 2, second, "20aaaa", "21eeee")
-    _ = visit_on(tom, 1, "oak", "30aaaa", "31aaaa")
-    _ = visit_on(tom, 3, "oak", "40eeee", "41eeee")
+    _ = Upload("{first} 2 10aaaa/11eeee", "asc3").record(tom)
+    _ = Upload("{second} 2 20aaaa/21eeee", "asc3").record(tom)
+    _ = Upload("oak 1 30aaaa/31aaaa", "asc3").record(tom)
+    _ = Upload("oak 3 40eeee/41eeee", "asc3").record(tom)
     expect latest_at_oak(tom).text_at("items.0.matches.intersection") == "elm"
   })
 }
 
 // Once this refresh has ended, the cause at oak is `older_settings`.
 fn start_long_refresh(engineer: TestClient) {
-  _ = visit_on(engineer, 1, "oak", "10aaa1", "11bbb2")
-  _ = visit_on(engineer, 2, "oak", "20aaa3", "21bbb4")
+  _ = Upload("oak 1 10aaa1/11bbb2", "asc3").record(engineer)
+  _ = Upload("oak 2 20aaa3/21bbb4", "asc3").record(engineer)
 
   // These make the refresh take several steps.
   for year in 1800..2020 {
@@ -125,7 +127,7 @@ test "however far the clock steps, and whichever way, a refresh ends as soon" {
 // Uploads these visits in the order given, and in another run of the test, backwards.
 fn record_all(client: TestClient, visits: [Str]) {
   in_order = if each(false, true) { visits.reversed() } else { copy visits }
-  for visit in in_order { _ = in_march(visit).record(client) }
+  for visit in in_order { _ = Upload(visit).record(client) }
 }
 
 // Returns a line for each of the city's findings, such as "oak 3: older_settings, oak 2 before".
@@ -181,7 +183,7 @@ test "a late upload or a withdrawal changes whether a file can explain a finding
     record_all(tom, ["oak 2 X/A", "oak 3 X/A"])
     expect causes_in_city(tom) == ["oak 3: older_settings, oak 2 before"]
 
-    late = in_march("oak 1 A/A").record(tom)
+    late = Upload("oak 1 A/A").record(tom)
     expect causes_in_city(tom) == ["oak 3: unknown_change", "oak 2: unknown_change"]
 
     withdraw_visit(eve, late)
@@ -191,7 +193,7 @@ test "a late upload or a withdrawal changes whether a file can explain a finding
 
 test "a file explains again once new regions clear its finding, whichever model was left" {
   with_city((eve, tom) => {
-    _ = Upload { ..in_march("oak 1 1X/1X"), model: each("m60", "asc3") }.record(tom)
+    _ = Upload("oak 1 1X/1X", each("m60", "asc3")).record(tom)
     record_all(tom, ["oak 2 2X/2A", "oak 3 2X/2A"])
     expect causes_in_city(tom) == ["oak 3: unknown_change", "oak 2: unknown_change"]
 
@@ -208,7 +210,7 @@ fn statuses_in_city(client: TestClient) -> List<Text> {
 
 test "a file explains later findings while its own is closed as intended, but doesn't close them" {
   with_city((eve, tom) => {
-    retimed = in_march("oak 2 B/C").record(tom)
+    retimed = Upload("oak 2 B/C").record(tom)
     record_all(tom, ["oak 1 A/A", "oak 3 B/C", "elm 1 E/E", "elm 4 B/E"])
     unexplained: List<Text> = [
       "elm 4: unknown_change",
@@ -235,12 +237,12 @@ test "a file explains later findings while its own is closed as intended, but do
 
 test "a file stops explaining when a late upload opens its finding" {
   with_city((eve, tom) => {
-    retimed = in_march("oak 3 B/C").record(tom)
+    retimed = Upload("oak 3 B/C").record(tom)
     record_all(tom, ["oak 1 A/A", "oak 4 B/C"])
     close_as(eve, retimed, "intended")
     expect causes_in_city(tom) == ["oak 4: older_settings, oak 3 before", "oak 3: unknown_change"]
 
-    _ = in_march("oak 2 A/D").record(tom)
+    _ = Upload("oak 2 A/D").record(tom)
     expect causes_in_city(tom) == ["oak 4: unknown_change", "oak 3: unknown_change"]
     expect statuses_in_city(tom) == ["open", "open"]
   })
@@ -249,11 +251,11 @@ test "a file stops explaining when a late upload opens its finding" {
 test "when the model changes, the regions of the one that was found say what differs" {
   with_city((eve, tom) => {
     expect eve.put("/models/n", `{"ignored":[{"start":0,"end":1}]}`).status() == 201
-    _ = in_march("oak 1 1A/1A").record(tom)
-    _ = Upload { ..in_march("oak 2 2A/2A"), model: "n" }.record(tom)
+    _ = Upload("oak 1 1A/1A").record(tom)
+    _ = Upload("oak 2 2A/2A", "n").record(tom)
     expect causes_in_city(tom) == []
 
-    _ = in_march("oak 3 1A/1A").record(tom)
+    _ = Upload("oak 3 1A/1A").record(tom)
     expect causes_in_city(tom) == ["oak 3: older_settings, oak 1 after"]
     expect latest_at_oak(tom).json_at("items.0.ranges") == `[{"start":0,"end":1}]`
   })

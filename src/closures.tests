@@ -1,7 +1,7 @@
 import json
 import server/scenarios { TestClient, power_loss, start }
 import ./scene {
-  Upload, close_as, hire, in_march, is_conflict, key_at, send_closing, with_city, withdraw_visit,
+  Upload, close_as, hire, is_conflict, key_at, send_closing, with_city, withdraw_visit,
 }
 
 with scenarios
@@ -9,8 +9,8 @@ with scenarios
 // Gives the scene the id of oak 2, which has a finding.
 fn with_finding(steps: fn(TestClient, TestClient, Str)) {
   with_city((eve, tom) => {
-    _ = in_march("oak 1 A/A").record(tom)
-    steps(eve, tom, in_march("oak 2 B/B").record(tom))
+    _ = Upload("oak 1 A/A").record(tom)
+    steps(eve, tom, Upload("oak 2 B/B").record(tom))
   })
 }
 
@@ -117,7 +117,7 @@ test "a visit that has lost its finding can be reopened, but not closed, even by
     match each("withdrawn", "explained", "ignored") {
       "withdrawn" => withdraw_visit(eve, id)
       "explained" =>
-        _ = Upload { ..in_march("oak 1 A/B"), happened_at: "2026-03-01T13:00:00Z" }.record(tom)
+        _ = Upload { ..Upload("oak 1 A/B"), happened_at: "2026-03-01T13:00:00Z" }.record(tom)
       else => _ = eve.put("/models/m60", `{"ignored":[{"start":0,"end":1}]}`)
     }
 
@@ -139,11 +139,11 @@ test "a finding can be reopened when the disk has run out of space" {
 
 test "a late upload opens a closed finding, and withdrawing it closes that again" {
   with_city((eve, tom) => {
-    (first, third) = (in_march("oak 1 A/A").record(tom), in_march("oak 3 B/B").record(tom))
+    (first, third) = (Upload("oak 1 A/A").record(tom), Upload("oak 3 B/B").record(tom))
     key = key_at(tom, third)
     close_as(eve, third, "intended")
 
-    late = in_march("oak 2 A/A").record(tom)
+    late = Upload("oak 2 A/A").record(tom)
     opened = tom.get("/findings")
     expect opened.text_at("items.0.status") == "open"
     expect opened.json_at("items.0.closure") == "null" and opened.text_at("items.0.key") != key
@@ -173,8 +173,8 @@ fn statuses(client: TestClient) -> List<Text> {
 test "a closing holds while more bytes are ignored, but not while another is uncovered" {
   with_city((eve, tom) => {
     ignore_only(eve, 0, 1)
-    _ = in_march("oak 1 AAA/AAA").record(tom)
-    id = in_march("oak 2 BBB/BBB").record(tom)
+    _ = Upload("oak 1 AAA/AAA").record(tom)
+    id = Upload("oak 2 BBB/BBB").record(tom)
     close_as(eve, id, "intended")
     expect statuses(tom) == ["closed 1..3"]
 

@@ -1,6 +1,6 @@
 import json
 import server/scenarios { TestClient }
-import ./scene { close_as, in_march, place_and_day, with_city }
+import ./scene { Upload, close_as, place_and_day, with_city }
 
 with scenarios
 
@@ -8,7 +8,7 @@ with scenarios
 fn with_findings(steps: fn(TestClient)) {
   with_city((eve, tom) => {
     visits = ["oak 1 A/A", "oak 2 B/C", "oak 3 B/C", "elm 1 E/E", "elm 4 B/E"]
-    close_as(eve, visits.map(visit => in_march(visit).record(tom))[1], "intended")
+    close_as(eve, visits.map(visit => Upload(visit).record(tom))[1], "intended")
     steps(tom)
   })
 }

@@ -1,9 +1,9 @@
 import server/scenarios { kill, start }
-import ./scene { in_march, with_city, withdraw_visit }
+import ./scene { Upload, with_city, withdraw_visit }
 
 test "a key is the same just when the two visits and the ranges are" with scenarios {
   with_city((eve, tom) => {
-    for visit in ["oak 1 AAA/AAA", "oak 3 BBA/BBA"] { _ = in_march(visit).record(tom) }
+    for visit in ["oak 1 AAA/AAA", "oak 3 BBA/BBA"] { _ = Upload(visit).record(tom) }
     first = tom.get("/findings")
     key = first.text_at("items.0.key")
 
@@ -17,10 +17,10 @@ test "a key is the same just when the two visits and the ranges are" with scenar
       "ranges" => {
         _ = eve.put("/models/m60", `{"ignored":[{"start":1,"end":3}]}`)
       }
-      "left" => { _ = in_march("oak 2 AAA/AAA").record(tom) }
+      "left" => { _ = Upload("oak 2 AAA/AAA").record(tom) }
       else => {
         withdraw_visit(eve, first.text_at("items.0.found.visit"))
-        _ = in_march("oak 3 BBA/BBA").restoring().record(eve)
+        _ = Upload("oak 3 BBA/BBA").restoring().record(eve)
       }
     }
 

@@ -2,17 +2,17 @@ import server/scenarios
 import ./compare { Region }
 import ./history
 import ./refresh
-import ./scene { visit_on, with_city }
+import ./scene { Upload, with_city }
 import ./state { Author, Decision }
 import ./states
 
 test "a change between two visits is a finding, unless it's only in the clock" with scenarios {
   with_city((_, tom) => {
-    _ = visit_on(tom, 1, "oak", "10aaaa", "11bbbb")
-    second = visit_on(tom, 2, "oak", "27bbbb", "28cccc")
+    _ = Upload("oak 1 10aaaa/11bbbb", "asc3").record(tom)
+    second = Upload("oak 2 27bbbb/28cccc", "asc3").record(tom)
     expect tom.get("/findings").int_at("items.size") == 0
 
-    third = visit_on(tom, 3, "oak", "35XcXXX", "36cccc")
+    third = Upload("oak 3 35XcXXX/36cccc", "asc3").record(tom)
     findings = tom.get("/findings")
     expect findings.int_at("items.size") == 1
     expect findings.text_at("items.0.left.visit") == second
@@ -23,23 +23,23 @@ test "a change between two visits is a finding, unless it's only in the clock" w
 
 test "a late upload takes its place in the chain, and explains the change" with scenarios {
   with_city((_, tom) => {
-    _ = visit_on(tom, 10, "oak", "00aaaa", "00bbbb")
-    _ = visit_on(tom, 20, "oak", "00cccc", "00cccc")
+    _ = Upload("oak 10 00aaaa/00bbbb", "asc3").record(tom)
+    _ = Upload("oak 20 00cccc/00cccc", "asc3").record(tom)
     expect tom.get("/findings").int_at("items.size") == 1
 
-    _ = visit_on(tom, 15, "oak", "00bbbb", "00cccc")
+    _ = Upload("oak 15 00bbbb/00cccc", "asc3").record(tom)
     expect tom.get("/findings").int_at("items.size") == 0
 
     // One that comes before them all can raise a finding at what had been the first.
-    _ = visit_on(tom, 5, "oak", "00zzzz", "00zzzz")
-    expect tom.get("/findings").text_at("items.0.found.happened_at") == "2027-02-10T12:00:00.000Z"
+    _ = Upload("oak 5 00zzzz/00zzzz", "asc3").record(tom)
+    expect tom.get("/findings").text_at("items.0.found.happened_at") == "2026-03-10T12:00:00.000Z"
   })
 }
 
 test "a change to the ignored regions applies to past visits at once" with scenarios {
   with_city((eve, tom) => {
-    _ = visit_on(tom, 1, "oak", "10aaaa", "10aaaa")
-    _ = visit_on(tom, 2, "oak", "20aaaa", "20aaaa")
+    _ = Upload("oak 1 10aaaa/10aaaa", "asc3").record(tom)
+    _ = Upload("oak 2 20aaaa/20aaaa", "asc3").record(tom)
     _ = eve.put("/models/asc3", `{"ignored":[]}`)
     expect tom.get("/findings").json_at("items.0.ranges") == `[{"start":0,"end":1}]`
 
@@ -51,13 +51,13 @@ test "a change to the ignored regions applies to past visits at once" with scena
 test "findings come in pages, latest first, for the city or one intersection" with scenarios {
   with_city((_, tom) => {
     for day in 1..=3 {
-      for code in ["oak", "elm"] { _ = visit_on(tom, day, code, "00aaaa", "00bbbb") }
+      for code in ["oak", "elm"] { _ = Upload("{code} {day} 00aaaa/00bbbb", "asc3").record(tom) }
     }
 
     first = tom.get("/findings?limit=3")
     second = tom.get("/findings?limit=3&from={first.text_at("next")}")
     expect first.int_at("items.size") == 3 and second.int_at("items.size") == 1
-    expect first.text_at("items.0.found.happened_at") == "2027-02-03T12:00:00.000Z"
+    expect first.text_at("items.0.found.happened_at") == "2026-03-03T12:00:00.000Z"
     expect first.text_at("items.2.found.intersection") == "oak"
     expect second.text_at("items.0.found.intersection") == "elm"
     expect second.json_at("next") == "null"
@@ -73,8 +73,8 @@ test "findings come in pages, latest first, for the city or one intersection" wi
 test "a cursor still gives a time if it's from elsewhere, or its visit is withdrawn"
     with scenarios {
   with_city((eve, tom) => {
-    at_oak = [1, 2, 4, 5].map(day => visit_on(tom, day, "oak", "00aaaa", "00bbbb"))
-    at_elm = visit_on(tom, 3, "elm", "00aaaa", "00bbbb")
+    at_oak = [1, 2, 4, 5].map(day => Upload("oak {day} 00aaaa/00bbbb", "asc3").record(tom))
+    at_elm = Upload("elm 3 00aaaa/00bbbb", "asc3").record(tom)
     expect eve.post("/visits/{at_oak[2]}/withdrawal", "").status() == 200
     for from in [at_elm, at_oak[2]] {
       for path in ["/findings", "/intersections/oak/findings"] {

@@ -6,15 +6,14 @@ import server/request_search
 import server/scenarios { Reply, TestClient, anonymous, becomes_true, wait }
 import server/two_worlds
 import ./scene {
-  Upload, add_member, close_as, hire, just_now, key_at, log_in, send_closing, visit_on, with_city,
-  with_server,
+  Upload, add_member, close_as, hire, key_at, log_in, send_closing, with_city, with_server,
 }
 
 with scenarios
 
 // Each day's visit finds what the day before left.
 fn upload_day(client: TestClient, day: Int) -> Reply {
-  (happened_at, before, after) = ("2027-02-1{day}T12:00:00Z", "00day{day}", "00day{day + 1}")
+  (happened_at, before, after) = ("2026-03-1{day}T12:00:00Z", "00day{day}", "00day{day + 1}")
   Upload { happened_at, before, after }.send(client)
 }
 
@@ -41,9 +40,9 @@ test "whatever fails, an acknowledged visit keeps its files, and a retry doesn't
 test "whatever fails, a `now` keeps the time that was acknowledged, and isn't saved twice" {
   set_time_limit(5m)
   with_city((_, tom) => {
-    reply = simulate(() => just_now("oak A/B").send(tom))
+    reply = simulate(() => Upload("oak now A/B").send(tom))
     wait(1s)
-    retry = just_now("oak A/B").send(tom)
+    retry = Upload("oak now A/B").send(tom)
     if reply.end is :status(201) { expect retry.status() == 200 and retry.body == reply.body }
     expect tom.get("/intersections/oak/visits").json_at("items") == "[{retry.body}]"
   })
@@ -51,7 +50,7 @@ test "whatever fails, a `now` keeps the time that was acknowledged, and isn't sa
 
 test "a `now` that's sent twice at once is saved once" {
   with_city((_, tom) => {
-    now = just_now("oak A/B")
+    now = Upload("oak now A/B")
     (one, two) = simulate(only: [], () => tasks.all(() => now.send(tom), () => now.send(tom)))
     expect (one.status(), two.status()) is (201, 200) | (200, 201)
     expect one.body == two.body
@@ -60,7 +59,7 @@ test "a `now` that's sent twice at once is saved once" {
 
 test "of two people who send the same `now` at once, only one is told that it's saved" {
   with_city((eve, tom) => {
-    now = just_now("oak A/B")
+    now = Upload("oak now A/B")
     (one, two) = simulate(only: [], () => tasks.all(() => now.send(tom), () => now.send(eve)))
     expect (one.status(), two.status()) is (201, 409) | (409, 201)
     expect tom.get("/intersections/oak/visits").int_at("items.size") == 1
@@ -119,13 +118,13 @@ test "a visit that's sent again while it's being withdrawn stays withdrawn" {
 test "an upload that races with new regions is classified by them" {
   set_time_limit(2m)
   with_city((eve, tom) => {
-    _ = visit_on(tom, 1, "oak", "10aaa1", "11bbb2")
+    _ = Upload("oak 1 10aaa1/11bbb2", "asc3").record(tom)
     (status, _, early) = simulate(
       only: [],
       () => tasks.all(
         () => eve.put("/models/asc3", `{"ignored":[{"start":0,"end":2},{"start":5,"end":6}]}`)
           .status(),
-        () => visit_on(tom, 2, "oak", "20aaa3", "21bbb4"),
+        () => Upload("oak 2 20aaa3/21bbb4", "asc3").record(tom),
         () => tom.get("/findings"),
       ),
     )
@@ -147,8 +146,8 @@ test "an upload that races with new regions is classified by them" {
 
 // Returns the id of a visit that has a finding.
 fn raise_finding(client: TestClient) -> Text {
-  _ = visit_on(client, 1, "oak", "10aaaa", "11aaaa")
-  visit_on(client, 2, "oak", "20bbbb", "21bbbb")
+  _ = Upload("oak 1 10aaaa/11aaaa", "asc3").record(client)
+  Upload("oak 2 20bbbb/21bbbb", "asc3").record(client)
 }
 
 test "whatever fails, an acknowledged entry is kept, and a retry doesn't add it twice" {
@@ -221,7 +220,9 @@ fn set_up_crew(name: Str) -> Customer {
   code = name.lower_ascii()
   _ = engineer.put("/intersections/{code}", json.object().put("name", name).finish())
   _ = engineer.put("/models/asc3", `{"ignored":[{"start":0,"end":2}]}`)
-  ids = [1, 2, 3].map(day => visit_on(technician, day, code, "00{name} found", "00{name} left"))
+  ids = [1, 2, 3].map(
+    day => Upload("{code} {day} 00{name} found/00{name} left", "asc3").record(technician)
+  )
   for id in ids { _ = engineer.put("/visits/{id}/files/after/approval", "") }
   _ = engineer.delete("/visits/{ids[0]}/files/after/approval")
   _ = engineer.post("/visits/{ids[0]}/withdrawal", "")
@@ -265,7 +266,7 @@ test "someone who isn't signed in can't tell what's registered, uploaded or appr
     _ = worlds.secretly(owner: eve, outsiders: [anonymous()], () => {
       expect eve.put("/intersections/oak", `{"name":"Oak"}`).status() == 201
       expect eve.put("/models/asc3", `{"ignored":[]}`).status() == 201
-      ids = [1, 2].map(day => visit_on(eve, day, "oak", "found", "left"))
+      ids = [1, 2].map(day => Upload("oak {day} found/left", "asc3").record(eve))
       close_as(eve, ids[1], "intended")
       eve.put("/visits/{ids[0]}/files/after/approval", "")
     })

@@ -1,11 +1,11 @@
 import server/scenarios
-import ./scene { Upload, in_march, with_city }
+import ./scene { Upload, with_city }
 
 test "a page has 50 items, unless it asks for 1 to 200" with scenarios {
   with_city((_, tom) => {
     for minute in 0..52 {
       happened_at = "2026-03-01T12:{minute.zero_pad(2)}:00Z"
-      _ = Upload { ..in_march("oak 1 A/B"), happened_at }.record(tom)
+      _ = Upload { ..Upload("oak 1 A/B"), happened_at }.record(tom)
     }
 
     for (path, total) in [("/findings", 51), ("/intersections/oak/visits", 52)] {

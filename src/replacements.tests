@@ -1,5 +1,5 @@
 import server/scenarios { Reply, TestClient, wait }
-import ./scene { Upload, hire, in_march, visit_on, with_city }
+import ./scene { Upload, hire, with_city }
 
 with scenarios
 
@@ -11,7 +11,7 @@ fn at_oak(client: TestClient, model: Str = "asc3") -> Reply {
 
 test "nothing is offered until an engineer approves it" {
   with_city((eve, tom) => {
-    id = visit_on(tom, 1, "oak", "10aaaa", "11bbbb")
+    id = Upload("oak 1 10aaaa/11bbbb", "asc3").record(tom)
     expect tom.put(approval(id, :after), "").status() == 403
     expect at_oak(tom).status() == 404 and at_oak(tom).contains("none_approved")
 
@@ -30,7 +30,7 @@ test "nothing is offered until an engineer approves it" {
 
 test "a file is offered only for its own intersection and model" {
   with_city((eve, tom) => {
-    _ = eve.put(approval(visit_on(tom, 5, "elm", "10eeee", "11eeee"), :after), "")
+    _ = eve.put(approval(Upload("elm 5 10eeee/11eeee", "asc3").record(tom), :after), "")
     swap =
       Upload { before: "old unit", after: "new unit", extra: [("after_model", "m60")] }.record(tom)
     _ = eve.put(approval(swap, :after), "")
@@ -44,9 +44,9 @@ test "a file is offered only for its own intersection and model" {
 
 test "the latest file goes by when its visit happened, and revoking goes back one" {
   with_city((eve, tom) => {
-    newer = visit_on(tom, 20, "oak", "20cccc", "21dddd")
-    older = visit_on(tom, 10, "oak", "10aaaa", "11bbbb")
-    _ = visit_on(tom, 25, "oak", "30dddd", "31eeee")
+    newer = Upload("oak 20 20cccc/21dddd", "asc3").record(tom)
+    older = Upload("oak 10 10aaaa/11bbbb", "asc3").record(tom)
+    _ = Upload("oak 25 30dddd/31eeee", "asc3").record(tom)
     files = [
       (newer, Side.after, "21dddd"),
       (newer, Side.before, "20cccc"),
@@ -65,8 +65,8 @@ test "the latest file goes by when its visit happened, and revoking goes back on
 
 test "a bad file can be revoked when the disk has run out of space" {
   with_city((eve, tom) => {
-    good = visit_on(tom, 1, "oak", "10aaaa", "11good")
-    bad = visit_on(tom, 2, "oak", "20good", "21bad")
+    good = Upload("oak 1 10aaaa/11good", "asc3").record(tom)
+    bad = Upload("oak 2 20good/21bad", "asc3").record(tom)
     for id in [good, bad] { _ = eve.put(approval(id, :after), "") }
 
     scene.fill_disk(tom)
@@ -78,7 +78,7 @@ test "a bad file can be revoked when the disk has run out of space" {
 test "a file that's approved twice keeps its first author, until that's revoked" {
   with_city((eve, tom) => {
     bo = hire("bo", :engineer)
-    path = approval(in_march("oak 1 A/B").record(tom), :after)
+    path = approval(Upload("oak 1 A/B").record(tom), :after)
     first = eve.put(path, "")
     expect first.text_at("after.approval.name") == "eve"
 

@@ -42,12 +42,22 @@ pub fn set_up_city(scene: fn(TestClient, TestClient)) {
 
 pub data Upload {
   intersection: Str = "oak",
-  happened_at: Text = "2027-02-01T12:00:00Z",
+  happened_at: Text = "2026-03-01T12:00:00Z",
   model: Str = "asc3",
   before: [u8] = "00abcd",
   after: [u8] = "00abcd",
   extra: List<(Str, Str)> = [],
   extra_files: List<(Str, Str)> = [],
+}
+
+// Reads "oak 3 E/A" as a visit to oak at noon on 3 March 2026, which found the file "E" and left
+// "A". With `now` in place of the day, the upload says that.
+pub fn Upload.new(visit: Str, model: Str = "m60") -> Upload {
+  (intersection, some(rest)) = visit.cut(' ') else panic("a visit has a place")
+  (day, some(files)) = rest.cut(' ') else panic("a visit has a day")
+  (before, some(after)) = files.cut('/') else panic("a visit has two files")
+  happened_at: Text = if day == "now" { "now" } else { "2026-03-{day.pad_start(2, '0')}T12:00:00Z" }
+  Upload { intersection, happened_at, model, before, after }
 }
 
 pub fn Upload.send(self, client: TestClient) -> Reply {
@@ -77,28 +87,6 @@ pub fn Upload.record(self, client: TestClient) -> Text {
   reply = @send(client)
   expect reply.status() == 201
   reply.text_at("id")
-}
-
-// Records a visit on this day of February 2027, and returns its id.
-pub fn visit_on(client: TestClient, day: Int, intersection: Str, before: Str, after: Str) -> Text {
-  happened_at = "2027-02-{day.zero_pad(2)}T12:00:00Z"
-  Upload { intersection, happened_at, before, after }.record(client)
-}
-
-// Reads "oak 3 E/A" as a visit to oak at noon on 3 March 2026, which found the file "E" and left
-// "A". Its model ignores nothing.
-pub fn in_march(visit: Str) -> Upload {
-  [intersection, day, files] = visit.words().list() else panic("a visit has three words")
-  (before, some(after)) = files.cut('/') else panic("a visit has two files")
-  happened_at = "2026-03-{day.pad_start(2, '0')}T12:00:00Z"
-  Upload { intersection, happened_at, model: "m60", before, after }
-}
-
-// The same for "oak E/A", as an upload that says `now`.
-pub fn just_now(visit: Str) -> Upload {
-  [intersection, files] = visit.words().list() else panic("a visit has two words")
-  (before, some(after)) = files.cut('/') else panic("a visit has two files")
-  Upload { intersection, happened_at: "now", model: "m60", before, after }
 }
 
 // Names a finding's `left`, `found` or `matches`, as in "oak 3".

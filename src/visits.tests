@@ -1,9 +1,7 @@
 import tasks
 import time
 import server/scenarios { Reply, TestClient, move_clock, power_loss, start, wait }
-import ./scene {
-  Upload, add_member, in_march, is_conflict, just_now, log_in, visit_on, with_city, withdraw_visit,
-}
+import ./scene { Upload, add_member, is_conflict, log_in, with_city, withdraw_visit }
 
 with scenarios
 
@@ -37,8 +35,8 @@ test "a visit shows who uploaded it, and each file's model and hash" {
 
 test "visits are listed by when they happened, whatever their time zones" {
   with_city((_, tom) => {
-    second = Upload { happened_at: "2027-02-01T08:00:00.000001-05:00" }.record(tom)
-    third = Upload { happened_at: "2027-02-01T13:00:00.000002Z" }.record(tom)
+    second = Upload { happened_at: "2026-03-01T08:00:00.000001-05:00" }.record(tom)
+    third = Upload { happened_at: "2026-03-01T13:00:00.000002Z" }.record(tom)
     first = Upload { happened_at: "1969-12-31T12:00:00Z" }.record(tom)
     _ = Upload { intersection: "elm" }.record(tom)
 
@@ -67,7 +65,7 @@ test "a bad upload is refused, and saves nothing" {
     long_note = "a".repeat(4001)
     for bad in [
       Upload { happened_at: "2027-03-01T09:10:00Z" },
-      Upload { happened_at: "2027-02-01T08:00:00" },
+      Upload { happened_at: "2026-03-01T08:00:00" },
       Upload { model: "unheard-of" },
       Upload { extra: [("after_model", "unheard-of")] },
       Upload { extra: [("aftermodel", "m60")] },
@@ -87,10 +85,10 @@ test "a bad upload is refused, and saves nothing" {
 
 test "a withdrawn visit is still listed, but isn't compared, blamed or offered" {
   with_city((eve, tom) => {
-    _ = visit_on(tom, 1, "oak", "10aaaa", "11aaaa")
-    mistake = visit_on(tom, 2, "oak", "20eeee", "21eeee")
-    _ = visit_on(tom, 3, "oak", "30aaaa", "31aaaa")
-    _ = visit_on(tom, 4, "oak", "40eeee", "41aaaa")
+    _ = Upload("oak 1 10aaaa/11aaaa", "asc3").record(tom)
+    mistake = Upload("oak 2 20eeee/21eeee", "asc3").record(tom)
+    _ = Upload("oak 3 30aaaa/31aaaa", "asc3").record(tom)
+    _ = Upload("oak 4 40eeee/41aaaa", "asc3").record(tom)
     _ = eve.put("/visits/{mistake}/files/after/approval", "")
     expect tom.get("/findings").int_at("items.size") == 3
 
@@ -104,7 +102,7 @@ test "a withdrawn visit is still listed, but isn't compared, blamed or offered" 
     expect tom.get("/intersections/oak/visits").text_at("items.2.withdrawn.name") == "eve"
 
     // Its time is free for the right upload.
-    expect visit_on(tom, 2, "oak", "20aaaa", "21aaaa") != mistake
+    expect Upload("oak 2 20aaaa/21aaaa", "asc3").record(tom) != mistake
   })
 }
 
@@ -124,7 +122,7 @@ test "a new controller's model that's sent as a file isn't taken for the old one
 
 // Each part's name and value, and what a visit's JSON has once that value is saved.
 const sample_parts: List<(Text, Text, Text)> = [
-  ("happened_at", "2027-02-01T12:00:00.000Z", `"happened_at":"2027-02-01T12:00:00.000Z"`),
+  ("happened_at", "2026-03-01T12:00:00.000Z", `"happened_at":"2026-03-01T12:00:00.000Z"`),
   ("model", "asc3", `"before":{"model":"asc3"`),
   ("after_model", "m60", `"after":{"model":"m60"`),
   ("note", "new unit", `"note":"new unit"`),
@@ -188,8 +186,8 @@ test "an upload is known by what it says, even if it has an idempotency key" {
 
 test "a resend doesn't undo a withdrawal, but an engineer's or an admin's `restore=yes` does" {
   with_city((eve, tom) => {
-    for visit in ["oak 1 A/A", "oak 3 A/A"] { _ = in_march(visit).record(tom) }
-    misfiled = in_march("oak 2 E/E")
+    for visit in ["oak 1 A/A", "oak 3 A/A"] { _ = Upload(visit).record(tom) }
+    misfiled = Upload("oak 2 E/E")
     id = misfiled.record(tom)
     expect eve.put("/visits/{id}/files/after/approval", "").status() == 200
     withdraw_visit(eve, id)
@@ -212,7 +210,7 @@ test "a resend doesn't undo a withdrawal, but an engineer's or an admin's `resto
 
 test "a withdrawn visit whose time has been taken is refused for that, whoever sends it" {
   with_city((eve, tom) => {
-    (misfiled, right) = (in_march("oak 2 E/E"), in_march("oak 2 A/A"))
+    (misfiled, right) = (Upload("oak 2 E/E"), Upload("oak 2 A/A"))
     withdraw_visit(eve, misfiled.record(tom))
     id = right.record(tom)
     for client in [tom, eve] { expect is_conflict(misfiled.send(client), "same_time") }
@@ -228,7 +226,7 @@ test "an upload that differs from a withdrawn visit in any fact is a new visit" 
     withdraw_visit(eve, Upload {}.record(eve))
     for other in [
       Upload { intersection: "elm" },
-      Upload { happened_at: "2027-02-01T12:00:00.000001Z" },
+      Upload { happened_at: "2026-03-01T12:00:00.000001Z" },
       Upload { extra: [("note", "second try")] },
       Upload { model: "m60", extra: [("after_model", "asc3")] },
       Upload { extra: [("after_model", "m60")] },
@@ -239,7 +237,7 @@ test "an upload that differs from a withdrawn visit in any fact is a new visit" 
     }
 
     // Who sends it and how it's spelled aren't facts.
-    same = Upload { happened_at: "2027-02-01T07:00:00-05:00", extra: [("after_model", "asc3")] }
+    same = Upload { happened_at: "2026-03-01T07:00:00-05:00", extra: [("after_model", "asc3")] }
     expect is_conflict(same.send(tom), "withdrawn")
   })
 }
@@ -267,7 +265,7 @@ test "an engineer who's demoted during an upload doesn't bring back a withdrawn 
 test "a visit that says `now` is dated by the server's clock, and keeps that time" {
   with_city((eve, tom) => {
     sent_at = Clock.now()
-    reply = just_now("oak A/B").send(each(tom, eve))
+    reply = Upload("oak now A/B").send(each(tom, eve))
     expect reply.status() == 201
     shown = reply.text_at("happened_at")
     expect shown == reply.text_at("uploaded.at")
@@ -281,9 +279,9 @@ test "a visit that says `now` is dated by the server's clock, and keeps that tim
   })
 }
 
-// Records a visit that says `now`, lets a second pass, and returns its id.
-fn record_now(client: TestClient, visit: Str) -> Text {
-  id = just_now(visit).record(client)
+// Lets a second pass afterward, so that the next `now` gets a later time.
+fn record_and_wait(client: TestClient, visit: Str) -> Text {
+  id = Upload(visit).record(client)
   wait(1s)
   id
 }
@@ -294,9 +292,9 @@ fn time_of(client: TestClient, id: Str) -> Text {
 
 test "visits that say `now` are compared, matched and filtered by their times" {
   with_city((_, tom) => {
-    first = in_march("oak 1 A/B").record(tom)
-    second = record_now(tom, "oak B/C")
-    third = record_now(tom, "oak A/D")
+    first = Upload("oak 1 A/B").record(tom)
+    second = record_and_wait(tom, "oak now B/C")
+    third = record_and_wait(tom, "oak now A/D")
     at_oak = tom.get("/findings")
     expect at_oak.int_at("items.size") == 1 and at_oak.text_at("items.0.cause") == "older_settings"
     expect at_oak.text_at("items.0.left.visit") == second
@@ -305,8 +303,8 @@ test "visits that say `now` are compared, matched and filtered by their times" {
     expect at_oak.text_at("items.0.matches.visit") == first
     expect at_oak.text_at("items.0.matches.side") == "before"
 
-    _ = in_march("elm 1 E/E").record(tom)
-    last = record_now(tom, "elm D/E")
+    _ = Upload("elm 1 E/E").record(tom)
+    last = record_and_wait(tom, "elm now D/E")
     since = tom.get("/findings?since={time_of(tom, last)}")
     expect since.int_at("items.size") == 1 and since.text_at("items.0.found.visit") == last
     expect since.text_at("items.0.cause") == "other_intersection"
@@ -318,7 +316,7 @@ test "visits that say `now` are compared, matched and filtered by their times" {
 
 test "a visit that says `now` stays the latest when an earlier one is uploaded late" {
   with_city((eve, tom) => {
-    for id in [record_now(tom, "oak B/C"), in_march("oak 1 A/B").record(tom)] {
+    for id in [record_and_wait(tom, "oak now B/C"), Upload("oak 1 A/B").record(tom)] {
       expect eve.put("/visits/{id}/files/after/approval", "").status() == 200
     }
 
@@ -330,8 +328,8 @@ test "a visit that says `now` stays the latest when an earlier one is uploaded l
 test "a visit that says `now` comes before one that was dated ahead" {
   with_city((_, tom) => {
     happened_at = time.format(Clock.now() + 4m)
-    ahead = Upload { ..just_now("oak C/D"), happened_at }.record(tom)
-    id = record_now(tom, "oak A/B")
+    ahead = Upload { ..Upload("oak now C/D"), happened_at }.record(tom)
+    id = record_and_wait(tom, "oak now A/B")
     expect tom.get("/intersections/oak/visits").text_at("items.0.id") == ahead
     findings = tom.get("/findings")
     expect findings.int_at("items.size") == 1
@@ -342,7 +340,7 @@ test "a visit that says `now` comes before one that was dated ahead" {
 
 test "only the very word `now` counts, and the rest of its upload is still checked" {
   with_city((_, tom) => {
-    now = just_now("oak A/B")
+    now = Upload("oak now A/B")
     for happened_at in ["NOW", "Now", "now ", " now", "now\n", "today", ""] {
       reply = Upload { ..now, happened_at }.send(tom)
       expect reply.status() == 400 and reply.text_at("message").contains("the word now")
@@ -356,7 +354,7 @@ test "only the very word `now` counts, and the rest of its upload is still check
 
     expect undated.status() == 400 and undated.text_at("field") == "happened_at"
     expect Upload { ..now, model: "unheard-of" }.send(tom).status() == 400
-    expect just_now("nowhere A/B").send(tom).status() == 404
+    expect Upload("nowhere now A/B").send(tom).status() == 404
     expect tom.get("/intersections/oak/visits").int_at("items.size") == 0
   })
 }
@@ -367,10 +365,10 @@ fn is_repeat_of(reply: Reply, id: Str) -> Bool {
 
 test "a `now` that's sent again is the same visit, but only from its sender, and for an hour" {
   with_city((eve, tom) => {
-    now = just_now("oak A/B")
+    now = Upload("oak now A/B")
     first = now.send(tom)
     wait(1s)
-    _ = record_now(tom, "oak B/C")
+    _ = record_and_wait(tom, "oak now B/C")
     for other in [scene.hire("bo", :technician), eve] {
       expect is_in_doubt(now.send(other), first.text_at("happened_at"))
     }
@@ -394,18 +392,18 @@ test "a `now` that's sent again is the same visit, but only from its sender, and
 
 test "a `now` that differs from an earlier one in any fact is a new visit" {
   with_city((eve, tom) => {
-    now = just_now("oak A/B")
-    first = record_now(tom, "oak A/B")
+    now = Upload("oak now A/B")
+    first = record_and_wait(tom, "oak now A/B")
     if each(false, true) { withdraw_visit(eve, first) }
     for other in [
-      just_now("elm A/B"),
-      just_now("oak X/B"),
-      just_now("oak A/X"),
-      just_now("oak B/A"),
+      Upload("elm now A/B"),
+      Upload("oak now X/B"),
+      Upload("oak now A/X"),
+      Upload("oak now B/A"),
       Upload { ..now, extra: [("note", "it went back again")] },
       Upload { ..now, model: "asc3", extra: [("after_model", "m60")] },
       Upload { ..now, extra: [("after_model", "asc3")] },
-      in_march("oak 1 A/B"),
+      Upload("oak 1 A/B"),
     ] {
       expect other.record(tom) != first
       wait(1s)
@@ -415,8 +413,8 @@ test "a `now` that differs from an earlier one in any fact is a new visit" {
 
 test "a `now` doesn't undo a withdrawal, but repeats a visit that's brought back at its time" {
   with_city((eve, tom) => {
-    now = just_now("oak A/B")
-    id = record_now(tom, "oak A/B")
+    now = Upload("oak now A/B")
+    id = record_and_wait(tom, "oak now A/B")
     typed = Upload { ..now, happened_at: time_of(tom, id) }
     expect is_repeat_of(typed.send(tom), id)
 
@@ -436,18 +434,18 @@ test "a `now` doesn't undo a withdrawal, but repeats a visit that's brought back
 
 test "a `now` isn't taken for a different visit that has its withdrawn one's time" {
   with_city((eve, tom) => {
-    id = record_now(tom, "oak A/B")
+    id = record_and_wait(tom, "oak now A/B")
     withdraw_visit(eve, id)
-    _ = Upload { ..just_now("oak A/C"), happened_at: time_of(tom, id) }.record(tom)
-    expect is_conflict(just_now("oak A/B").send(tom), "withdrawn")
-    expect is_in_doubt(just_now("oak A/B").send(eve), time_of(tom, id))
+    _ = Upload { ..Upload("oak now A/C"), happened_at: time_of(tom, id) }.record(tom)
+    expect is_conflict(Upload("oak now A/B").send(tom), "withdrawn")
+    expect is_in_doubt(Upload("oak now A/B").send(eve), time_of(tom, id))
   })
 }
 
 test "an engineer's own `now` stays withdrawn when they send it again" {
   with_city((eve, _) => {
-    withdraw_visit(eve, record_now(eve, "elm A/B"))
-    expect is_conflict(just_now("elm A/B").send(eve), "withdrawn")
+    withdraw_visit(eve, record_and_wait(eve, "elm now A/B"))
+    expect is_conflict(Upload("elm now A/B").send(eve), "withdrawn")
   })
 }
 
@@ -461,18 +459,18 @@ fn is_in_doubt(reply: Reply, happened_at: Str) -> Bool {
 test "a second reset with the same files is refused as `now`, and saved once its time is typed" {
   with_city((_, _) => {
     var ids = List<Text>()
-    for visit in ["oak A/B", "oak F/B", "oak B/C"] {
-      ids.push(record_now(log_in("tom"), visit))
+    for visit in ["oak now A/B", "oak now F/B", "oak now B/C"] {
+      ids.push(record_and_wait(log_in("tom"), visit))
       move_clock(24h * 7)
     }
 
-    (tom, reset) = (log_in("tom"), just_now("oak F/B"))
+    (tom, reset) = (log_in("tom"), Upload("oak now F/B"))
     expect is_in_doubt(reset.send(tom), time_of(tom, ids[1]))
     expect tom.get("/intersections/oak/visits").int_at("items.size") == 3
     typed = Upload { ..reset, happened_at: time.format(Clock.now()) }.record(tom)
 
     move_clock(24h * 7)
-    _ = record_now(log_in("tom"), "oak B/D")
+    _ = record_and_wait(log_in("tom"), "oak now B/D")
     findings = log_in("tom").get("/findings")
     expect findings.int_at("items.size") == 2
     for i, (left, found) in [(ids[2], typed), (ids[0], ids[1])] {
@@ -485,8 +483,8 @@ test "a second reset with the same files is refused as `now`, and saved once its
 
 test "a visit whose time was typed isn't saved again as `now`, even once it's withdrawn" {
   with_city((eve, tom) => {
-    id = in_march("oak 1 A/B").record(tom)
-    now = just_now("oak A/B")
+    id = Upload("oak 1 A/B").record(tom)
+    now = Upload("oak now A/B")
     expect is_in_doubt(now.send(tom), time_of(tom, id))
     expect tom.get("/findings").int_at("items.size") == 0
 
@@ -498,7 +496,7 @@ test "a visit whose time was typed isn't saved again as `now`, even once it's wi
 
 test "an import that's run twice doesn't undo a withdrawal, whoever runs it" {
   with_city((eve, tom) => {
-    misfiled = in_march("elm 1 A/B")
+    misfiled = Upload("elm 1 A/B")
     withdraw_visit(eve, misfiled.record(eve))
     for client in [eve, log_in("root"), tom] {
       expect is_conflict(misfiled.send(client), "withdrawn")
@@ -510,10 +508,10 @@ test "an import that's run twice doesn't undo a withdrawal, whoever runs it" {
 
 test "`restore` has to be yes, and from an engineer, whether or not its visit was withdrawn" {
   with_city((eve, tom) => {
-    (misfiled, saved) = (in_march("elm 1 A/B"), in_march("elm 2 A/B"))
+    (misfiled, saved) = (Upload("elm 1 A/B"), Upload("elm 2 A/B"))
     withdraw_visit(eve, misfiled.record(eve))
     _ = saved.record(tom)
-    for upload in [misfiled, saved, in_march("elm 3 A/B"), just_now("elm C/D")] {
+    for upload in [misfiled, saved, Upload("elm 3 A/B"), Upload("elm now C/D")] {
       expect upload.restoring().send(tom).status() == 403
       expect upload.restoring().restoring().send(eve).status() == 400
       for answer in ["no", "", "YES", "yes ", "true"] {
@@ -530,15 +528,15 @@ test "`restore` has to be yes, and from an engineer, whether or not its visit wa
 
 test "`restore=yes` changes no other answer" {
   with_city((eve, _) => {
-    typed = in_march("oak 1 A/B").restoring()
+    typed = Upload("oak 1 A/B").restoring()
     id = typed.record(eve)
     withdraw_visit(eve, id)
-    expect is_in_doubt(just_now("oak A/B").restoring().send(eve), time_of(eve, id))
+    expect is_in_doubt(Upload("oak now A/B").restoring().send(eve), time_of(eve, id))
 
-    _ = in_march("oak 1 A/C").record(eve)
+    _ = Upload("oak 1 A/C").record(eve)
     expect is_conflict(typed.send(eve), "same_time")
 
-    now = just_now("elm A/B").restoring()
+    now = Upload("elm now A/B").restoring()
     withdraw_visit(eve, now.record(eve))
     expect is_conflict(now.send(eve), "withdrawn")
   })
@@ -546,19 +544,19 @@ test "`restore=yes` changes no other answer" {
 
 test "a `now` is refused while the clock is behind a visit there, so no older file is offered" {
   with_city((eve, tom) => {
-    first = record_now(tom, "oak A/B")
+    first = record_and_wait(tom, "oak now A/B")
     move_clock(-1h)
-    expect is_conflict(just_now("oak B/C").send(tom), "clock_behind")
+    expect is_conflict(Upload("oak now B/C").send(tom), "clock_behind")
 
     power_loss()
     start([])
-    expect is_conflict(just_now("oak B/C").send(tom), "clock_behind")
-    expect is_repeat_of(just_now("oak A/B").send(tom), first)
-    expect is_in_doubt(just_now("oak A/B").send(eve), time_of(tom, first))
-    _ = record_now(tom, "elm A/B")
+    expect is_conflict(Upload("oak now B/C").send(tom), "clock_behind")
+    expect is_repeat_of(Upload("oak now A/B").send(tom), first)
+    expect is_in_doubt(Upload("oak now A/B").send(eve), time_of(tom, first))
+    _ = record_and_wait(tom, "elm now A/B")
 
     wait(1h)
-    for id in [record_now(tom, "oak B/C"), first] {
+    for id in [record_and_wait(tom, "oak now B/C"), first] {
       expect eve.put("/visits/{id}/files/after/approval", "").status() == 200
     }
 
@@ -570,7 +568,7 @@ test "a `now` is refused while the clock is behind a visit there, so no older fi
 test "a visit that's withdrawn twice keeps its first author, its files and its approval" {
   with_city((eve, tom) => {
     bo = scene.hire("bo", :engineer)
-    visit = "/visits/{in_march("oak 1 A/B").record(tom)}"
+    visit = "/visits/{Upload("oak 1 A/B").record(tom)}"
     approval = "{visit}/files/after/approval"
     expect bo.put(approval, "").status() == 200
     first = eve.post("{visit}/withdrawal", "")
@@ -589,7 +587,7 @@ test "a visit that's withdrawn twice keeps its first author, its files and its a
 
 test "an upload is refused for its form, role, intersection, time and model, in that order" {
   with_city((_, tom) => {
-    var bad = Upload { ..in_march("nowhere 1 A/B"), model: "q", happened_at: "soon" }
+    var bad = Upload { ..Upload("nowhere 1 A/B"), model: "q", happened_at: "soon" }
     expect is_bad_request(bad.restoring().send(tom), "bad_request")
 
     bad.happened_at = "2099-01-01T00:00:00Z"

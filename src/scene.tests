@@ -103,6 +103,28 @@ pub fn is_conflict(reply: Reply, code: Str) -> Bool {
   reply.status() == 409 and reply.text_at("error") == code
 }
 
+// Lets a second pass afterward, so that the next `now` gets a later time.
+pub fn record_and_wait(client: TestClient, visit: Str) -> Text {
+  id = Upload(visit).record(client)
+  wait(1s)
+  id
+}
+
+pub fn time_of(client: TestClient, id: Str) -> Text {
+  client.get("/visits/{id}").text_at("happened_at")
+}
+
+pub fn is_repeat_of(reply: Reply, id: Str) -> Bool {
+  reply.status() == 200 and reply.text_at("id") == id
+}
+
+// Says that a `now` was refused, and that its sender was told this visit's time and what to do.
+pub fn is_in_doubt(reply: Reply, happened_at: Str) -> Bool {
+  is_conflict(reply, "same_files")
+    and reply.text_at("message").contains(happened_at)
+    and reply.text_at("message").contains("type its time")
+}
+
 // Returns the present key of this visit's finding.
 pub fn key_at(client: TestClient, id: Str) -> Text {
   page = json.parse(client.get("/findings").body)

@@ -47,7 +47,8 @@ These are the ones that neither SPEC.md nor README.md gives.
   9. 409 `withdrawn` if a withdrawn visit there has the same time, note, models and files, unless an
      engineer says `restore=yes`.
   10. 201 with a new visit. One that said `now` counts just as if its time had been typed.
-- A visit that an earlier release saved counts as sent with `now` if it's dated at its `uploaded.at`.
+- A visit that an earlier release saved counts as sent with `now` if it's dated at its
+  `uploaded.at`.
 - A withdrawn visit stays listed and its files can be read, but it isn't compared, matched or
   offered.
 
@@ -90,5 +91,5 @@ These are the ones that neither SPEC.md nor README.md gives.
   reset anyone's password but an admin's.
 - If someone loses a role while their request's body is still arriving, it saves nothing. It may get
   either 403 or 503, or 401 if it's an upload.
-- When the disk or memory is full, uploads and an engineer's closings get 507. Revoking, withdrawing,
-  reopening and shutting someone out still work, from the store's reserve.
+- When the disk or memory is full, uploads and an engineer's closings get 507. Revoking,
+  withdrawing, reopening and shutting someone out still work, from the store's reserve.

@@ -1,45 +1,69 @@
 # Signal Cabinet File History
 
-An HTTP service that keeps traffic signal settings files from repair visits, and finds unexplained
-changes between what one technician left and the next one found. Engineers close each one once
-they've looked into it. It also gives a technician who replaces a controller the latest approved file
-for that intersection.
+This HTTP service shows a city when a traffic signal's settings changed and no repair explains it.
+
+At each repair **visit**, a technician saves the controller's settings file before and after the
+work, and uploads both. The service compares what each visit found with what the one before it left
+at that intersection. Engineers list the **regions** of each controller model's files that don't
+matter, such as a clock. Any other difference is a **finding**, which gives the bytes that changed
+and a likely cause: older settings came back, another intersection's file was loaded, or it's
+unknown. An engineer closes a finding once they've looked into it. Engineers also approve files, and
+a technician who replaces a controller downloads the latest one that's approved for that
+intersection.
 
 ## Running it
-
-    stet build
-    ADMIN_NAME=root ADMIN_PASSWORD='a long password' tmp/main
-
-It listens on `HOST`:`PORT` (127.0.0.1:8080), and keeps everything in the folder `DATA` (data/). The
-two `ADMIN_` settings add the first admin. With curl and jq, in another shell:
+Build the server, and start it. This keeps its data in a new temporary folder, for trying it out.
 
 ```sh
+stet build
+DATA=$(mktemp -d) ADMIN_NAME=root ADMIN_PASSWORD='a long password' tmp/main
+```
+
+For real use, set `DATA` to a folder that will last, or leave it out to use data/. The server
+listens on `HOST`:`PORT`, which is 127.0.0.1:8080 by default. The two `ADMIN_` settings add the
+first admin, who adds everyone else.
+
+Now run this in another bash shell. It needs curl and jq, and prints the lines that begin with `#>`.
+
+```sh
+cd "$(mktemp -d)"
 api=http://127.0.0.1:8080
 token=$(curl -s $api/login --json '{"name":"root","password":"a long password"}' | jq -r .token)
-call() { curl -s -H "Authorization: Bearer $token" "$api$@"; }
+call() { curl -s -w '\n' -H "Authorization: Bearer $token" "$api$@"; }
 
+# Register an intersection, and a controller model whose files begin with a clock.
 call /intersections/oak-5th -X PUT --json '{"name":"Oak & 5th"}'
+#> {"code":"oak-5th","name":"Oak & 5th"}
 call /models/asc3 -X PUT --json '{"ignored":[{"start":0,"end":4,"label":"clock"}]}'
+#> {"code":"asc3","ignored":[{"start":0,"end":4,"label":"clock"}]}
 
 # A repair lengthens the green, and the next visit finds it short again.
-printf '0900green=20' > found.bin; printf '0930green=35' > left.bin; printf '1400green=20' > next.bin
-visit=$(call /intersections/oak-5th/visits -F model=asc3 -F happened_at=2026-11-02T09:00:00-05:00 \
+printf '0900green=20' > found.bin
+printf '0930green=35' > left.bin
+printf '1400green=20' > next.bin
+first=$(call /intersections/oak-5th/visits -F model=asc3 -F happened_at=2026-11-02T09:00:00-05:00 \
   -F before=@found.bin -F after=@left.bin | jq -r .id)
-call /intersections/oak-5th/visits -F model=asc3 -F happened_at=2026-12-14T14:00:00-05:00 \
-  -F before=@next.bin -F after=@left.bin
+second=$(call /intersections/oak-5th/visits -F model=asc3 -F happened_at=2026-12-14T14:00:00-05:00 \
+  -F before=@next.bin -F after=@left.bin | jq -r .id)
 call /findings | jq -c '.items[] | {cause, ranges}'
-# {"cause":"older_settings","ranges":[{"start":10,"end":12}]}
+#> {"cause":"older_settings","ranges":[{"start":10,"end":12}]}
 
 # An engineer records what happened, which leaves nothing open.
-read found key <<< "$(call /findings | jq -r '.items[0] | "\(.found.visit) \(.key)"')"
-call /visits/$found/closure -X PUT --json '{"key":"'$key'","verdict":"unintended","note":"Old card"}'
+key=$(call /findings | jq -r '.items[0].key')
+call /visits/$second/closure -X PUT \
+  --json '{"key":"'$key'","verdict":"unintended","note":"Old card"}' | jq -c '{action, verdict}'
+#> {"action":"closed","verdict":"unintended"}
 call '/findings?status=open'
-# {"items":[],"next":null}
+#> {"items":[],"next":null}
 
-call /visits/$visit/files/after/approval -X PUT
+# Once the repaired file is approved, it's the one that a new controller gets.
+call /visits/$first/files/after/approval -X PUT | jq -r .after.approval.name
+#> root
 call '/intersections/oak-5th/replacement?model=asc3'
-# 0930green=35
+#> 0930green=35
 ```
+
+`call` prints a newline after each reply. To save a download exactly as it is, add `-o FILE`.
 
 ## Backing up and restoring
 The data folder is the city's only record. **To back it up,** stop the server (Ctrl-C or SIGTERM),
@@ -69,6 +93,11 @@ first start after one needs some free space, and otherwise stops with nothing ch
 - There are no quotas, and nothing is ever removed. So one account can fill the disk or memory,
   which stops everyone's uploads. Each closing keeps a copy of its model's regions in memory, which
   is about 110 KB if there are as many as a request can hold.
+- With `STET_MEMORY=128M`, uploads got 507 after about 66,000 visits with short notes, or after
+  7,000 to 8,000 with the longest.
+- One file that's damaged on disk stops the city's findings partway, with a 500 that doesn't name
+  the visit. After new regions, it also keeps its model's causes `pending` at other intersections.
+  Withdrawing that visit cures both, though the log says to restore from a backup.
 - An upload that says `now` is known as a resend for only an hour, by the server's clock, and only
   from the same account. Otherwise it gets 409 `same_files`.
 - A typed time that differs from a visit's makes another visit, even if all else is the same. So a
@@ -105,8 +134,8 @@ An engineer may do all that a technician may, and an admin all that an engineer 
 
 **An upload** is a multipart form with the files `before` and `after`, of up to 4 MiB each, the
 controller's `model`, and `happened_at`, an RFC 3339 time with its offset or the word `now`. It may
-have a `note`, and an `after_model` if the controller was replaced with another kind. All but the two
-files are text fields, and a form with any other part is refused.
+have a `note`, and an `after_model` if the controller was replaced with another kind. All but the
+two files are text fields, and a form with any other part is refused.
 
 **A withdrawn visit** that's sent again gets 409 `withdrawn`, whoever sends it. To bring it back, an
 engineer types the time that it shows and adds the text field `restore=yes`, which makes a new visit
@@ -119,8 +148,8 @@ time of the repair, or the visit may land after ones that really followed it.
 - If you get no reply, send it again from the same account within the hour. That gets 200 and the
   visit, with its first time, or 409 `withdrawn`.
 - Any other `now` with the note, models and files of a visit there gets 409 `same_files`, and saves
-  nothing, even if that visit's time was typed or it was withdrawn. The message gives the time of the
-  latest such visit. If yours is a new one, type its time.
+  nothing, even if that visit's time was typed or it was withdrawn. The message gives the time of
+  the latest such visit. If yours is a new one, type its time.
 - Don't switch to a typed time when you retry, since another time makes another visit. If the retry
   is late, look at the intersection's visits first, and type the time only if yours isn't there.
 
@@ -132,117 +161,75 @@ raised a finding is never the `matches` of another, unless its own is now closed
 `status` is `open` or `closed`, and its `closure` is the entry that closes it, or null. Its `key` is
 opaque, and is the same just when its two visits and its ranges are.
 
-**A closing** has the finding's present `key`, a `verdict` of `intended` or `unintended`, and a `note`
-of up to 4,000 bytes that isn't blank. It gets 409 `no_finding` if the visit has none, and 409
-`changed` for any other key. It approves no file. Ignoring more bytes leaves the finding closed.
+**A closing** has the finding's present `key`, a `verdict` of `intended` or `unintended`, and a
+`note` of up to 4,000 bytes that isn't blank. It gets 409 `no_finding` if the visit has none, and
+409 `changed` for any other key. It approves no file. Ignoring more bytes leaves the finding closed.
 Uncovering another changed byte opens it, as does a new `left` visit, until things go back.
 
-**An entry** has an `action` of `closed` or `reopened`, the closing's `key`, `verdict` and `note`
-(null for a reopening), and who it's `by`. Only a visit's latest entry counts.
+**An entry** records a closing or a reopening. It has an `action` of `closed` or `reopened`, the
+closing's `key`, `verdict` and `note` (null for a reopening), and who it's `by`. Only a visit's
+latest entry counts.
 
 **The filters** are `status`, `cause`, `since` and `until`, in any combination. A `pending` finding
 passes every `cause`. The times are RFC 3339 (never `now`), with a `+` written as `%2B`, and go by
 when the `found` visit happened. `since` is included, and `until` isn't. A bad value or an unknown
 parameter gets 400.
 
-**A list** is `{items, next}`. Pass `next` as `?from=`, with a `limit` of up to 200, until it's null.
-A page of findings may be short or empty before that.
+**A list** is `{items, next}`. Pass `next` as `?from=`, with a `limit` of up to 200, until it's
+null. A page of findings may be short or empty before that.
 
-## What's proved, and what isn't
-NOTES.md has the rules, and `stet prove --list-claims` lists the claims. Here "engineer" includes
-admins. Two files have the "same settings" if they're of one model, and differ only in its ignored
-regions. To find those, the server saves each file's "fingerprint", a hash of the bytes that aren't
-ignored. When a model's regions change, a background "refresh" takes its fingerprints again.
+## What's proved, and what's only tested
+`stet prove --thorough` proves the first list for every input, and `stet test --thorough --scripts`
+tries the second on examples. NOTES.md has the exact rules. Here "engineer" includes admins.
 
-**Proved of the saved data,** for every route and job (`State.rules` in src/state.stet):
-- A recorded visit's facts and files are never rewritten or removed, and a withdrawal is final.
-- Only engineers register intersections, set regions, approve, revoke or withdraw. No intersection
-  or model is removed. New regions always call for a refresh.
-- Only an engineer adds a visit that's identical to a withdrawn one, time and all.
-- Only an engineer adds an entry, under their own id, and none is rewritten or removed.
-- Each visit has both of its files, of the size and hash that it shows.
-- No two visits to one intersection have the same time, unless one is withdrawn.
-- Once a refresh has ended, each file's fingerprint is up to date, unless its visit is withdrawn.
-- What's saved to avoid reading files is right whenever it's marked as up to date. That means the
-  fingerprints, and whether each closing still covers its finding.
-- A "before" file that's marked as explaining nothing, under today's regions, really has a finding
-  that isn't closed as `intended`, unless its visit is withdrawn.
+**These rules are proved:**
+- **No change is missed, and none is made up.** A visit has a finding just when a byte that isn't
+  ignored differs from what the visit before it there left. The finding has exactly those bytes.
+  Visits go by when they happened, and withdrawn ones don't count.
+- **The cause is right.** It names the latest earlier file with the same settings at that
+  intersection, or else elsewhere, and is unknown only if there's none. A file that raised a finding
+  counts only if that's closed as `intended`. The order of the uploads has no say. A cause is
+  `pending` just while its model's files are being read again.
+- **Nothing is closed unseen.** A well-formed closing is accepted just if it has the finding's
+  present key. A finding is closed just when its visit's latest entry is a closing, for the same two
+  visits and every byte that it has now. Closing and reopening change no range or replacement.
+- **A list of findings is complete.** Each page has all the findings between its cursors that pass
+  its filters, and no others, latest first.
+- **A replacement is approved.** It's the latest approved file for that intersection and model, from
+  a visit that isn't withdrawn, and one is offered if there's any. Approving or revoking one file
+  affects no other.
+- **What was uploaded is kept.** A visit has the files, time, note, models and sender that it was
+  given, and starts with no approvals. No route rewrites or removes those, or an entry, and a
+  withdrawal is final.
+- **A resend adds nothing.** Nor does it undo a withdrawal, unless an engineer says `restore=yes`. A
+  `now` passes as a resend only if the same account sent it within the hour. A new `now` comes after
+  every visit there that isn't withdrawn and wasn't dated ahead, even if the clock steps back.
+- **Only a bad upload is refused.** Once its form is read, and if there's room to save it, that
+  takes a reason that NOTES.md lists. None is saved for an unregistered intersection, over five
+  minutes ahead, or at the time of another visit there that isn't withdrawn.
+- **Only engineers decide.** Nobody else registers an intersection, sets regions, approves, revokes,
+  withdraws, closes or reopens. Every route but `POST /login` and `GET /healthz` needs a sign-in.
 
-The first four points are also checked on every change. The rest (src/validity.stet) are proved of a
-new server and of each change to it, and aren't checked at run time or when data is loaded.
+**These are only tested:**
+- Requests are read rightly, and replies are written rightly, with the right code for each refusal.
+  Each route saves or shows what was asked for. On generated histories, the server's findings and
+  replacements are compared with those of a separate, plain model of the spec.
+- The sender's name and the time of an upload are the caller's and the server's. The proved rules
+  about `now` and about dates in the future rest on that.
+- An acknowledged upload, closing or reopening survives crashes and disk faults, and a retry isn't
+  saved twice. On a full disk, a file can still be taken off offer, and a finding reopened.
+- A cause doesn't stay `pending` after a crash, a full disk or a step of the clock.
+- A page of findings takes a limited amount of work, even if thousands of visits found one file. If
+  the disk is full at the first start after an upgrade, causes are right but may be slow.
+- Accounts work, only admins manage them, and only engineers download a file that isn't on offer.
+  Nothing that a stranger is told depends on the data, and requests that race keep the rules.
+- The largest files work on the built program.
 
-**Proved of findings,** from the files' bytes and today's regions (src/finding_rules.stet):
-- A visit has a finding just when a byte outside the ignored regions differs from what was left by
-  the visit that happened last before it there. Withdrawn visits don't count.
-- A finding names those two files, and has exactly those bytes, as ordered ranges that can't be
-  joined. That holds while its cause is `pending` too.
-- The cause is `pending` just while the model's refresh is under way.
-- Otherwise `matches` is the latest earlier file with the same settings at that intersection, or
-  else the latest elsewhere. The cause says which, or is `unknown_change` if there's none. A "before"
-  file that raised a finding doesn't count, unless that's closed as `intended`. The order of the
-  uploads has no say, even in a tie.
-- A finding is `closed` just when its visit's latest entry is a closing, and it has the same `left`
-  visit as it had then, and no byte that it didn't have then. Its `closure` is that entry.
-- Two findings have the same key just when they have the same visits and ranges.
-- A page has every finding between its cursors that passes its filters, and no other, latest first,
-  and its cursor moves on. Filters go by the status, cause and time that the whole list shows. A
-  page that either route returns is for the intersection and the query that were asked for.
-
-**Also proved:**
-- Recording an upload saves the bytes, time, note, models and author that it's given, and approves
-  nothing. A repeat adds no visit, unless the first was withdrawn and an engineer says
-  `restore=yes`. A technician who says that is refused.
-- An upload is refused if its intersection isn't registered, or its time is over five minutes ahead.
-  Otherwise it's accepted, if its models are defined, no different visit there has that time, and
-  no other point here refuses it.
-- A `now` saves nothing if any visit there has its note, models and files. It's then accepted just
-  if the same account sent such a visit with `now` no more than an hour ago, and one that isn't
-  withdrawn has that time. A new visit that's recorded with `now` is dated at its `uploaded.at`.
-- A `now` also saves nothing if a visit there was both dated and uploaded later than the clock. So a
-  new one comes after every visit there, but for those that are withdrawn or were dated ahead.
-- Replacing a model's regions leaves it with just the new ones.
-- Approving or revoking a file does so to that file and no other. It's refused only if there's no
-  such visit, or it would approve a withdrawn one.
-- Closing is accepted just if the visit has a finding with that key. It saves the decision and its
-  author, with that moment's `left` visit and regions, unless it repeats the latest entry.
-- Reopening saves a reopening just when the latest entry is a closing. Neither it nor closing changes
-  any file, region or approval, or anything about a visit but its mark (above). So ranges and
-  replacements stay as they were.
-- A replacement has the bytes of a file that's approved for the intersection and model that were
-  asked for, from a visit that isn't withdrawn. If there's any such file, the one whose visit
-  happened last is chosen, along with its hash.
-- Every route but `POST /login` and `GET /healthz` requires a caller who's signed in.
-
-**Where the proofs stop.** They're about calls that return, so they don't rule out a panic or a time
-limit. They take the store's word for its tables and indexes, and the server library's for who a
-caller is. Those about findings suppose that no two stored files, with their ignored bytes blanked,
-are a collision of SHA-256. Keys rest on that hash too, and a repeated upload is recognized by its
-files' hashes. If the data is damaged on disk, the server refuses to start, or fails each request
-that needs the damaged file with 500.
-
-**Only tested:**
-- Reading requests, including `now` and `restore`, and writing replies and their headers. That
-  includes which code and message a refusal has, and showing an entry's key, note and author as they
-  were saved, even in a finding's `closure`.
-- That an author's name is the caller's, and that their `at` is the server's clock. The date of a
-  `now`, the hour for its resend, `clock_behind` and the five-minute limit all rest on that.
-- That a route saves the upload, regions, approval, withdrawal, closing or reopening that was asked
-  for, in the place that was asked for, and lists or downloads the right visit or entries.
-- That the routes for findings and replacements answer a good request, and from the data that's
-  saved now. On generated histories, their replies are compared with a plain model of the spec, in
-  all but a closure's `by`, with and without filters, while causes are `pending` and after.
-- That a refresh ends, even after a crash, a full disk or a step of the clock, so that a cause
-  doesn't stay `pending`.
-- That a page of findings keeps to its limit on work, by stopping at the visit that uses it up. Also
-  that working out a cause reads no files, even if thousands of visits found the same one. Where a
-  visit finds another model than was left, that takes a saved fingerprint (src/swaps.stet). Older
-  data gets those as the server starts. If the disk is full then, causes are right but may be slow.
-  Whether a closing still covers its finding is saved too (src/coverage.stet).
-- That a cause takes a fixed amount of work, however many visits found its file, so that 19,500
-  findings come in full pages. That takes a mark on every file that explains nothing
-  (src/strays.stet), which older data also gets as the server starts, unless the disk is full.
-- That an acknowledged upload or entry survives crashes and disk faults, and a retry after one isn't
-  saved twice. Also that a file can be taken off offer, or a finding reopened, when the disk is full.
-- Accounts, and that only engineers download any file and only admins manage members. Also that
-  nothing a stranger is told depends on the data, and that racing requests keep the rules.
-- That the largest files work, and that their finding can be closed, on the built program.
+**The proofs suppose these things:**
+- A call returns. They don't rule out a panic or a time limit.
+- Stet's store is right about its tables and indexes, and its server library about who a caller is.
+- SHA-256 has no collision among the stored files, with or without their ignored bytes, or among
+  findings' keys. Files are matched, and resends are recognized, by their hashes.
+- The data was written by this server. What the proofs know of it is proved of a new server and of
+  each change, and isn't checked when it's loaded. If it's damaged on disk, the server refuses to
+  start, or fails each request that needs the damaged file with 500 (see Limits).

@@ -12,6 +12,7 @@ import server/rules
 import ./chain
 import ./coverage
 import ./entries
+import ./history
 import ./state { database, State, Visit }
 import ./strays
 import ./swaps
@@ -31,13 +32,13 @@ pub fn update_for_chain(edit state: State, id: Str, visit: Visit) {
   }
 
   // The next visit there is now compared with another file.
-  if chain.next(state, visit) is some((next_id, _)) {
-    _ = swaps.update(edit state, next_id)
+  if chain.next(state, visit) is some((next_id, next)) {
+    _ = swaps.update(edit state, next)
     strays.update(edit state, next_id)
   }
 
   if visit.withdrawn is none {
-    _ = swaps.update(edit state, id)
+    _ = swaps.update(edit state, visit)
     strays.update(edit state, id)
   }
 }
@@ -64,7 +65,7 @@ pub fn update_for_fingerprints(edit state: State, id: Str, visit: Visit) -> Int 
   claim identical(state.models, old state.models)
   claim if is_valid(old state) { is_valid(state) }
 
-  bytes_read = swaps.update(edit state, id) + coverage.update(edit state, id)
+  bytes_read = swaps.update(edit state, visit) + coverage.update(edit state, id)
   strays.update(edit state, id)
   if chain.next(state, visit) is some((next_id, _)) { strays.update(edit state, next_id) }
   bytes_read
@@ -85,7 +86,9 @@ pub fn save_missing() {
 // Each reads a file, so it has a change to itself.
 fn save_swaps() {
   for id in swaps.all_missing(database.state()) {
-    _ = database.change(rules.no_caller(), (state, _) => swaps.update(edit state, id))
+    _ = database.change(rules.no_caller(), (state, _) => {
+      swaps.update(edit state, history.visit(state, id))
+    })
   }
 }
 

@@ -1,9 +1,13 @@
 import server/saved_state
 import server/saved_state_disk
 import server/scenarios { TestClient, kill, run_command, set_disk_fault, start }
-import ./history
+import ./compare { Range }
+import ./finding_keys { key_of }
 import ./main
 import ./scene { Upload, withdraw_visit }
+import ./state { Author, Decision }
+import ./states
+import ./uploads
 
 pub type Cache = swaps | coverage | marks
 
@@ -83,6 +87,19 @@ test "a withdrawal that makes a swap works when the disk is full" with scenarios
     withdraw_visit(eve, replaced)
     expect stop_and_forget(:swaps) == 1
   })
+}
+
+test "withdrawing a visit reads none of its files, even if the next one's closing is out of date" {
+  var state = states.with_visits([("0a", "0a"), ("0a", "0b"), ("0c", "0c")])
+  eve = Author { id: "e", name: "eve", at: Moment.epoch() }
+  key = key_of("v1", "v2", [Range { start: 1, end: 2 }])
+  _ = entries.close(edit state, "v2", Decision { key, verdict: :intended, note: "order 41" }, eve)
+  states.ignore(edit state, [])
+
+  // To read one of these now would panic.
+  for side in ["before", "after"] { state.contents.remove(("v1", side)) }
+  uploads.withdraw(edit state, "v1", eve)
+  expect history.visit(state, "v1").withdrawn == some(eve)
 }
 
 test "older data gets its fingerprints at the start, and is served even if the disk is full"

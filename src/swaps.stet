@@ -31,14 +31,13 @@ pub fn all_missing(state: State) -> List<Text> {
 }
 
 // Saves the fingerprint, if this visit found a swap. Returns how many bytes that read.
-pub fn update(edit state: State, id: Str) -> Int {
+pub fn update(edit state: State, visit: Visit) -> Int {
   claim identical(state, State { ..old state, swaps: state.swaps })
   claim if is_valid_but_for_marks(old state) { is_valid_but_for_marks(state) }
   claim every other: Text {
     has_true_mark(state, other) == has_true_mark(old state, other)
   }
 
-  visit = state.visits.get(id) else panic("only a saved visit is updated")
   left_id = left_without_fingerprint(state, visit) else return 0
   left = history.content(state, left_id, :after)
   fingerprint = history.model_of(state, visit.before).fingerprint(left)

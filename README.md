@@ -97,7 +97,8 @@ first start after one needs some free space, and otherwise stops with nothing ch
   7,000 to 8,000 with the longest.
 - One file that's damaged on disk stops the city's findings partway, with a 500 that doesn't name
   the visit. After new regions, it also keeps its model's causes `pending` at other intersections.
-  Withdrawing that visit cures both, though the log says to restore from a backup.
+  Withdrawing that visit cures both, though the log says to restore from a backup. If the next
+  visit there has a closed finding, reopen that too, or the causes may stay `pending`.
 - An upload that says `now` is known as a resend for only an hour, by the server's clock, and only
   from the same account. Otherwise it gets 409 `same_files`.
 - A typed time that differs from a visit's makes another visit, even if all else is the same. So a

@@ -1,1 +1,0 @@
-0900green=20

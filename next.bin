@@ -1,1 +1,0 @@
-1400green=20
